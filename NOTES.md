@@ -1,0 +1,26 @@
+# Notes
+
+## Open questions
+SPEC.md is silent on these. Each has the answer that risks extra inspection, and not an escape.
+
+1. **What is a "source"?** A board's machine, and each of its reels. A result doesn't say which
+   was at fault, so a defect counts against all of them, and follows a reel to other machines.
+2. **Which check is the "last good" one, when results come out of order?** The last one before the
+   defective board in production order, among the results known so far. The hold runs from there to
+   the newest board, even past a later good check, since a fault can come and go. So a defect that's
+   reported very late holds many boards.
+3. **Do boards made before a defect was reported count toward the next streak?** No. Otherwise a
+   late defect could arrive with its streak already complete, and tighten nothing.
+4. **Does a full bench also stop a board that would have passed?** Yes, the whole line pauses. Give
+   the bench room for one more than the samples that are normally out, or each one stops the line.
+
+## Rules that must always hold
+1. No board passes unchecked until its machine has made the required number of good boards in a
+   row, counted in production order. A result that's still out isn't a good one.
+2. After a defect or a reel change, every board is inspected until a new streak is complete.
+3. A defect holds every board from the same machine or reel since that source's last good check,
+   apart from boards that were themselves found good. It holds no others.
+4. The bench is never sent more than it has room for. A full bench pauses the line, and no check is
+   skipped because of it.
+5. Light sampling never goes longer than the plan's interval without a check.
+6. A report that's refused changes nothing.
