@@ -7,4 +7,4 @@ pub type ReelId = u64
 // `passed` went by without a check, and `on_bench` is waiting for its result.
 pub type Status = passed | on_bench | good | defective
 
-pub data Board { id: BoardId, status: Status }
+pub data Board { id: BoardId, machine: MachineId, status: Status }

@@ -4,20 +4,28 @@
 pub module
 
 import ./history { Board }
+import ./run { Run }
 
 pub type BoardId = history.BoardId
+pub type MachineId = history.MachineId
 
 // How closely to inspect. Each number has to be at least 1.
 pub data Plan {
+  // How many good boards a machine has to make in a row before its sampling relaxes.
+  required_streak: Int,
+  // A relaxed machine has one board in this many inspected.
+  sample_interval: Int,
   // How many boards can be waiting for their results at once.
   bench_capacity: Int,
 }
 
 // The number in a plan that's less than 1.
-pub type BadPlan = bench_capacity
+pub type BadPlan = required_streak | sample_interval | bench_capacity
 
 // What to do with a board.
 pub type Instruction =
+  // Let it go on without a check.
+  | pass
   // Send it to the inspection bench.
   | inspect
   // Stop the line, since the bench is full. The board wasn't recorded, so report it again after a
@@ -38,10 +46,13 @@ pub type Sampler {
   plan: Plan,
   boards: List<Board> = [],
   positions: Map<BoardId, Size> = Map(),
+  runs: Map<MachineId, Run> = Map(),
   on_bench: Size = 0,
 }
 
 export fn Sampler.new(plan: Plan) -> Sampler fails BadPlan {
+  if plan.required_streak < 1 { fail :required_streak }
+  if plan.sample_interval < 1 { fail :sample_interval }
   if plan.bench_capacity < 1 { fail :bench_capacity }
   Sampler { plan }
 }
@@ -49,13 +60,25 @@ export fn Sampler.new(plan: Plan) -> Sampler fails BadPlan {
 // Returns whether the bench is full, so that the line has to wait for a result.
 export fn Sampler.is_paused(self) -> Bool { @on_bench >= @plan.bench_capacity }
 
+// Returns whether a machine is being sampled lightly, as opposed to having every board inspected.
+export fn Sampler.is_relaxed(self, machine: MachineId) -> Bool {
+  @runs.get(machine) is some(run) and run.streak >= @plan.required_streak
+}
+
 // Reports the next board in production order, and returns what to do with it.
-export fn Sampler.report_board(edit self, id: BoardId) -> Instruction fails Refusal {
+export fn Sampler.report_board(edit self, id: BoardId, machine: MachineId) -> Instruction
+    fails Refusal {
   if @positions.has(id) { fail :duplicate_board }
   if @is_paused() { return :pause }
 
+  edit run = @runs.get_or_insert(machine, Run.new(machine, @boards.size))
+  passes = run.streak >= @plan.required_streak and run.passed_in_a_row < @plan.sample_interval - 1
+  run.passed_in_a_row = if passes { run.passed_in_a_row + 1 } else { 0 }
+
   @positions[id] = @boards.size
-  @boards.push(Board { id, status: :on_bench })
+  @boards.push(Board { id, machine, status: if passes { :passed } else { :on_bench } })
+  if passes { return :pass }
+
   @on_bench += 1
   :inspect
 }
@@ -68,10 +91,11 @@ export fn Sampler.report_good(edit self, id: BoardId) fails Refusal {
 
   if status is :on_bench { @on_bench -= 1 }
   @boards[position].status = :good
+  @runs[@boards[position].machine].count_streak(@boards, @plan.required_streak)
 }
 
-// Reports that a board is defective. That overrules an earlier good result, since a later test can
-// find what the bench missed.
+// Reports that a board is defective, which returns its machine to full inspection. That overrules
+// an earlier good result, since a later test can find what the bench missed.
 export fn Sampler.report_defect(edit self, id: BoardId) fails Refusal {
   position = @positions.get(id) else fail :unknown_board
   status = @boards[position].status
@@ -79,4 +103,7 @@ export fn Sampler.report_defect(edit self, id: BoardId) fails Refusal {
 
   if status is :on_bench { @on_bench -= 1 }
   @boards[position].status = :defective
+
+  machine = @boards[position].machine
+  @runs[machine] = Run.new(machine, @boards.size)
 }

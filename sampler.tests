@@ -1,29 +1,68 @@
-test "a plan needs a bench" {
-  expect Sampler.new(Plan { bench_capacity: each(0, -1) }) fails :bench_capacity
+// A line that relaxes after 3 good boards, and then inspects one board in 4.
+fn new_line(bench_capacity: Int = 100) -> Sampler {
+  Sampler.new(Plan { required_streak: 3, sample_interval: 4, bench_capacity })
+}
+
+// Reports the boards from `first` to `last`. Returns a character for each: I for inspect, a dot for
+// pass, and P for pause.
+fn Sampler.make(edit self, first: u64, last: u64, machine: u64 = 1) -> Text {
+  var instructions = ""
+  for id in first..=last {
+    instructions.add(match @report_board(id, machine) {
+      :inspect => "I"
+      :pass => "."
+      :pause => "P"
+    })
+  }
+
+  instructions
+}
+
+fn Sampler.approve(edit self, ids: [u64]) {
+  for id in ids { @report_good(id) }
+}
+
+// A line whose machine 1 has just relaxed, after boards 1 to 3.
+fn relaxed_line(bench_capacity: Int = 100) -> Sampler {
+  var line = new_line(bench_capacity)
+  for id in 1..=3 {
+    expect line.make(u64(id), u64(id)) == "I"
+    line.report_good(u64(id))
+  }
+
+  line
+}
+
+test "each number in a plan has to be at least 1" {
+  bad = each(0, -1, Int.min_value())
+  plan = Plan { required_streak: 1, sample_interval: 1, bench_capacity: 1 }
+  expect Sampler.new(Plan { ..plan, required_streak: bad }) fails :required_streak
+  expect Sampler.new(Plan { ..plan, sample_interval: bad }) fails :sample_interval
+  expect Sampler.new(Plan { ..plan, bench_capacity: bad }) fails :bench_capacity
 }
 
 test "a full bench pauses the line until either kind of result makes room" {
-  var line = Sampler.new(Plan { bench_capacity: 2 })
-  expect line.report_board(1) == :inspect
+  var line = new_line(bench_capacity: 2)
+  expect line.report_board(1, 1) == :inspect
   expect not line.is_paused()
-  expect line.report_board(2) == :inspect
+  expect line.report_board(2, 1) == :inspect
   expect line.is_paused()
-  expect line.report_board(3) == :pause
+  expect line.report_board(3, 1) == :pause
   expect line.report_good(3) fails :unknown_board
 
   if each(true, false) { line.report_good(2) } else { line.report_defect(2) }
-  expect line.report_board(3) == :inspect
-  expect line.report_board(4) == :pause
+  expect line.report_board(3, 1) == :inspect
+  expect line.report_board(4, 1) == :pause
 }
 
 test "a repeated or unknown report is refused, and makes no room on the bench" {
-  var line = Sampler.new(Plan { bench_capacity: 3 })
-  for id in 1..=3 { _ = line.report_board(u64(id)) }
+  var line = new_line(bench_capacity: 3)
+  for id in 1..=3 { _ = line.report_board(u64(id), 1) }
   line.report_good(1)
   line.report_defect(2)
-  for id in 4..=5 { _ = line.report_board(u64(id)) }
+  for id in 4..=5 { _ = line.report_board(u64(id), 1) }
 
-  expect line.report_board(3) fails :duplicate_board
+  expect line.report_board(3, 1) fails :duplicate_board
   expect line.report_good(1) fails :already_checked
   expect line.report_good(2) fails :already_checked
   expect line.report_defect(2) fails :already_checked
@@ -32,10 +71,79 @@ test "a repeated or unknown report is refused, and makes no room on the bench" {
 }
 
 test "a defect overrules a good result, without making room twice" {
-  var line = Sampler.new(Plan { bench_capacity: 1 })
-  _ = line.report_board(1)
+  var line = new_line(bench_capacity: 1)
+  _ = line.report_board(1, 1)
   line.report_good(1)
-  _ = line.report_board(2)
+  _ = line.report_board(2, 1)
   line.report_defect(1)
+  expect line.is_paused()
+}
+
+test "after a clean streak, one board in each interval is inspected" {
+  var line = relaxed_line()
+  expect line.is_relaxed(1)
+  expect line.make(4, 15) == "...I...I...I"
+}
+
+test "an interval of 1 inspects every board" {
+  var line = Sampler.new(Plan { required_streak: 1, sample_interval: 1, bench_capacity: 9 })
+  _ = line.make(1, 1)
+  line.report_good(1)
+  expect line.make(2, 4) == "III"
+}
+
+test "a result that's still out holds up the streak" {
+  var line = new_line()
+  expect line.make(1, 6) == "IIIIII"
+  line.approve([6, 5, 4, 3, 1])
+  expect line.make(7, 7) == "I"
+  line.report_good(2)
+  expect line.make(8, 11) == "...I"
+}
+
+test "good results that arrive in a row aren't a streak if a defect was made between them" {
+  var line = new_line()
+  _ = line.make(1, 4)
+  line.report_defect(2)
+  line.approve([1, 3, 4])
+  expect not line.is_relaxed(1)
+}
+
+test "a defect, however late, needs a whole new streak" {
+  var line = relaxed_line()
+  expect line.make(4, 19) == "...I...I...I...I"
+  line.approve([11, 15, 19])
+  line.report_defect(each(7, 5, 2))  // A sample, a board that passed, and one that was found good.
+  expect line.make(20, 23) == "IIII"
+  line.approve([20, 21])
+  expect not line.is_relaxed(1)
+  line.report_good(22)
+  expect line.make(24, 27) == "...I"
+}
+
+test "each machine has its own streak" {
+  var line = new_line()
+  for id in 1..=6 { _ = line.make(u64(id), u64(id), machine: u64(id % 2)) }
+  line.approve([1, 2, 3, 5])
+  expect line.is_relaxed(1) and not line.is_relaxed(0) and not line.is_relaxed(99)
+  line.report_defect(4)
+  expect line.make(7, 10) == "...I"
+}
+
+test "a sample that's due waits for the bench, and is then taken" {
+  var line = relaxed_line(bench_capacity: 1)
+  expect line.make(4, 6) == "..."
+  expect line.make(7, 7, machine: 2) == "I"
+  expect line.make(8, 8) == "P"
+  expect line.make(8, 8) == "P"
+  line.report_good(7)
+  expect line.make(8, 9) == "IP"
+}
+
+test "a result for a board that passed makes no room on the bench" {
+  var line = relaxed_line(bench_capacity: 1)
+  expect line.make(4, 7) == "...I"
+  line.report_good(4)
+  line.report_defect(5)
   expect line.is_paused()
 }

@@ -5,20 +5,24 @@
 
 #define EXPECT(condition) expect(condition, #condition, __LINE__)
 
+enum { MACHINE = 1 };
+
 static void expect(bool is_true, const char *condition, int line) {
   if (is_true) return;
   fprintf(stderr, "tests.c:%d: failed: %s\n", line, condition);
   exit(1);
 }
 
-static sampler_Sampler start(sampler_Plan plan) {
+// Starts a line that relaxes after 2 good boards, and then inspects one board in 3.
+static sampler_Sampler start(int64_t bench_capacity) {
+  sampler_Plan plan = {.required_streak = 2, .sample_interval = 3, .bench_capacity = bench_capacity};
   sampler_SamplerOrBadPlan made = sampler_Sampler_new(&plan);
   EXPECT(made.kind == sampler_SamplerOrBadPlan_ok);
   return made.ok;
 }
 
 static sampler_Instruction board(sampler_Sampler *line, uint64_t id) {
-  sampler_InstructionOrRefusal answer = sampler_Sampler_report_board(line, id);
+  sampler_InstructionOrRefusal answer = sampler_Sampler_report_board(line, id, MACHINE);
   EXPECT(answer.kind == sampler_InstructionOrRefusal_ok);
   return answer.ok;
 }
@@ -28,12 +32,13 @@ static void good(sampler_Sampler *line, uint64_t id) {
 }
 
 static void test_bad_plan(void) {
-  sampler_SamplerOrBadPlan made = sampler_Sampler_new(&(sampler_Plan){.bench_capacity = 0});
+  sampler_Plan plan = {.required_streak = 2, .sample_interval = 3, .bench_capacity = 0};
+  sampler_SamplerOrBadPlan made = sampler_Sampler_new(&plan);
   EXPECT(made.kind == sampler_SamplerOrBadPlan_failed && made.failed == sampler_BadPlan_bench_capacity);
 }
 
 static void test_full_bench(void) {
-  sampler_Sampler line = start((sampler_Plan){.bench_capacity = 1});
+  sampler_Sampler line = start(1);
   EXPECT(board(&line, 1) == sampler_Instruction_inspect);
   EXPECT(sampler_Sampler_is_paused(&line));
   EXPECT(board(&line, 2) == sampler_Instruction_pause);
@@ -42,11 +47,24 @@ static void test_full_bench(void) {
   sampler_drop_Sampler(&line);
 }
 
+static void test_streak(void) {
+  sampler_Sampler line = start(10);
+  for (uint64_t id = 1; id <= 3; id++) EXPECT(board(&line, id) == sampler_Instruction_inspect);
+  good(&line, 3);
+  good(&line, 2);
+  EXPECT(!sampler_Sampler_is_relaxed(&line, MACHINE));
+  good(&line, 1);
+  EXPECT(board(&line, 4) == sampler_Instruction_pass);
+  EXPECT(board(&line, 5) == sampler_Instruction_pass);
+  EXPECT(board(&line, 6) == sampler_Instruction_inspect);
+  sampler_drop_Sampler(&line);
+}
+
 static void test_refusals(void) {
-  sampler_Sampler line = start((sampler_Plan){.bench_capacity = 1});
+  sampler_Sampler line = start(1);
   EXPECT(board(&line, UINT64_MAX) == sampler_Instruction_inspect);
 
-  sampler_InstructionOrRefusal again = sampler_Sampler_report_board(&line, UINT64_MAX);
+  sampler_InstructionOrRefusal again = sampler_Sampler_report_board(&line, UINT64_MAX, MACHINE);
   EXPECT(again.kind == sampler_InstructionOrRefusal_failed && again.failed == sampler_Refusal_duplicate_board);
 
   sampler_NothingOrRefusal stray = sampler_Sampler_report_good(&line, 0);
@@ -57,6 +75,7 @@ static void test_refusals(void) {
 int main(void) {
   test_bad_plan();
   test_full_bench();
+  test_streak();
   test_refusals();
   puts("The C tests passed.");
 }
