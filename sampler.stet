@@ -5,9 +5,11 @@ pub module
 
 import ./history { Board }
 import ./run { Run }
+import ./setup { Setup }
 
 pub type BoardId = history.BoardId
-pub type MachineId = history.MachineId
+pub type MachineId = setup.MachineId
+pub type ReelId = setup.ReelId
 
 // How closely to inspect. Each number has to be at least 1.
 pub data Plan {
@@ -62,21 +64,31 @@ export fn Sampler.is_paused(self) -> Bool { @on_bench >= @plan.bench_capacity }
 
 // Returns whether a machine is being sampled lightly, as opposed to having every board inspected.
 export fn Sampler.is_relaxed(self, machine: MachineId) -> Bool {
-  @runs.get(machine) is some(run) and run.streak >= @plan.required_streak
+  @runs.get(machine) is some(run) and run.is_relaxed(@plan.required_streak)
 }
 
-// Reports the next board in production order, and returns what to do with it.
-export fn Sampler.report_board(edit self, id: BoardId, machine: MachineId) -> Instruction
-    fails Refusal {
+// Reports the next board in production order, and returns what to do with it. `reels` has the reels
+// that are loaded on its machine, in any order. If they differ from those of the machine's last
+// board, it returns to full inspection.
+export fn Sampler.report_board(
+  edit self,
+  id: BoardId,
+  machine: MachineId,
+  reels: [ReelId],
+) -> Instruction fails Refusal {
   if @positions.has(id) { fail :duplicate_board }
   if @is_paused() { return :pause }
 
-  edit run = @runs.get_or_insert(machine, Run.new(machine, @boards.size))
-  passes = run.streak >= @plan.required_streak and run.passed_in_a_row < @plan.sample_interval - 1
+  loaded = Setup.new(machine, reels)
+  is_same_run = @runs.get(machine) is some(last) and last.setup.sources == loaded.sources
+  if not is_same_run { @runs[machine] = Run.new(Frozen.of(loaded), @boards.size) }
+
+  edit run = @runs[machine]
+  passes = run.is_relaxed(@plan.required_streak) and run.passed_in_a_row < @plan.sample_interval - 1
   run.passed_in_a_row = if passes { run.passed_in_a_row + 1 } else { 0 }
 
   @positions[id] = @boards.size
-  @boards.push(Board { id, machine, status: if passes { :passed } else { :on_bench } })
+  @boards.push(Board { id, setup: run.setup, status: if passes { :passed } else { :on_bench } })
   if passes { return :pass }
 
   @on_bench += 1
@@ -91,11 +103,12 @@ export fn Sampler.report_good(edit self, id: BoardId) fails Refusal {
 
   if status is :on_bench { @on_bench -= 1 }
   @boards[position].status = :good
-  @runs[@boards[position].machine].count_streak(@boards, @plan.required_streak)
+  @runs[@boards[position].setup.machine].count_streak(@boards, @plan.required_streak)
 }
 
-// Reports that a board is defective, which returns its machine to full inspection. That overrules
-// an earlier good result, since a later test can find what the bench missed.
+// Reports that a board is defective, which returns its machine to full inspection, along with any
+// other that has one of its reels loaded. A defect overrules an earlier good result, since a later
+// test can find what the bench missed.
 export fn Sampler.report_defect(edit self, id: BoardId) fails Refusal {
   position = @positions.get(id) else fail :unknown_board
   status = @boards[position].status
@@ -104,6 +117,10 @@ export fn Sampler.report_defect(edit self, id: BoardId) fails Refusal {
   if status is :on_bench { @on_bench -= 1 }
   @boards[position].status = :defective
 
-  machine = @boards[position].machine
-  @runs[machine] = Run.new(machine, @boards.size)
+  // A machine that loads one of these reels later will be tightened by that reel change.
+  for _, edit run in @runs {
+    if run.setup.shares_source(@boards[position].setup.value) {
+      run = Run.new(run.setup, @boards.size)
+    }
+  }
 }

@@ -5,10 +5,10 @@ fn new_line(bench_capacity: Int = 100) -> Sampler {
 
 // Reports the boards from `first` to `last`. Returns a character for each: I for inspect, a dot for
 // pass, and P for pause.
-fn Sampler.make(edit self, first: u64, last: u64, machine: u64 = 1) -> Text {
+fn Sampler.make(edit self, first: u64, last: u64, machine: u64 = 1, reels: [u64] = []) -> Text {
   var instructions = ""
   for id in first..=last {
-    instructions.add(match @report_board(id, machine) {
+    instructions.add(match @report_board(id, machine, reels) {
       :inspect => "I"
       :pass => "."
       :pause => "P"
@@ -23,10 +23,10 @@ fn Sampler.approve(edit self, ids: [u64]) {
 }
 
 // A line whose machine 1 has just relaxed, after boards 1 to 3.
-fn relaxed_line(bench_capacity: Int = 100) -> Sampler {
+fn relaxed_line(bench_capacity: Int = 100, reels: [u64] = []) -> Sampler {
   var line = new_line(bench_capacity)
   for id in 1..=3 {
-    expect line.make(u64(id), u64(id)) == "I"
+    expect line.make(u64(id), u64(id), reels: reels) == "I"
     line.report_good(u64(id))
   }
 
@@ -43,26 +43,26 @@ test "each number in a plan has to be at least 1" {
 
 test "a full bench pauses the line until either kind of result makes room" {
   var line = new_line(bench_capacity: 2)
-  expect line.report_board(1, 1) == :inspect
+  expect line.report_board(1, 1, []) == :inspect
   expect not line.is_paused()
-  expect line.report_board(2, 1) == :inspect
+  expect line.report_board(2, 1, []) == :inspect
   expect line.is_paused()
-  expect line.report_board(3, 1) == :pause
+  expect line.report_board(3, 1, []) == :pause
   expect line.report_good(3) fails :unknown_board
 
   if each(true, false) { line.report_good(2) } else { line.report_defect(2) }
-  expect line.report_board(3, 1) == :inspect
-  expect line.report_board(4, 1) == :pause
+  expect line.report_board(3, 1, []) == :inspect
+  expect line.report_board(4, 1, []) == :pause
 }
 
 test "a repeated or unknown report is refused, and makes no room on the bench" {
   var line = new_line(bench_capacity: 3)
-  for id in 1..=3 { _ = line.report_board(u64(id), 1) }
+  for id in 1..=3 { _ = line.report_board(u64(id), 1, []) }
   line.report_good(1)
   line.report_defect(2)
-  for id in 4..=5 { _ = line.report_board(u64(id), 1) }
+  for id in 4..=5 { _ = line.report_board(u64(id), 1, []) }
 
-  expect line.report_board(3, 1) fails :duplicate_board
+  expect line.report_board(3, 1, []) fails :duplicate_board
   expect line.report_good(1) fails :already_checked
   expect line.report_good(2) fails :already_checked
   expect line.report_defect(2) fails :already_checked
@@ -72,9 +72,9 @@ test "a repeated or unknown report is refused, and makes no room on the bench" {
 
 test "a defect overrules a good result, without making room twice" {
   var line = new_line(bench_capacity: 1)
-  _ = line.report_board(1, 1)
+  _ = line.report_board(1, 1, [])
   line.report_good(1)
-  _ = line.report_board(2, 1)
+  _ = line.report_board(2, 1, [])
   line.report_defect(1)
   expect line.is_paused()
 }
@@ -146,4 +146,49 @@ test "a result for a board that passed makes no room on the bench" {
   line.report_good(4)
   line.report_defect(5)
   expect line.is_paused()
+}
+
+test "replacing, adding or removing a reel needs a whole new streak" {
+  var line = relaxed_line(reels: [10, 20])
+  reels: List<u64> = each([10, 21], [10, 20, 30], [10], [])
+  expect line.make(4, 7, reels: reels) == "IIII"
+  line.approve([4, 5, 6])
+  expect line.make(8, 11, reels: reels) == "...I"
+}
+
+test "the same reels in another order, or with one repeated, are no change" {
+  var line = relaxed_line(reels: [10, 20])
+  expect line.make(4, 4, reels: [20, 10, 20]) == "."
+}
+
+test "going back to earlier reels is a change too" {
+  var line = relaxed_line(reels: [10])
+  expect line.make(4, 4, reels: [11]) == "I"
+  expect line.make(5, 5, reels: [10]) == "I"
+}
+
+test "late results from before a reel change don't count toward the new streak" {
+  var line = new_line()
+  _ = line.make(1, 3, reels: [10])
+  _ = line.make(4, 5, reels: [11])
+  line.approve([4, 5, 1, 2, 3])
+  expect line.make(6, 6, reels: [11]) == "I"
+}
+
+test "a reel change that meets a full bench still tightens afterward" {
+  var line = relaxed_line(bench_capacity: 1, reels: [10])
+  expect line.make(4, 7, reels: [10]) == "...I"
+  expect line.make(8, 8, reels: [11]) == "P"
+  line.report_good(7)
+  expect line.make(8, 8, reels: [11]) == "I"
+}
+
+test "a defect tightens another machine only if that has one of its reels" {
+  var line = relaxed_line(reels: [2, 10])
+  _ = line.make(4, 4, machine: 2, reels: [1, 11])  // Reel 1 isn't machine 1, nor reel 2 machine 2.
+  _ = line.make(5, 5, machine: 3, reels: [10, 12])
+  line.report_defect(4)
+  expect line.is_relaxed(1)
+  line.report_defect(5)
+  expect not line.is_relaxed(1)
 }

@@ -5,7 +5,7 @@
 
 #define EXPECT(condition) expect(condition, #condition, __LINE__)
 
-enum { MACHINE = 1 };
+enum { MACHINE = 1, REEL = 10 };
 
 static void expect(bool is_true, const char *condition, int line) {
   if (is_true) return;
@@ -21,10 +21,15 @@ static sampler_Sampler start(int64_t bench_capacity) {
   return made.ok;
 }
 
-static sampler_Instruction board(sampler_Sampler *line, uint64_t id) {
-  sampler_InstructionOrRefusal answer = sampler_Sampler_report_board(line, id, MACHINE);
+static sampler_Instruction board_with_reel(sampler_Sampler *line, uint64_t id, uint64_t reel) {
+  sampler_U64Slice reels = {&reel, 1};
+  sampler_InstructionOrRefusal answer = sampler_Sampler_report_board(line, id, MACHINE, reels);
   EXPECT(answer.kind == sampler_InstructionOrRefusal_ok);
   return answer.ok;
+}
+
+static sampler_Instruction board(sampler_Sampler *line, uint64_t id) {
+  return board_with_reel(line, id, REEL);
 }
 
 static void good(sampler_Sampler *line, uint64_t id) {
@@ -60,11 +65,24 @@ static void test_streak(void) {
   sampler_drop_Sampler(&line);
 }
 
+static void test_reel_change(void) {
+  sampler_Sampler line = start(10);
+  for (uint64_t id = 1; id <= 2; id++) {
+    EXPECT(board(&line, id) == sampler_Instruction_inspect);
+    good(&line, id);
+  }
+  EXPECT(board(&line, 3) == sampler_Instruction_pass);
+  EXPECT(board_with_reel(&line, 4, REEL + 1) == sampler_Instruction_inspect);
+  EXPECT(!sampler_Sampler_is_relaxed(&line, MACHINE));
+  sampler_drop_Sampler(&line);
+}
+
 static void test_refusals(void) {
   sampler_Sampler line = start(1);
   EXPECT(board(&line, UINT64_MAX) == sampler_Instruction_inspect);
 
-  sampler_InstructionOrRefusal again = sampler_Sampler_report_board(&line, UINT64_MAX, MACHINE);
+  sampler_U64Slice no_reels = {NULL, 0};
+  sampler_InstructionOrRefusal again = sampler_Sampler_report_board(&line, UINT64_MAX, MACHINE, no_reels);
   EXPECT(again.kind == sampler_InstructionOrRefusal_failed && again.failed == sampler_Refusal_duplicate_board);
 
   sampler_NothingOrRefusal stray = sampler_Sampler_report_good(&line, 0);
@@ -76,6 +94,7 @@ int main(void) {
   test_bad_plan();
   test_full_bench();
   test_streak();
+  test_reel_change();
   test_refusals();
   puts("The C tests passed.");
 }

@@ -1,0 +1,18 @@
+// What a board was made with.
+
+pub type MachineId = u64
+pub type ReelId = u64
+
+// Something that could be the cause of a defect. Machines and reels are numbered separately.
+pub type Source = machine(MachineId) | reel(ReelId)
+
+// A machine with a set of reels loaded. The sources are the machine and each of those reels.
+pub type Setup { pub readonly machine: MachineId, pub readonly sources: Set<Source> }
+
+pub fn Setup.new(machine: MachineId, reels: [ReelId]) -> Setup {
+  var sources = Set.of(reels.map(reel => Source.reel(reel)))
+  sources.add(:machine(machine))
+  Setup { machine, sources }
+}
+
+pub fn Setup.shares_source(self, other: Setup) -> Bool { @sources.has_any(other.sources) }
