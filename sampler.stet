@@ -3,7 +3,7 @@
 
 pub module
 
-import ./history { Board }
+import ./history { Board, trace_suspects }
 import ./run { Run }
 import ./setup { Setup }
 
@@ -109,7 +109,10 @@ export fn Sampler.report_good(edit self, id: BoardId) fails Refusal {
 // Reports that a board is defective, which returns its machine to full inspection, along with any
 // other that has one of its reels loaded. A defect overrules an earlier good result, since a later
 // test can find what the bench missed.
-export fn Sampler.report_defect(edit self, id: BoardId) fails Refusal {
+//
+// Returns the boards to hold, in production order: this one, and every other from its machine or
+// one of its reels since that source's last good check, unless it was itself found good.
+export fn Sampler.report_defect(edit self, id: BoardId) -> List<BoardId> fails Refusal {
   position = @positions.get(id) else fail :unknown_board
   status = @boards[position].status
   if status is :defective { fail :already_checked }
@@ -123,4 +126,6 @@ export fn Sampler.report_defect(edit self, id: BoardId) fails Refusal {
       run = Run.new(run.setup, @boards.size)
     }
   }
+
+  trace_suspects(@boards, position)
 }

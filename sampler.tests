@@ -50,7 +50,7 @@ test "a full bench pauses the line until either kind of result makes room" {
   expect line.report_board(3, 1, []) == :pause
   expect line.report_good(3) fails :unknown_board
 
-  if each(true, false) { line.report_good(2) } else { line.report_defect(2) }
+  if each(true, false) { line.report_good(2) } else { _ = line.report_defect(2) }
   expect line.report_board(3, 1, []) == :inspect
   expect line.report_board(4, 1, []) == :pause
 }
@@ -59,7 +59,7 @@ test "a repeated or unknown report is refused, and makes no room on the bench" {
   var line = new_line(bench_capacity: 3)
   for id in 1..=3 { _ = line.report_board(u64(id), 1, []) }
   line.report_good(1)
-  line.report_defect(2)
+  _ = line.report_defect(2)
   for id in 4..=5 { _ = line.report_board(u64(id), 1, []) }
 
   expect line.report_board(3, 1, []) fails :duplicate_board
@@ -75,7 +75,7 @@ test "a defect overrules a good result, without making room twice" {
   _ = line.report_board(1, 1, [])
   line.report_good(1)
   _ = line.report_board(2, 1, [])
-  line.report_defect(1)
+  _ = line.report_defect(1)
   expect line.is_paused()
 }
 
@@ -104,7 +104,7 @@ test "a result that's still out holds up the streak" {
 test "good results that arrive in a row aren't a streak if a defect was made between them" {
   var line = new_line()
   _ = line.make(1, 4)
-  line.report_defect(2)
+  _ = line.report_defect(2)
   line.approve([1, 3, 4])
   expect not line.is_relaxed(1)
 }
@@ -113,7 +113,9 @@ test "a defect, however late, needs a whole new streak" {
   var line = relaxed_line()
   expect line.make(4, 19) == "...I...I...I...I"
   line.approve([11, 15, 19])
-  line.report_defect(each(7, 5, 2))  // A sample, a board that passed, and one that was found good.
+
+  // A sample, a board that passed, and one that was found good.
+  _ = line.report_defect(each(7, 5, 2))
   expect line.make(20, 23) == "IIII"
   line.approve([20, 21])
   expect not line.is_relaxed(1)
@@ -126,7 +128,7 @@ test "each machine has its own streak" {
   for id in 1..=6 { _ = line.make(u64(id), u64(id), machine: u64(id % 2)) }
   line.approve([1, 2, 3, 5])
   expect line.is_relaxed(1) and not line.is_relaxed(0) and not line.is_relaxed(99)
-  line.report_defect(4)
+  _ = line.report_defect(4)
   expect line.make(7, 10) == "...I"
 }
 
@@ -144,7 +146,7 @@ test "a result for a board that passed makes no room on the bench" {
   var line = relaxed_line(bench_capacity: 1)
   expect line.make(4, 7) == "...I"
   line.report_good(4)
-  line.report_defect(5)
+  _ = line.report_defect(5)
   expect line.is_paused()
 }
 
@@ -187,8 +189,74 @@ test "a defect tightens another machine only if that has one of its reels" {
   var line = relaxed_line(reels: [2, 10])
   _ = line.make(4, 4, machine: 2, reels: [1, 11])  // Reel 1 isn't machine 1, nor reel 2 machine 2.
   _ = line.make(5, 5, machine: 3, reels: [10, 12])
-  line.report_defect(4)
+  _ = line.report_defect(4)
   expect line.is_relaxed(1)
-  line.report_defect(5)
+  _ = line.report_defect(5)
   expect not line.is_relaxed(1)
+}
+
+test "a defect holds its machine's boards from the last good check to the newest" {
+  var line = relaxed_line()
+  expect line.make(4, 13) == "...I...I.."
+  _ = line.make(14, 14, machine: 2)
+  line.report_good(7)
+  expect line.report_defect(11) == [8, 9, 10, 11, 12, 13]
+}
+
+test "a check whose result is still out doesn't end the trace" {
+  var line = relaxed_line()
+  expect line.make(4, 11) == "...I...I"
+  expect line.report_defect(11) == [4, 5, 6, 7, 8, 9, 10, 11]
+}
+
+test "a good check after the defect clears only its own board" {
+  var line = relaxed_line()
+  expect line.make(4, 12) == "...I...I."
+  line.report_good(11)
+  expect line.report_defect(7) == [4, 5, 6, 7, 8, 9, 10, 12]
+}
+
+test "with no good check yet, the trace goes back to the first board" {
+  var line = new_line()
+  _ = line.make(1, 3)
+  expect line.report_defect(2) == [1, 2, 3]
+}
+
+test "a defect follows a reel back to the machine that it came from" {
+  var line = relaxed_line(reels: [10, 20])
+  expect line.make(4, 5, reels: [10, 20]) == ".."
+  _ = line.make(6, 7, reels: [11, 20])
+  line.report_good(6)  // This clears machine 1 and reel 20, but says nothing about reel 10.
+  _ = line.make(8, 8, machine: 2, reels: [10])
+  expect line.report_defect(8) == [4, 5, 8]
+}
+
+test "a defect follows a reel on to the machine that it went to" {
+  var line = new_line()
+  _ = line.make(1, 1, reels: [10])
+  _ = line.make(2, 2, machine: 2, reels: [20])
+  _ = line.make(3, 3, machine: 2, reels: [10])
+  expect line.report_defect(1) == [1, 3]
+}
+
+test "a reel change doesn't clear the machine's earlier boards" {
+  var line = relaxed_line(reels: [10])
+  expect line.make(4, 5, reels: [10]) == ".."
+  _ = line.make(6, 6, reels: [11])
+  expect line.report_defect(6) == [4, 5, 6]
+}
+
+test "overruling a good check holds the boards that it had cleared" {
+  var line = relaxed_line()
+  expect line.make(4, 11) == "...I...I"
+  line.report_good(7)
+  expect line.report_defect(11) == [8, 9, 10, 11]
+  expect line.report_defect(7) == [4, 5, 6, 7, 8, 9, 10, 11]
+}
+
+test "production order is the order of the reports, and not of the ids" {
+  var line = new_line()
+  for id in [50, 90, 70, 10] { _ = line.make(u64(id), u64(id)) }
+  line.report_good(90)
+  expect line.report_defect(10) == [70, 10]
 }

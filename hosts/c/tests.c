@@ -77,6 +77,24 @@ static void test_reel_change(void) {
   sampler_drop_Sampler(&line);
 }
 
+static void test_hold(void) {
+  sampler_Sampler line = start(10);
+  for (uint64_t id = 1; id <= 6; id++) {
+    board(&line, id);
+    if (id <= 2) good(&line, id);
+  }
+
+  sampler_U64ListOrRefusal hold = sampler_Sampler_report_defect(&line, 5);
+  EXPECT(hold.kind == sampler_U64ListOrRefusal_ok && hold.ok.size == 4);
+  for (size_t i = 0; i < hold.ok.size; i++) EXPECT(hold.ok.data[i] == 3 + i);
+  sampler_drop_U64List(&hold.ok);
+  EXPECT(board(&line, 7) == sampler_Instruction_inspect);
+
+  sampler_U64ListOrRefusal again = sampler_Sampler_report_defect(&line, 5);
+  EXPECT(again.kind == sampler_U64ListOrRefusal_failed && again.failed == sampler_Refusal_already_checked);
+  sampler_drop_Sampler(&line);
+}
+
 static void test_refusals(void) {
   sampler_Sampler line = start(1);
   EXPECT(board(&line, UINT64_MAX) == sampler_Instruction_inspect);
@@ -95,6 +113,7 @@ int main(void) {
   test_full_bench();
   test_streak();
   test_reel_change();
+  test_hold();
   test_refusals();
   puts("The C tests passed.");
 }
