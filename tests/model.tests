@@ -1,0 +1,163 @@
+// Compares the library with a slow model, which keeps no counters and works out each answer from
+// the whole record of the line.
+
+import random
+import sampler { Instruction, Plan, Sampler }
+
+// A board's id is its position in the model.
+data Made {
+  machine: u64,
+  reels: List<u64>,
+  was_sent_to_bench: Bool,
+  is_good: Bool = false,
+  // How many boards had been made when this one was reported defective.
+  defect_reported_at: Int? = none,
+}
+
+type Model { plan: Plan, boards: List<Made> = [] }
+
+fn Made.is_on_bench(self) -> Bool {
+  @was_sent_to_bench and not @is_good and @defect_reported_at is none
+}
+
+fn has_same_reels(a: [u64], b: [u64]) -> Bool { a.all(x => b.has(x)) and b.all(x => a.has(x)) }
+
+// Returns a machine's boards since it last changed reels, or had a defect reported against it or
+// its reels.
+fn Model.boards_since_upset(self, machine: u64, reels: [u64]) -> List<Made> {
+  var start = 0
+  for at, board in @boards {
+    if board.machine == machine and not has_same_reels(board.reels, reels) {
+      start = max(start, at + 1)
+    }
+
+    is_related = board.machine == machine or board.reels.any(reel => reels.has(reel))
+    if is_related and board.defect_reported_at is some(reported) { start = max(start, reported) }
+  }
+
+  @boards[start..].filter(board => board.machine == machine)
+}
+
+fn Model.instruction(self, machine: u64, reels: [u64]) -> Instruction {
+  if @boards.count(board => board.is_on_bench()) == @plan.bench_capacity { return :pause }
+
+  recent = @boards_since_upset(machine, reels)
+  streak = recent.first_items(@plan.required_streak)
+  if streak.count(board => board.is_good) < @plan.required_streak { return :inspect }
+
+  is_due = not recent.last_items(@plan.sample_interval - 1).any(board => board.was_sent_to_bench)
+  if is_due { :inspect } else { :pass }
+}
+
+// Returns the boards that aren't known to be good, of those from one source since its last good
+// check before the defect.
+fn Model.unvouched(self, defect: Int, is_from_source: fn(Made) -> Bool) -> List<u64> {
+  var ids = List<u64>()
+  for at, board in @boards {
+    if not is_from_source(board) { continue }
+    if not board.is_good { ids.push(u64(at)) } else if at < defect { ids.clear() }
+  }
+
+  ids
+}
+
+fn Model.holds(self, defect: Int) -> List<u64> {
+  origin = @boards[defect]
+  var ids = @unvouched(defect, board => board.machine == origin.machine)
+  for reel in origin.reels {
+    ids.append(@unvouched(defect, board => board.reels.has(reel)))
+  }
+
+  ids.sort()
+  ids.dedup()
+  ids
+}
+
+// The library and the model, side by side. Each method takes one step in both, and compares them.
+type Pair { line: Sampler, model: Model }
+
+fn Pair.new(plan: Plan) -> Pair { Pair { line: Sampler.new(plan), model: Model { plan } } }
+
+fn Pair.make(edit self, machine: u64, reels: [u64]) -> Instruction {
+  expected = @model.instruction(machine, reels)
+  expect @line.is_paused() == (expected == :pause)
+  expect @line.report_board(u64(@model.boards.size), machine, reels) == expected
+  if expected != :pause {
+    @model.boards.push(Made { machine, reels, was_sent_to_bench: expected == :inspect })
+  }
+
+  expected
+}
+
+fn Pair.check(edit self, at: Int, is_good: Bool) {
+  id = u64(at)
+  if at >= @model.boards.size {
+    expect @line.report_good(id) fails :unknown_board
+    expect @line.report_defect(id) fails :unknown_board
+  } else if @model.boards[at].defect_reported_at is not none {
+    expect @line.report_good(id) fails :already_checked
+    expect @line.report_defect(id) fails :already_checked
+  } else if not is_good {
+    @model.boards[at].is_good = false
+    @model.boards[at].defect_reported_at = @model.boards.size
+    expect @line.report_defect(id) == @model.holds(at)
+  } else if @model.boards[at].is_good {
+    expect @line.report_good(id) fails :already_checked
+  } else {
+    @model.boards[at].is_good = true
+    @line.report_good(id)
+  }
+}
+
+type Small = Int where 1 <= it <= 3
+type Id = u64 where it <= 2
+type Age = Int where 0 <= it <= 6
+type Step = make(Id) | load(Id, List<Id>) | good(Age) | defect(Age)
+
+test "any short sequence of reports agrees with the model" (
+  required_streak: Small,
+  sample_interval: Small,
+  bench_capacity: Small,
+  steps: List<Step>,
+) {
+  var pair = Pair.new(Plan { required_streak, sample_interval, bench_capacity })
+  var loaded = List.filled(3, List<u64>())
+  for step in steps {
+    match step {
+      :make(machine) => _ = pair.make(machine, loaded[Int(machine)])
+      :load(machine, reels) => loaded[Int(machine)] = reels.map(reel => u64(reel))
+      :good(age) => pair.check(max(pair.model.boards.size - age, 0), true)
+      :defect(age) => pair.check(max(pair.model.boards.size - age, 0), false)
+    }
+  }
+}
+
+// Generated steps are too busy for many streaks to finish, so here upsets are rare.
+test "a long, mostly quiet shift agrees with the model" {
+  var rng = random.new(u64(each(0..40)))
+  plan = Plan {
+    required_streak: 1 + rng.below(5),
+    sample_interval: 2 + rng.below(5),
+    bench_capacity: 1 + rng.below(8),
+  }
+
+  var pair = Pair.new(plan), loaded = List.filled(3, List<u64>()), passes = 0
+  for _ in 0..1000 {
+    machine = rng.below(3)
+    match rng.below(100) {
+      0..=2 => loaded[machine] = List.filled_by(rng.below(4), _ => u64(rng.below(8)))
+      3..=5 => pair.check(rng.below(pair.model.boards.size + 1), rng.below(3) > 0)
+      6..=49 => {
+        var bench = List<Int>()
+        for at, board in pair.model.boards {
+          if board.is_on_bench() { bench.push(at) }
+        }
+
+        if rng.choice(bench) is some(at) { pair.check(at, rng.below(25) > 0) }
+      }
+      else => if pair.make(u64(machine), loaded[machine]) == :pass { passes += 1 }
+    }
+  }
+
+  expect passes > 20
+}
