@@ -11,3 +11,7 @@ compile() {
 
 compile tests
 dist/tests
+
+compile line
+dist/line > dist/line.txt
+diff hosts/c/line.expected dist/line.txt

@@ -1,0 +1,46 @@
+  0 min  board  1  inspect
+  1 min  board  2  inspect
+  2 min  board  3  pause, the bench is full
+  3 min  board  1    was good
+  3 min  board  3  inspect
+  4 min  board  2    was good
+  4 min  board  4  inspect
+  5 min  board  5  pause, the bench is full
+  6 min  board  3    was good
+  6 min  board  5  pass
+  7 min  board  4    was good
+  7 min  board  6  pass
+  8 min  board  7  pass
+  9 min  board  8  pass
+ 10 min  board  9  inspect
+ 11 min  board 10  pass
+ 12 min  board 11  pass
+ 13 min  board  9    was good
+ 13 min  board 12  pass
+ 14 min  board 13  pass
+ 15 min  board 14  inspect
+ 16 min  board 15  pass
+ 17 min  board 16  pass
+ 18 min  board 14    was DEFECTIVE, so hold 10 11 12 13 14 15 16
+ 18 min  board 17  inspect
+ 19 min  board 18  inspect
+ 20 min  board 19  pause, the bench is full
+ 21 min  board 17    was good
+ 21 min  board 19  inspect
+ 22 min  board 18    was good
+ 22 min  board 20  inspect
+ 23 min  board 21  pause, the bench is full
+ 24 min  board 19    was good
+ 24 min  board 21  pass
+ 25 min  board 20    was good
+ 25 min  board 22  pass
+ 26 min  board 23  pass
+ 27 min  board 24  pass
+ 28 min  board 25  inspect
+ 29 min  board 26  pass
+ 30 min  board 27  pass
+ 31 min  board 25    was good
+ 31 min  board 28  pass
+ 32 min  board 29  pass
+ 33 min  board 30  inspect
+ 36 min  board 30    was good
