@@ -15,3 +15,6 @@ dist/tests
 compile line
 dist/line > dist/line.txt
 diff hosts/c/line.expected dist/line.txt
+
+compile soak
+dist/soak
