@@ -1,6 +1,6 @@
 // What's remembered about each board. A history is a list of boards in production order.
 
-import ./setup { Setup }
+import ./setup { Setup, Source }
 
 pub type BoardId = u64
 
@@ -10,16 +10,56 @@ pub type Status = passed | on_bench | good | defective
 // A setup can have hundreds of reels, so the boards that are made with it share one copy.
 pub data Board { id: BoardId, setup: Frozen<Setup>, status: Status }
 
+// No board from `source` in `from..to` has been found good.
+spec fn has_no_good_check(boards: [Board], source: Source, from: Int, to: Int) -> Bool {
+  every at, board in boards {
+    if from <= at < to and board.status is :good { not board.setup.sources.has(source) }
+  }
+}
+
+// The board at `at` isn't known to be good, and has a source in common with the defective one that
+// had no good check after the first and before the second.
+pub spec fn is_suspect(boards: [Board], defect: Int, at: Int) -> Bool {
+  0 <= defect < boards.size
+    and 0 <= at < boards.size
+    and boards[at].status is not :good
+    and any source in boards[defect].setup.sources {
+      boards[at].setup.sources.has(source) and has_no_good_check(boards, source, at + 1, defect)
+    }
+}
+
 // Returns the boards that the defect at position `defect` puts in doubt, in production order. For
 // each of its sources, those are the boards from that source since its last good check before the
 // defect, right up to the newest, apart from any that were themselves found good.
 pub fn trace_suspects(boards: [Board], defect: Size) -> List<BoardId> {
+  require defect < boards.size
+  claim every at in 0..boards.size {
+    if is_suspect(boards, defect, at) { result.has(boards[at].id) }
+  }
+
+  claim every id in result {
+    any at in 0..boards.size { boards[at].id == id and is_suspect(boards, defect, at) }
+  }
+
   origin = boards[defect].setup
   var suspects = List<BoardId>()
 
   // Going back, each source is followed until a good check clears it.
   var followed = copy origin.sources
   for position in reverse 0..defect {
+    invariant every source: Source {
+      followed.has(source)
+        == (origin.sources.has(source) and has_no_good_check(boards, source, position, defect))
+    }
+
+    invariant every at in position..defect {
+      if is_suspect(boards, defect, at) { suspects.has(boards[at].id) }
+    }
+
+    invariant every id in suspects {
+      any at in 0..boards.size { boards[at].id == id and is_suspect(boards, defect, at) }
+    }
+
     if followed.is_empty() { break }
     board = boards[position]
     if board.status is :good {
@@ -32,7 +72,16 @@ pub fn trace_suspects(boards: [Board], defect: Size) -> List<BoardId> {
   suspects.reverse()
 
   // Going forward, a good check clears only its own board, since a fault can come and go.
-  for board in boards[defect..] {
+  for position in defect..boards.size {
+    invariant every at in 0..position {
+      if is_suspect(boards, defect, at) { suspects.has(boards[at].id) }
+    }
+
+    invariant every id in suspects {
+      any at in 0..boards.size { boards[at].id == id and is_suspect(boards, defect, at) }
+    }
+
+    board = boards[position]
     if board.status is not :good and board.setup.shares_source(origin.value) {
       suspects.push(board.id)
     }
