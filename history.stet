@@ -10,6 +10,13 @@ pub type Status = passed | on_bench | good | defective
 // A setup can have hundreds of reels, so the boards that are made with it share one copy.
 pub data Board { id: BoardId, setup: Frozen<Setup>, status: Status }
 
+// The board with this id now has this status, and nothing else has changed.
+pub spec fn has_new_status(before: [Board], after: [Board], id: BoardId, status: Status) -> Bool {
+  after.size == before.size and every at, board in before {
+    identical(after[at], if board.id == id { Board { ..board, status } } else { board })
+  }
+}
+
 // No board from `source` in `from..to` has been found good.
 spec fn has_no_good_check(boards: [Board], source: Source, from: Int, to: Int) -> Bool {
   every at, board in boards {

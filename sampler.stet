@@ -3,7 +3,10 @@
 
 pub module
 
-import ./history { Board, trace_suspects }
+// A panic would end the line program.
+must not panic
+
+import ./history { Board, has_new_status, is_suspect, trace_suspects }
 import ./run { Run }
 import ./setup { Setup }
 
@@ -51,8 +54,25 @@ pub type Sampler {
   runs: Map<MachineId, Run> = Map(),
   on_bench: Size = 0,
 }
+  claim @plan.required_streak >= 1 and @plan.sample_interval >= 1 and @plan.bench_capacity >= 1
+  claim every method { @plan == old @plan }
+
+  // Each id names one board.
+  claim every id, position in @positions { position < @boards.size and @boards[position].id == id }
+  claim every position, board in @boards { @positions.get(board.id) == position }
+
+  // The bench never has more boards than it has room for.
+  claim @on_bench == @boards.count(board => board.status is :on_bench)
+  claim @on_bench <= @plan.bench_capacity
+
+  claim every board in @boards { @runs.has(board.setup.machine) }
+  claim every machine, run in @runs { run.setup.machine == machine }
 
 export fn Sampler.new(plan: Plan) -> Sampler fails BadPlan {
+  claim succeeds
+    == (plan.required_streak >= 1 and plan.sample_interval >= 1 and plan.bench_capacity >= 1)
+  claim if succeeds { result.plan == plan and result.boards.is_empty() }
+
   if plan.required_streak < 1 { fail :required_streak }
   if plan.sample_interval < 1 { fail :sample_interval }
   if plan.bench_capacity < 1 { fail :bench_capacity }
@@ -76,6 +96,25 @@ export fn Sampler.report_board(
   machine: MachineId,
   reels: [ReelId],
 ) -> Instruction fails Refusal {
+  spec before = old @boards
+
+  claim fails == before.any(board => board.id == id)
+  claim if succeeds {
+    (result is :pause) == (before.count(board => board.status is :on_bench) == @plan.bench_capacity)
+  }
+
+  // A pause uses nothing up, so a check that's due stays due.
+  claim if fails or result is :pause { identical(self, old self) }
+
+  // Otherwise the board is recorded just as it was reported.
+  claim if succeeds and result is not :pause {
+    @boards.size == before.size + 1
+      and identical(@boards[..before.size], before)
+      and @boards[before.size].id == id
+      and @boards[before.size].setup.is_made_of(machine, reels)
+      and @boards[before.size].status == if result is :pass { :passed } else { :on_bench }
+  }
+
   if @positions.has(id) { fail :duplicate_board }
   if @is_paused() { return :pause }
 
@@ -97,6 +136,11 @@ export fn Sampler.report_board(
 
 // Reports that a board was inspected and found good. Results may come in any order.
 export fn Sampler.report_good(edit self, id: BoardId) fails Refusal {
+  claim succeeds
+    == (old @boards).any(board => board.id == id and board.status is :passed | :on_bench)
+  claim if fails { identical(self, old self) }
+  claim if succeeds { has_new_status(old @boards, @boards, id, :good) }
+
   position = @positions.get(id) else fail :unknown_board
   status = @boards[position].status
   if status is :good | :defective { fail :already_checked }
@@ -113,6 +157,31 @@ export fn Sampler.report_good(edit self, id: BoardId) fails Refusal {
 // Returns the boards to hold, in production order: this one, and every other from its machine or
 // one of its reels since that source's last good check, unless it was itself found good.
 export fn Sampler.report_defect(edit self, id: BoardId) -> List<BoardId> fails Refusal {
+  claim succeeds == (old @boards).any(board => board.id == id and board.status is not :defective)
+  claim if fails { identical(self, old self) }
+  claim if succeeds { has_new_status(old @boards, @boards, id, :defective) }
+
+  // It holds the suspect boards, and nothing else.
+  claim if succeeds {
+    every at, board in @boards {
+      result.has(board.id) == is_suspect(@boards, @positions[id], at)
+    }
+  }
+
+  claim if succeeds {
+    every held in result { @positions.has(held) }
+  }
+
+  // The defective board never gets away, nor does an unchecked one that its machine made afterward.
+  claim if succeeds { result.has(id) }
+  claim if succeeds {
+    every board in @boards[@positions[id]..] {
+      if board.setup.machine == @boards[@positions[id]].setup.machine and board.status is :passed {
+        result.has(board.id)
+      }
+    }
+  }
+
   position = @positions.get(id) else fail :unknown_board
   status = @boards[position].status
   if status is :defective { fail :already_checked }
