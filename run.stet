@@ -1,10 +1,12 @@
 // One machine's sampling, since it last went back to full inspection.
 
 import ./history { Board }
-import ./setup { Setup }
+import ./setup { MachineId, Setup }
 
 pub data Run {
   setup: Frozen<Setup>,
+  // The position in the history at which the run began.
+  start: Size,
   // How many good boards the machine has made in a row, from the start of the run.
   streak: Size = 0,
   // The position in the history of the first board that the streak hasn't looked past.
@@ -12,15 +14,41 @@ pub data Run {
   passed_in_a_row: Size = 0,
 }
 
+spec fn count_made(boards: [Board], machine: MachineId) -> Int {
+  boards.count(board => board.setup.machine == machine)
+}
+
+// Since the run began, its machine has kept the same reels, and no board that shares a source with
+// it has been found defective. Its first `streak` boards, in production order, were all found good.
+pub spec fn Run.matches(self, boards: [Board]) -> Bool {
+  @start <= @counted_to <= boards.size
+    and @streak == count_made(boards[@start..@counted_to], @setup.machine)
+    and every at in @start..boards.size {
+      board = boards[at]
+      is_own = board.setup.machine == @setup.machine
+      (if is_own { board.setup.sources == @setup.sources })
+        and (if is_own and at < @counted_to { board.status is :good })
+        and (if board.status is :defective { not @setup.shares_source(board.setup.value) })
+    }
+}
+
 // Begins at full inspection, with the board that will have the position `start`.
-pub fn Run.new(take setup: Frozen<Setup>, start: Size) -> Run { Run { setup, counted_to: start } }
+pub fn Run.new(take setup: Frozen<Setup>, start: Size) -> Run {
+  Run { setup, start, counted_to: start }
+}
 
 pub fn Run.is_relaxed(self, required_streak: Int) -> Bool { @streak >= required_streak }
 
 // Extends the streak in production order, as far as the results allow. It stops at a board whose
 // result is still out, however many later ones are good.
 pub fn Run.count_streak(edit self, boards: [Board], required_streak: Int) {
+  proved require @matches(boards)
+  claim @matches(boards)
+  claim identical(self, Run { ..old self, streak: @streak, counted_to: @counted_to })
+
   while @streak < required_streak and @counted_to < boards.size {
+    invariant @matches(boards)
+
     board = boards[@counted_to]
     if board.setup.machine == @setup.machine {
       if board.status is not :good { return }

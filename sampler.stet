@@ -66,7 +66,7 @@ pub type Sampler {
   claim @on_bench <= @plan.bench_capacity
 
   claim every board in @boards { @runs.has(board.setup.machine) }
-  claim every machine, run in @runs { run.setup.machine == machine }
+  claim every machine, run in @runs { run.setup.machine == machine and run.matches(@boards) }
 
 export fn Sampler.new(plan: Plan) -> Sampler fails BadPlan {
   claim succeeds
@@ -115,6 +115,28 @@ export fn Sampler.report_board(
       and @boards[before.size].status == if result is :pass { :passed } else { :on_bench }
   }
 
+  // A board passes only on a full streak, which its machine made with these same reels.
+  claim if succeeds and result is :pass {
+    (old @runs).get(machine) is some(run)
+      and run.streak >= @plan.required_streak
+      and run.setup.is_made_of(machine, reels)
+  }
+
+  // A reel change begins a new run, and no other machine's run is touched.
+  claim if succeeds and result is not :pause {
+    @runs.get(machine) is some(run)
+      and run.setup.is_made_of(machine, reels)
+      and if (old @runs).get(machine) is some(last) and last.setup.sources == run.setup.sources {
+        run.start == last.start
+      } else {
+        run.start == before.size
+      }
+  }
+
+  claim every other: MachineId {
+    other == machine or identical(@runs.get(other), (old @runs).get(other))
+  }
+
   if @positions.has(id) { fail :duplicate_board }
   if @is_paused() { return :pause }
 
@@ -140,6 +162,11 @@ export fn Sampler.report_good(edit self, id: BoardId) fails Refusal {
     == (old @boards).any(board => board.id == id and board.status is :passed | :on_bench)
   claim if fails { identical(self, old self) }
   claim if succeeds { has_new_status(old @boards, @boards, id, :good) }
+  claim every machine, run in @runs {
+    (old @runs).get(machine) is some(last)
+      and run.start == last.start
+      and identical(run.setup, last.setup)
+  }
 
   position = @positions.get(id) else fail :unknown_board
   status = @boards[position].status
@@ -160,6 +187,17 @@ export fn Sampler.report_defect(edit self, id: BoardId) -> List<BoardId> fails R
   claim succeeds == (old @boards).any(board => board.id == id and board.status is not :defective)
   claim if fails { identical(self, old self) }
   claim if succeeds { has_new_status(old @boards, @boards, id, :defective) }
+
+  // Each machine that shares a source with it begins a new run, and the others carry on.
+  claim if succeeds {
+    every machine, run in @runs {
+      if run.setup.shares_source(@boards[@positions[id]].setup.value) {
+        run.start == @boards.size and not @is_relaxed(machine)
+      } else {
+        identical((old @runs).get(machine), run)
+      }
+    }
+  }
 
   // It holds the suspect boards, and nothing else.
   claim if succeeds {
