@@ -14,7 +14,7 @@ pub data Run {
   passed_in_a_row: Size = 0,
 }
 
-spec fn count_made(boards: [Board], machine: MachineId) -> Int {
+pub spec fn count_made(boards: [Board], machine: MachineId) -> Int {
   boards.count(board => board.setup.machine == machine)
 }
 
@@ -30,6 +30,22 @@ pub spec fn Run.matches(self, boards: [Board]) -> Bool {
         and (if is_own and at < @counted_to { board.status is :good })
         and (if board.status is :defective { not @setup.shares_source(board.setup.value) })
     }
+}
+
+// None of the machine's boards among these was sent to the bench or has a result.
+pub spec fn all_passed(boards: [Board], machine: MachineId) -> Bool {
+  every board in boards {
+    if board.setup.machine == machine { board.status is :passed }
+  }
+}
+
+// No more of the run's latest boards have gone unchecked than `passed_in_a_row` says.
+pub spec fn Run.counts_passes(self, boards: [Board]) -> Bool {
+  @passed_in_a_row <= boards.size and every from in @start..boards.size {
+    if all_passed(boards[from..], @setup.machine) {
+      count_made(boards[from..], @setup.machine) <= @passed_in_a_row
+    }
+  }
 }
 
 // Begins at full inspection, with the board that will have the position `start`.

@@ -7,7 +7,7 @@ pub module
 must not panic
 
 import ./history { Board, has_new_status, is_suspect, trace_suspects }
-import ./run { Run }
+import ./run { Run, all_passed, count_made }
 import ./setup { Setup }
 
 pub type BoardId = history.BoardId
@@ -67,6 +67,7 @@ pub type Sampler {
 
   claim every board in @boards { @runs.has(board.setup.machine) }
   claim every machine, run in @runs { run.setup.machine == machine and run.matches(@boards) }
+  claim every _, run in @runs { run.counts_passes(@boards) }
 
 export fn Sampler.new(plan: Plan) -> Sampler fails BadPlan {
   claim succeeds
@@ -120,6 +121,15 @@ export fn Sampler.report_board(
     (old @runs).get(machine) is some(run)
       and run.streak >= @plan.required_streak
       and run.setup.is_made_of(machine, reels)
+  }
+
+  // And it's never the last of a whole interval of its machine's boards that all went unchecked.
+  claim if succeeds and result is :pass {
+    every from in 0..@boards.size {
+      if all_passed(@boards[from..], machine) {
+        count_made(@boards[from..], machine) < @plan.sample_interval
+      }
+    }
   }
 
   // A reel change begins a new run, and no other machine's run is touched.
