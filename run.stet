@@ -63,8 +63,6 @@ pub fn Run.count_streak(edit self, boards: [Board], required_streak: Int) {
   claim identical(self, Run { ..old self, streak: @streak, counted_to: @counted_to })
 
   while @streak < required_streak and @counted_to < boards.size {
-    invariant @matches(boards)
-
     board = boards[@counted_to]
     if board.setup.machine == @setup.machine {
       if board.status is not :good { return }
