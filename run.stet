@@ -62,6 +62,12 @@ pub fn Run.count_streak(edit self, boards: [Board], required_streak: Int) {
   claim @matches(boards)
   claim identical(self, Run { ..old self, streak: @streak, counted_to: @counted_to })
 
+  // It only stops at a full streak, at the newest board, or at one of its own that isn't good.
+  claim @streak >= required_streak
+    or @counted_to == boards.size
+    or (boards[@counted_to].setup.machine == @setup.machine
+      and boards[@counted_to].status is not :good)
+
   while @streak < required_streak and @counted_to < boards.size {
     board = boards[@counted_to]
     if board.setup.machine == @setup.machine {

@@ -65,6 +65,7 @@ pub type Sampler {
   claim @on_bench == @boards.count(board => board.status is :on_bench)
   claim @on_bench <= @plan.bench_capacity
 
+  // Each machine has a run, whose counts are borne out by the history.
   claim every board in @boards { @runs.has(board.setup.machine) }
   claim every machine, run in @runs { run.setup.machine == machine and run.matches(@boards) }
   claim every _, run in @runs { run.counts_passes(@boards) }
@@ -81,7 +82,11 @@ export fn Sampler.new(plan: Plan) -> Sampler fails BadPlan {
 }
 
 // Returns whether the bench is full, so that the line has to wait for a result.
-export fn Sampler.is_paused(self) -> Bool { @on_bench >= @plan.bench_capacity }
+export fn Sampler.is_paused(self) -> Bool {
+  claim result == (@boards.count(board => board.status is :on_bench) == @plan.bench_capacity)
+
+  @on_bench >= @plan.bench_capacity
+}
 
 // Returns whether a machine is being sampled lightly, as opposed to having every board inspected.
 export fn Sampler.is_relaxed(self, machine: MachineId) -> Bool {
@@ -116,14 +121,17 @@ export fn Sampler.report_board(
       and @boards[before.size].status == if result is :pass { :passed } else { :on_bench }
   }
 
-  // A board passes only on a full streak, which its machine made with these same reels.
-  claim if succeeds and result is :pass {
-    (old @runs).get(machine) is some(run)
-      and run.streak >= @plan.required_streak
-      and run.setup.is_made_of(machine, reels)
+  // A board passes exactly when its machine has a full streak with these same reels, and no sample
+  // is due.
+  claim if succeeds and result is not :pause {
+    (result is :pass)
+      == ((old @runs).get(machine) is some(run)
+        and run.streak >= @plan.required_streak
+        and run.setup.is_made_of(machine, reels)
+        and run.passed_in_a_row + 1 < @plan.sample_interval)
   }
 
-  // And it's never the last of a whole interval of its machine's boards that all went unchecked.
+  // A machine never has a whole interval of boards go by unchecked.
   claim if succeeds and result is :pass {
     every from in 0..@boards.size {
       if all_passed(@boards[from..], machine) {
