@@ -24,3 +24,20 @@ SPEC.md is silent on these. Each has the answer that risks extra inspection, and
    skipped because of it.
 5. Light sampling never goes longer than the plan's interval without a check.
 6. A report that's refused changes nothing.
+
+## Other rules
+- Streaks and samples are counted for each machine. A relaxed one passes `sample_interval - 1`
+  boards, and has the next inspected.
+- Any difference in a machine's set of reels is a reel change, even going back to earlier ones.
+  Their order doesn't matter, nor does a repeat, and a board may have none.
+- A reel change tightens inspection, but holds nothing.
+- A defect also tightens any other machine whose last board used one of its reels.
+- A paused board isn't recorded, so it's in no hold yet. It's judged when it's reported again, and
+  may then pass, if the results that made room also completed its machine's streak.
+- A result is accepted for a board that was passed, as when held boards are checked. It counts like
+  any other, but frees no place on the bench.
+- A defect is final: a good result after rework is refused, since it says nothing about the source.
+- Each defect's list is complete, so it can repeat boards that are already held. The library never
+  releases a hold.
+- Only a result frees a place on the bench. If a board is lost there, report it as defective.
+- A board's id can be used only once, so a board has one machine.
