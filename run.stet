@@ -48,6 +48,20 @@ pub spec fn Run.counts_passes(self, boards: [Board]) -> Bool {
   }
 }
 
+// What one more board does to each stretch that runs to the end of the history.
+pub proof fn stretches_grow(before: [Board], after: [Board], added: Board) {
+  require identical(after, before + [added])
+  claim every machine: MachineId {
+    every from in 0..=before.size {
+      is_own = added.setup.machine == machine
+      count_made(after[from..], machine)
+          == count_made(before[from..], machine) + (if is_own { 1 } else { 0 })
+        and all_passed(after[from..], machine)
+          == (all_passed(before[from..], machine) and (not is_own or added.status is :passed))
+    }
+  }
+}
+
 // Begins at full inspection, with the board that will have the position `start`.
 pub fn Run.new(take setup: Frozen<Setup>, start: Size) -> Run {
   Run { setup, start, counted_to: start }

@@ -7,7 +7,7 @@ pub module
 must not panic
 
 import ./history { Board, has_new_status, is_suspect, trace_suspects }
-import ./run { Run, all_passed, count_made }
+import ./run { Run, all_passed, count_made, stretches_grow }
 import ./setup { Setup }
 
 pub type BoardId = history.BoardId
@@ -168,6 +168,9 @@ export fn Sampler.report_board(
 
   @positions[id] = @boards.size
   @boards.push(Board { id, setup: run.setup, status: if passes { :passed } else { :on_bench } })
+
+  // Without this, the proof about the sampling interval takes a long search.
+  proof stretches_grow(before, @boards, @boards[before.size])
   if passes { return :pass }
 
   @on_bench += 1
