@@ -57,13 +57,14 @@ For any sequence of reports:
   last good check before it, and haven't themselves been found good. That includes the defective one.
 - The bench never has more boards than its capacity. A new board is paused exactly when it's full.
 - A pause or a refused report changes nothing, and a report is only refused for a repeated board, an
-  unknown board or a repeated result. (A defect after a good result is accepted.)
+  unknown board or a repeated result. (A defect after a good result is accepted.) The refusal says
+  which of those it was. A plan is refused just when a number is less than 1, and the refusal names one.
 - No call panics. Running out of memory still ends the process, unless you use `sampler_TRY`.
 
 ## What's only tested
 - That sampling relaxes as soon as the streak is complete, and then inspects no more than it should.
   The library is compared with a slow model on random shifts.
-- That a list of holds is in production order with no repeats, and which reason a refusal gives.
+- That a list of holds is in production order with no repeats.
 - The C interface and the example, and a million simulated boards in which no defective one gets away.
 
 Sampling can't find a fault that begins and ends between two checks, such as the bad end of a reel

@@ -75,6 +75,11 @@ export fn Sampler.new(plan: Plan) -> Sampler fails BadPlan {
     == (plan.required_streak >= 1 and plan.sample_interval >= 1 and plan.bench_capacity >= 1)
   claim if succeeds { result.plan == plan and result.boards.is_empty() }
 
+  // A refusal names a number that really is too small.
+  claim if fails :required_streak { plan.required_streak < 1 }
+  claim if fails :sample_interval { plan.sample_interval < 1 }
+  claim if fails :bench_capacity { plan.bench_capacity < 1 }
+
   if plan.required_streak < 1 { fail :required_streak }
   if plan.sample_interval < 1 { fail :sample_interval }
   if plan.bench_capacity < 1 { fail :bench_capacity }
@@ -105,6 +110,7 @@ export fn Sampler.report_board(
   spec before = old @boards
 
   claim fails == before.any(board => board.id == id)
+  claim if fails { fails :duplicate_board }
   claim if succeeds {
     (result is :pause) == (before.count(board => board.status is :on_bench) == @plan.bench_capacity)
   }
@@ -181,6 +187,14 @@ export fn Sampler.report_board(
 export fn Sampler.report_good(edit self, id: BoardId) fails Refusal {
   claim succeeds
     == (old @boards).any(board => board.id == id and board.status is :passed | :on_bench)
+  claim if fails {
+    if (old @boards).any(board => board.id == id) {
+      fails :already_checked
+    } else {
+      fails :unknown_board
+    }
+  }
+
   claim if fails { identical(self, old self) }
   claim if succeeds { has_new_status(old @boards, @boards, id, :good) }
   claim every machine, run in @runs {
@@ -206,6 +220,14 @@ export fn Sampler.report_good(edit self, id: BoardId) fails Refusal {
 // one of its reels since that source's last good check, unless it was itself found good.
 export fn Sampler.report_defect(edit self, id: BoardId) -> List<BoardId> fails Refusal {
   claim succeeds == (old @boards).any(board => board.id == id and board.status is not :defective)
+  claim if fails {
+    if (old @boards).any(board => board.id == id) {
+      fails :already_checked
+    } else {
+      fails :unknown_board
+    }
+  }
+
   claim if fails { identical(self, old self) }
   claim if succeeds { has_new_status(old @boards, @boards, id, :defective) }
 
