@@ -24,6 +24,7 @@ SPEC.md is silent on these. Each has the answer that risks extra inspection, and
    skipped because of it.
 5. Light sampling never goes longer than the plan's interval without a check.
 6. A report that's refused changes nothing.
+7. A sampler's plan never changes.
 
 ## Other rules
 - Streaks and samples are counted for each machine. A relaxed one passes `sample_interval - 1`

@@ -49,6 +49,7 @@ history, tracing a defect took 10 ms on a new reel, and half a second on one of 
 
 ## What's proved
 For any sequence of reports:
+- A sampler keeps the plan that it was made with.
 - A board passes only if its machine has made the required number of good boards in a row, in
   production order, since its last reel change and since the last defect was reported against it or
   any of its reels.

@@ -49,13 +49,17 @@ pub type Refusal =
 // The state of one line, with its one inspection bench.
 pub type Sampler {
   plan: Plan,
+  // The plan that it was made with.
+  first_plan: ProofOnly<Plan>,
   boards: List<Board> = [],
   positions: Map<BoardId, Size> = Map(),
   runs: Map<MachineId, Run> = Map(),
   on_bench: Size = 0,
 }
   claim @plan.required_streak >= 1 and @plan.sample_interval >= 1 and @plan.bench_capacity >= 1
-  claim every method { @plan == old @plan }
+
+  // The plan never changes.
+  claim @plan == @first_plan
 
   // Each id names one board.
   claim every id, position in @positions { position < @boards.size and @boards[position].id == id }
@@ -83,7 +87,7 @@ export fn Sampler.new(plan: Plan) -> Sampler fails BadPlan {
   if plan.required_streak < 1 { fail :required_streak }
   if plan.sample_interval < 1 { fail :sample_interval }
   if plan.bench_capacity < 1 { fail :bench_capacity }
-  Sampler { plan }
+  Sampler { plan, first_plan: proof_only(plan) }
 }
 
 // Returns whether the bench is full, so that the line has to wait for a result.
@@ -109,6 +113,7 @@ export fn Sampler.report_board(
 ) -> Instruction fails Refusal {
   spec before = old @boards
 
+  claim @plan == old @plan
   claim fails == before.any(board => board.id == id)
   claim if fails { fails :duplicate_board }
   claim if succeeds {
@@ -185,6 +190,7 @@ export fn Sampler.report_board(
 
 // Reports that a board was inspected and found good. Results may come in any order.
 export fn Sampler.report_good(edit self, id: BoardId) fails Refusal {
+  claim @plan == old @plan
   claim succeeds
     == (old @boards).any(board => board.id == id and board.status is :passed | :on_bench)
   claim if fails {
@@ -219,6 +225,7 @@ export fn Sampler.report_good(edit self, id: BoardId) fails Refusal {
 // Returns the boards to hold, in production order: this one, and every other from its machine or
 // one of its reels since that source's last good check, unless it was itself found good.
 export fn Sampler.report_defect(edit self, id: BoardId) -> List<BoardId> fails Refusal {
+  claim @plan == old @plan
   claim succeeds == (old @boards).any(board => board.id == id and board.status is not :defective)
   claim if fails {
     if (old @boards).any(board => board.id == id) {

@@ -1,8 +1,15 @@
 #!/bin/sh
-# Builds the library for C, and runs the C programs against it. It runs in the package's folder.
+# Releases the library for C, and runs the C programs against it. It runs in the package's folder.
 set -e
 
-stet build --lib c sampler.stet -o dist/c
+stet release sampler.stet --lib c -o dist/c
+
+# A line program's author reads the claims in the header, so each has to be listed there as proved.
+grep -q 'Claims proved' dist/c/sampler.h
+if grep -A3 'Claims.*\(not proved\|tested\)' dist/c/sampler.h; then
+  echo "The header lists a claim that isn't proved." >&2
+  exit 1
+fi
 
 compile() {
   cc -O2 -Wall -Wextra -Werror -iquote dist/c "hosts/c/$1.c" dist/c/sampler_rt.c dist/c/libsampler.a \
