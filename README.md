@@ -56,6 +56,7 @@ For any sequence of reports:
 - A machine never has `sample_interval` boards in a row pass without a check.
 - A defect holds exactly the boards that share its machine or a reel, were made since that source's
   last good check before it, and haven't themselves been found good. That includes the defective one.
+  The list is in production order, and names no board twice.
 - The bench never has more boards than its capacity. A new board is paused exactly when it's full.
 - A pause or a refused report changes nothing, and a report is only refused for a repeated board, an
   unknown board or a repeated result. (A defect after a good result is accepted.) The refusal says
@@ -65,7 +66,6 @@ For any sequence of reports:
 ## What's only tested
 - That sampling relaxes as soon as the streak is complete, and then inspects no more than it should.
   The library is compared with a slow model on random shifts.
-- That a list of holds is in production order with no repeats.
 - The C interface and the example, and a million simulated boards in which no defective one gets away.
 
 Sampling can't find a fault that begins and ends between two checks, such as the bad end of a reel

@@ -35,21 +35,23 @@ pub spec fn is_suspect(boards: [Board], defect: Int, at: Int) -> Bool {
     }
 }
 
-// Returns the boards that the defect at position `defect` puts in doubt, in production order. For
-// each of its sources, those are the boards from that source since its last good check before the
-// defect, right up to the newest, apart from any that were themselves found good.
-pub fn trace_suspects(boards: [Board], defect: Size) -> List<BoardId> {
+// Returns the positions of the boards that the defect at position `defect` puts in doubt, in
+// production order. For each of its sources, those are the boards from that source since its last
+// good check before the defect, right up to the newest, apart from any that were themselves found
+// good.
+pub fn trace_suspects(boards: [Board], defect: Size) -> List<Size> {
   require defect < boards.size
   claim every at in 0..boards.size {
-    if is_suspect(boards, defect, at) { result.has(boards[at].id) }
+    if is_suspect(boards, defect, at) { result.has(at) }
   }
 
-  claim every id in result {
-    any at in 0..boards.size { boards[at].id == id and is_suspect(boards, defect, at) }
+  claim every at in result { is_suspect(boards, defect, at) }
+  claim every later in 0..result.size {
+    every earlier in 0..later { result[earlier] < result[later] }
   }
 
   origin = boards[defect].setup
-  var suspects = List<BoardId>()
+  var suspects = List<Size>()
 
   // Going back, each source is followed until a good check clears it.
   var followed = copy origin.sources
@@ -60,11 +62,12 @@ pub fn trace_suspects(boards: [Board], defect: Size) -> List<BoardId> {
     }
 
     invariant every at in position..defect {
-      if is_suspect(boards, defect, at) { suspects.has(boards[at].id) }
+      if is_suspect(boards, defect, at) { suspects.has(at) }
     }
 
-    invariant every id in suspects {
-      any at in 0..boards.size { boards[at].id == id and is_suspect(boards, defect, at) }
+    invariant every at in suspects { position <= at < defect and is_suspect(boards, defect, at) }
+    invariant every later in 0..suspects.size {
+      every earlier in 0..later { suspects[earlier] > suspects[later] }
     }
 
     if followed.is_empty() { break }
@@ -72,7 +75,7 @@ pub fn trace_suspects(boards: [Board], defect: Size) -> List<BoardId> {
     if board.status is :good {
       followed.retain(source => not board.setup.sources.has(source))
     } else if followed.has_any(board.setup.sources) {
-      suspects.push(board.id)
+      suspects.push(position)
     }
   }
 
@@ -81,16 +84,17 @@ pub fn trace_suspects(boards: [Board], defect: Size) -> List<BoardId> {
   // Going forward, a good check clears only its own board, since a fault can come and go.
   for position in defect..boards.size {
     invariant every at in 0..position {
-      if is_suspect(boards, defect, at) { suspects.has(boards[at].id) }
+      if is_suspect(boards, defect, at) { suspects.has(at) }
     }
 
-    invariant every id in suspects {
-      any at in 0..boards.size { boards[at].id == id and is_suspect(boards, defect, at) }
+    invariant every at in suspects { at < position and is_suspect(boards, defect, at) }
+    invariant every later in 0..suspects.size {
+      every earlier in 0..later { suspects[earlier] < suspects[later] }
     }
 
     board = boards[position]
     if board.status is not :good and board.setup.shares_source(origin.value) {
-      suspects.push(board.id)
+      suspects.push(position)
     }
   }
 

@@ -260,6 +260,15 @@ export fn Sampler.report_defect(edit self, id: BoardId) -> List<BoardId> fails R
     every held in result { @positions.has(held) }
   }
 
+  // The list is in production order, and names no board twice.
+  claim if succeeds {
+    every later in 0..result.size {
+      every earlier in 0..later {
+        @positions[result[earlier]] < @positions[result[later]] and result[earlier] != result[later]
+      }
+    }
+  }
+
   // The defective board never gets away, nor does an unchecked one that its machine made afterward.
   claim if succeeds { result.has(id) }
   claim if succeeds {
@@ -284,5 +293,5 @@ export fn Sampler.report_defect(edit self, id: BoardId) -> List<BoardId> fails R
     }
   }
 
-  trace_suspects(@boards, position)
+  trace_suspects(@boards, position).map(at => @boards[at].id)
 }
