@@ -16,7 +16,8 @@ SPEC.md is silent on these. Each has the answer that risks extra inspection, and
 
 ## Rules that must always hold
 1. No board passes unchecked until its machine has made the required number of good boards in a
-   row, counted in production order. A result that's still out isn't a good one.
+   row, counted in production order. A result that's still out isn't a good one. The machine
+   relaxes as soon as that streak is complete.
 2. After a defect or a reel change, every board is inspected until a new streak is complete.
 3. A defect holds every board from the same machine or reel since that source's last good check,
    apart from boards that were themselves found good. It holds no others.
@@ -29,6 +30,8 @@ SPEC.md is silent on these. Each has the answer that risks extra inspection, and
 ## Other rules
 - Streaks and samples are counted for each machine. A relaxed one passes `sample_interval - 1`
   boards, and has the next inspected.
+- A streak begins with the machine's first board after a defect or a reel change. While one of its
+  results is out, the machine stays at full inspection, however many later boards are good.
 - Any difference in a machine's set of reels is a reel change, even going back to earlier ones.
   Their order doesn't matter, nor does a repeat, and a board may have none.
 - A reel change tightens inspection, but holds nothing.

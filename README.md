@@ -52,7 +52,8 @@ For any sequence of reports:
 - A sampler keeps the plan that it was made with.
 - A board passes only if its machine has made the required number of good boards in a row, in
   production order, since its last reel change and since the last defect was reported against it or
-  any of its reels.
+  any of its reels. `is_relaxed` is true exactly when it has, so a machine relaxes with the result
+  that completes its streak.
 - A machine never has `sample_interval` boards in a row pass without a check.
 - A defect holds exactly the boards that share its machine or a reel, were made since that source's
   last good check before it, and haven't themselves been found good. That includes the defective one.
@@ -64,7 +65,7 @@ For any sequence of reports:
 - No call panics. Running out of memory still ends the process, unless you use `sampler_TRY`.
 
 ## What's only tested
-- That sampling relaxes as soon as the streak is complete, and then inspects no more than it should.
+- That a relaxed machine inspects no more than it should.
   The library is compared with a slow model on random shifts.
 - The C interface and the example, and a million simulated boards in which no defective one gets away.
 

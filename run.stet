@@ -32,6 +32,34 @@ pub spec fn Run.matches(self, boards: [Board]) -> Bool {
     }
 }
 
+// The run has at least this many boards, and its first ones, in production order, were all found
+// good. This is read from the history, and not from the run's counts.
+pub spec fn Run.has_clean_streak(self, boards: [Board], length: Int) -> Bool {
+  any end in @start..=boards.size {
+    count_made(boards[@start..end], @setup.machine) >= length and every at in @start..end {
+      if boards[at].setup.machine == @setup.machine { boards[at].status is :good }
+    }
+  }
+}
+
+// The count isn't behind the results. Either the streak is complete, or the machine's next board,
+// if it has made one, isn't known to be good.
+pub spec fn Run.is_up_to_date(self, boards: [Board], required_streak: Int) -> Bool {
+  @streak >= required_streak or every at in @counted_to..boards.size {
+    if boards[at].setup.machine == @setup.machine and boards[at].status is :good {
+      any earlier in @counted_to..at {
+        boards[earlier].setup.machine == @setup.machine and boards[earlier].status is not :good
+      }
+    }
+  }
+}
+
+// A count that's right and up to date reaches the required streak just when the history has one.
+pub proof fn count_shows_streak(run: Run, boards: [Board], required_streak: Int) {
+  require run.matches(boards) and run.is_up_to_date(boards, required_streak)
+  claim (run.streak >= required_streak) == run.has_clean_streak(boards, required_streak)
+}
+
 // None of the machine's boards among these was sent to the bench or has a result.
 pub spec fn all_passed(boards: [Board], machine: MachineId) -> Bool {
   every board in boards {

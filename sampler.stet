@@ -7,7 +7,7 @@ pub module
 must not panic
 
 import ./history { Board, has_new_status, is_suspect, trace_suspects }
-import ./run { Run, all_passed, count_made, stretches_grow }
+import ./run { Run, all_passed, count_made, count_shows_streak, stretches_grow }
 import ./setup { Setup }
 
 pub type BoardId = history.BoardId
@@ -72,6 +72,7 @@ pub type Sampler {
   // Each machine has a run, whose counts are borne out by the history.
   claim every board in @boards { @runs.has(board.setup.machine) }
   claim every machine, run in @runs { run.setup.machine == machine and run.matches(@boards) }
+  claim every _, run in @runs { run.is_up_to_date(@boards, @plan.required_streak) }
   claim every _, run in @runs { run.counts_passes(@boards) }
 
 export fn Sampler.new(plan: Plan) -> Sampler fails BadPlan {
@@ -99,6 +100,14 @@ export fn Sampler.is_paused(self) -> Bool {
 
 // Returns whether a machine is being sampled lightly, as opposed to having every board inspected.
 export fn Sampler.is_relaxed(self, machine: MachineId) -> Bool {
+  // It's relaxed as soon as the results show a full streak, and no sooner.
+  claim result
+    == (@runs.get(machine) is some(run) and run.has_clean_streak(@boards, @plan.required_streak))
+
+  proof if @runs.get(machine) is some(run) {
+    count_shows_streak(run, @boards, @plan.required_streak)
+  }
+
   @runs.get(machine) is some(run) and run.is_relaxed(@plan.required_streak)
 }
 
@@ -137,7 +146,7 @@ export fn Sampler.report_board(
   claim if succeeds and result is not :pause {
     (result is :pass)
       == ((old @runs).get(machine) is some(run)
-        and run.streak >= @plan.required_streak
+        and run.has_clean_streak(before, @plan.required_streak)
         and run.setup.is_made_of(machine, reels)
         and run.passed_in_a_row + 1 < @plan.sample_interval)
   }
@@ -168,6 +177,10 @@ export fn Sampler.report_board(
 
   if @positions.has(id) { fail :duplicate_board }
   if @is_paused() { return :pause }
+
+  proof if @runs.get(machine) is some(last) {
+    count_shows_streak(last, @boards, @plan.required_streak)
+  }
 
   loaded = Setup.new(machine, reels)
   is_same_run = @runs.get(machine) is some(last) and last.setup.sources == loaded.sources
@@ -247,6 +260,11 @@ export fn Sampler.report_defect(edit self, id: BoardId) -> List<BoardId> fails R
         identical((old @runs).get(machine), run)
       }
     }
+  }
+
+  // Every machine keeps its reels.
+  claim every machine, run in @runs {
+    (old @runs).get(machine) is some(last) and identical(run.setup, last.setup)
   }
 
   // It holds the suspect boards, and nothing else.
