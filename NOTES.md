@@ -39,7 +39,7 @@ SPEC.md is silent on these. Each has the answer that risks extra inspection, and
 - A paused board isn't recorded, so it's in no hold yet. It's judged when it's reported again, and
   may then pass, if the results that made room also completed its machine's streak.
 - A result is accepted for a board that was passed, as when held boards are checked. It counts like
-  any other, but frees no place on the bench.
+  any other, but frees no place on the bench, and a good one doesn't put off the next sample.
 - A defect is final: a good result after rework is refused, since it says nothing about the source.
 - Each defect's list is complete, so it can repeat boards that are already held. The library never
   releases a hold.

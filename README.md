@@ -54,7 +54,9 @@ For any sequence of reports:
   production order, since its last reel change and since the last defect was reported against it or
   any of its reels. `is_relaxed` is true exactly when it has, so a machine relaxes with the result
   that completes its streak.
-- A machine never has `sample_interval` boards in a row pass without a check.
+- A machine never has `sample_interval` boards in a row pass without a check. Nor does a relaxed
+  machine inspect too many: with the same reels, it passes exactly `sample_interval - 1` boards after
+  each one that it sent to the bench.
 - A defect holds exactly the boards that share its machine or a reel, were made since that source's
   last good check before it, and haven't themselves been found good. That includes the defective one.
   The list is in production order, and names no board twice.
@@ -65,8 +67,7 @@ For any sequence of reports:
 - No call panics. Running out of memory still ends the process, unless you use `sampler_TRY`.
 
 ## What's only tested
-- That a relaxed machine inspects no more than it should.
-  The library is compared with a slow model on random shifts.
+- The library is compared with a slow model on random shifts.
 - The C interface and the example, and a million simulated boards in which no defective one gets away.
 
 Sampling can't find a fault that begins and ends between two checks, such as the bad end of a reel

@@ -7,8 +7,14 @@ pub type BoardId = u64
 // `passed` went by without a check, and `on_bench` is waiting for its result.
 pub type Status = passed | on_bench | good | defective
 
-// A setup can have hundreds of reels, so the boards that are made with it share one copy.
-pub data Board { id: BoardId, setup: Frozen<Setup>, status: Status }
+pub data Board {
+  id: BoardId,
+  // A setup can have hundreds of reels, so the boards that are made with it share one copy.
+  setup: Frozen<Setup>,
+  status: Status,
+  // Whether the line was told to inspect it, which its status stops showing once it has a result.
+  was_sent_to_bench: ProofOnly<Bool>,
+}
 
 // The board with this id now has this status, and nothing else has changed.
 pub spec fn has_new_status(before: [Board], after: [Board], id: BoardId, status: Status) -> Bool {

@@ -76,6 +76,40 @@ pub spec fn Run.counts_passes(self, boards: [Board]) -> Bool {
   }
 }
 
+// How many of the machine's boards in `from..to` the line was told to pass, since the last one that
+// it was told to inspect.
+pub spec fn passes_since_sample(boards: [Board], machine: MachineId, from: Int, to: Int) -> Int {
+  if not (0 <= from < to <= boards.size) { return 0 }
+
+  earlier = passes_since_sample(boards, machine, from, to - 1)
+  last = boards[to - 1]
+  if last.setup.machine != machine {
+    earlier
+  } else if last.was_sent_to_bench {
+    0
+  } else {
+    earlier + 1
+  }
+}
+
+// Results and later boards don't change what the line was told.
+pub proof fn past_passes_stay(before: [Board], after: [Board], to: Int) {
+  require 0 <= to <= before.size <= after.size
+  require every at, board in before {
+    after[at].setup.machine == board.setup.machine
+      and after[at].was_sent_to_bench == board.was_sent_to_bench
+  }
+
+  claim every machine: MachineId {
+    every from in 0..=before.size {
+      passes_since_sample(after, machine, from, to)
+        == passes_since_sample(before, machine, from, to)
+    }
+  }
+
+  if to > 0 { past_passes_stay(before, after, to - 1) }
+}
+
 // What one more board does to each stretch that runs to the end of the history.
 pub proof fn stretches_grow(before: [Board], after: [Board], added: Board) {
   require identical(after, before + [added])

@@ -7,7 +7,10 @@ pub module
 must not panic
 
 import ./history { Board, has_new_status, is_suspect, trace_suspects }
-import ./run { Run, all_passed, count_made, count_shows_streak, stretches_grow }
+import ./run {
+  Run, all_passed, count_made, count_shows_streak, passes_since_sample, past_passes_stay,
+  stretches_grow,
+}
 import ./setup { Setup }
 
 pub type BoardId = history.BoardId
@@ -74,6 +77,9 @@ pub type Sampler {
   claim every machine, run in @runs { run.setup.machine == machine and run.matches(@boards) }
   claim every _, run in @runs { run.is_up_to_date(@boards, @plan.required_streak) }
   claim every _, run in @runs { run.counts_passes(@boards) }
+  claim every machine, run in @runs {
+    run.passed_in_a_row == passes_since_sample(@boards, machine, run.start, @boards.size)
+  }
 
 export fn Sampler.new(plan: Plan) -> Sampler fails BadPlan {
   claim succeeds
@@ -139,6 +145,7 @@ export fn Sampler.report_board(
       and @boards[before.size].id == id
       and @boards[before.size].setup.is_made_of(machine, reels)
       and @boards[before.size].status == if result is :pass { :passed } else { :on_bench }
+      and @boards[before.size].was_sent_to_bench == (result is :inspect)
   }
 
   // A board passes exactly when its machine has a full streak with these same reels, and no sample
@@ -148,7 +155,8 @@ export fn Sampler.report_board(
       == ((old @runs).get(machine) is some(run)
         and run.has_clean_streak(before, @plan.required_streak)
         and run.setup.is_made_of(machine, reels)
-        and run.passed_in_a_row + 1 < @plan.sample_interval)
+        and passes_since_sample(before, machine, run.start, before.size) + 1
+          < @plan.sample_interval)
   }
 
   // A machine never has a whole interval of boards go by unchecked.
@@ -191,10 +199,16 @@ export fn Sampler.report_board(
   run.passed_in_a_row = if passes { run.passed_in_a_row + 1 } else { 0 }
 
   @positions[id] = @boards.size
-  @boards.push(Board { id, setup: run.setup, status: if passes { :passed } else { :on_bench } })
+  @boards.push(Board {
+    id,
+    setup: run.setup,
+    status: if passes { :passed } else { :on_bench },
+    was_sent_to_bench: proof_only(not passes),
+  })
 
   // Without this, the proof about the sampling interval takes a long search.
   proof stretches_grow(before, @boards, @boards[before.size])
+  proof past_passes_stay(before, @boards, before.size)
   if passes { return :pass }
 
   @on_bench += 1
@@ -228,6 +242,7 @@ export fn Sampler.report_good(edit self, id: BoardId) fails Refusal {
 
   if status is :on_bench { @on_bench -= 1 }
   @boards[position].status = :good
+  proof past_passes_stay(old @boards, @boards, @boards.size)
   @runs[@boards[position].setup.machine].count_streak(@boards, @plan.required_streak)
 }
 
@@ -303,6 +318,7 @@ export fn Sampler.report_defect(edit self, id: BoardId) -> List<BoardId> fails R
 
   if status is :on_bench { @on_bench -= 1 }
   @boards[position].status = :defective
+  proof past_passes_stay(old @boards, @boards, @boards.size)
 
   // A machine that loads one of these reels later will be tightened by that reel change.
   for _, edit run in @runs {

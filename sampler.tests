@@ -85,6 +85,13 @@ test "after a clean streak, one board in each interval is inspected" {
   expect line.make(4, 15) == "...I...I...I"
 }
 
+test "a good result for a board that passed doesn't put off the next sample" {
+  var line = relaxed_line()
+  expect line.make(4, 5) == ".."
+  line.report_good(5)
+  expect line.make(6, 7) == ".I"
+}
+
 test "an interval of 1 inspects every board" {
   var line = Sampler.new(Plan { required_streak: 1, sample_interval: 1, bench_capacity: 9 })
   _ = line.make(1, 1)
