@@ -67,7 +67,8 @@ For any sequence of reports:
 - No call panics. Running out of memory still ends the process, unless you use `sampler_TRY`.
 
 ## What's only tested
-- The library is compared with a slow model on random shifts.
+- That the claims mean what the rules do. Every instruction, hold, refusal and `is_relaxed` is compared
+  with a slow model on random shifts.
 - The C interface and the example, and a million simulated boards in which no defective one gets away.
 
 Sampling can't find a fault that begins and ends between two checks, such as the bad end of a reel

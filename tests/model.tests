@@ -4,7 +4,11 @@
 import random
 import sampler { Instruction, Plan, Sampler }
 
-// A board's id is its position in the model.
+const machines = 3
+
+// The model knows a board by its position. Its id is scrambled, so that the two can't be confused.
+fn id_of(at: Int) -> u64 { u64(at + 1) *% 0x9e37_79b9_7f4a_7c15 }
+
 data Made {
   machine: u64,
   reels: List<u64>,
@@ -38,39 +42,48 @@ fn Model.boards_since_upset(self, machine: u64, reels: [u64]) -> List<Made> {
   @boards[start..].filter(board => board.machine == machine)
 }
 
+fn Model.has_streak(self, machine: u64, reels: [u64]) -> Bool {
+  streak = @boards_since_upset(machine, reels).first_items(@plan.required_streak)
+  streak.count(board => board.is_good) == @plan.required_streak
+}
+
+fn Model.is_relaxed(self, machine: u64) -> Bool {
+  @boards.last_where(board => board.machine == machine) is some(last)
+    and @has_streak(machine, last.reels)
+}
+
 fn Model.instruction(self, machine: u64, reels: [u64]) -> Instruction {
   if @boards.count(board => board.is_on_bench()) == @plan.bench_capacity { return :pause }
 
-  recent = @boards_since_upset(machine, reels)
-  streak = recent.first_items(@plan.required_streak)
-  if streak.count(board => board.is_good) < @plan.required_streak { return :inspect }
+  if not @has_streak(machine, reels) { return :inspect }
 
+  recent = @boards_since_upset(machine, reels)
   is_due = not recent.last_items(@plan.sample_interval - 1).any(board => board.was_sent_to_bench)
   if is_due { :inspect } else { :pass }
 }
 
 // Returns the boards that aren't known to be good, of those from one source since its last good
 // check before the defect.
-fn Model.unvouched(self, defect: Int, is_from_source: fn(Made) -> Bool) -> List<u64> {
-  var ids = List<u64>()
+fn Model.unvouched(self, defect: Int, is_from_source: fn(Made) -> Bool) -> List<Int> {
+  var positions = List<Int>()
   for at, board in @boards {
     if not is_from_source(board) { continue }
-    if not board.is_good { ids.push(u64(at)) } else if at < defect { ids.clear() }
+    if not board.is_good { positions.push(at) } else if at < defect { positions.clear() }
   }
 
-  ids
+  positions
 }
 
 fn Model.holds(self, defect: Int) -> List<u64> {
   origin = @boards[defect]
-  var ids = @unvouched(defect, board => board.machine == origin.machine)
+  var positions = @unvouched(defect, board => board.machine == origin.machine)
   for reel in origin.reels {
-    ids.append(@unvouched(defect, board => board.reels.has(reel)))
+    positions.append(@unvouched(defect, board => board.reels.has(reel)))
   }
 
-  ids.sort()
-  ids.dedup()
-  ids
+  positions.sort()
+  positions.dedup()
+  positions.map(id_of)
 }
 
 // The library and the model, side by side. Each method takes one step in both, and compares them.
@@ -78,19 +91,34 @@ type Pair { line: Sampler, model: Model }
 
 fn Pair.new(plan: Plan) -> Pair { Pair { line: Sampler.new(plan), model: Model { plan } } }
 
+fn Pair.compare_relaxed(self) {
+  // The last of these never makes a board.
+  for machine in 0..=machines {
+    expect @line.is_relaxed(u64(machine)) == @model.is_relaxed(u64(machine))
+  }
+}
+
 fn Pair.make(edit self, machine: u64, reels: [u64]) -> Instruction {
   expected = @model.instruction(machine, reels)
   expect @line.is_paused() == (expected == :pause)
-  expect @line.report_board(u64(@model.boards.size), machine, reels) == expected
+  expect @line.report_board(id_of(@model.boards.size), machine, reels) == expected
   if expected != :pause {
     @model.boards.push(Made { machine, reels, was_sent_to_bench: expected == :inspect })
   }
 
+  @compare_relaxed()
   expected
 }
 
+// Reports a board's id again, with reels that would be a change if the report were accepted.
+fn Pair.repeat(edit self, at: Int) {
+  board = @model.boards.get(at) else return
+  expect @line.report_board(id_of(at), board.machine, [99]) fails :duplicate_board
+  @compare_relaxed()
+}
+
 fn Pair.check(edit self, at: Int, is_good: Bool) {
-  id = u64(at)
+  id = id_of(at)
   if at >= @model.boards.size {
     expect @line.report_good(id) fails :unknown_board
     expect @line.report_defect(id) fails :unknown_board
@@ -107,12 +135,14 @@ fn Pair.check(edit self, at: Int, is_good: Bool) {
     @model.boards[at].is_good = true
     @line.report_good(id)
   }
+
+  @compare_relaxed()
 }
 
 type Small = Int where 1 <= it <= 3
-type Id = u64 where it <= 2
+type Id = u64 where it < machines
 type Age = Int where 0 <= it <= 6
-type Step = make(Id) | load(Id, List<Id>) | good(Age) | defect(Age)
+type Step = make(Id) | load(Id, List<Id>) | good(Age) | defect(Age) | repeat(Age)
 
 test "any short sequence of reports agrees with the model" (
   required_streak: Small,
@@ -121,13 +151,14 @@ test "any short sequence of reports agrees with the model" (
   steps: List<Step>,
 ) {
   var pair = Pair.new(Plan { required_streak, sample_interval, bench_capacity })
-  var loaded = List.filled(3, List<u64>())
+  var loaded = List.filled(machines, List<u64>())
   for step in steps {
     match step {
       :make(machine) => _ = pair.make(machine, loaded[Int(machine)])
       :load(machine, reels) => loaded[Int(machine)] = reels.map(reel => u64(reel))
       :good(age) => pair.check(max(pair.model.boards.size - age, 0), true)
       :defect(age) => pair.check(max(pair.model.boards.size - age, 0), false)
+      :repeat(age) => pair.repeat(max(pair.model.boards.size - age, 0))
     }
   }
 }
@@ -141,9 +172,9 @@ test "a long, mostly quiet shift agrees with the model" {
     bench_capacity: 1 + rng.below(8),
   }
 
-  var pair = Pair.new(plan), loaded = List.filled(3, List<u64>()), passes = 0
+  var pair = Pair.new(plan), loaded = List.filled(machines, List<u64>()), passes = 0
   for _ in 0..1000 {
-    machine = rng.below(3)
+    machine = rng.below(machines)
     match rng.below(100) {
       0..=2 => loaded[machine] = List.filled_by(rng.below(4), _ => u64(rng.below(8)))
       3..=5 => pair.check(rng.below(pair.model.boards.size + 1), rng.below(3) > 0)
@@ -155,6 +186,7 @@ test "a long, mostly quiet shift agrees with the model" {
 
         if rng.choice(bench) is some(at) { pair.check(at, rng.below(25) > 0) }
       }
+      50 => pair.repeat(rng.below(pair.model.boards.size + 1))
       else => if pair.make(u64(machine), loaded[machine]) == :pass { passes += 1 }
     }
   }
