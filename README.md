@@ -70,6 +70,8 @@ For any sequence of reports:
 - That the claims mean what the rules do. Every instruction, hold, refusal and `is_relaxed` is compared
   with a slow model on random shifts.
 - The C interface and the example, and a million simulated boards in which no defective one gets away.
+- That the C calls free all that they take. Each C program runs with an allocator that counts, which
+  also shows that a pause or a refusal keeps no memory, and that a million boards fit in 80 MB.
 
 Sampling can't find a fault that begins and ends between two checks, such as the bad end of a reel
 that runs out before the next sample.

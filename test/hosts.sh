@@ -11,9 +11,10 @@ if grep -A3 'Claims.*\(not proved\|tested\)' dist/c/sampler.h; then
   exit 1
 fi
 
+# With memory_check.c, each program fails if it ends with any of the library's memory not freed.
 compile() {
-  cc -O2 -Wall -Wextra -Werror -iquote dist/c "hosts/c/$1.c" dist/c/sampler_rt.c dist/c/libsampler.a \
-    -pthread -o "dist/$1"
+  cc -O2 -Wall -Wextra -Werror -iquote dist/c "hosts/c/$1.c" hosts/c/memory_check.c \
+    dist/c/sampler_rt.c dist/c/libsampler.a -pthread -o "dist/$1"
 }
 
 compile tests

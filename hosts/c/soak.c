@@ -5,6 +5,7 @@
 // new reel. Results come back in any order.
 #include <stdio.h>
 #include <stdlib.h>
+#include "memory_check.h"
 #include "sampler.h"
 
 enum { BOARDS = 1000000, MACHINES = 4, REELS = 100, BENCH_CAPACITY = 12 };
@@ -110,6 +111,7 @@ int main(void) {
   }
   expect(defects > 0 && pauses > 0, "the run has defects and pauses");
   expect(inspected < made / 4, "most boards pass");
+  expect(bytes_in_use() < 80000000, "the history takes no more memory than README.md says");
 
   printf("%ld boards: %ld inspected, %ld found defective, %ld held, %ld pauses.\n", made, inspected, defects, held, pauses);
   sampler_drop_Sampler(&sampler);

@@ -1,6 +1,7 @@
 // Tests the library through its C header, as a line program would call it.
 #include <stdio.h>
 #include <stdlib.h>
+#include "memory_check.h"
 #include "sampler.h"
 
 #define EXPECT(condition) expect(condition, #condition, __LINE__)
@@ -108,12 +109,74 @@ static void test_refusals(void) {
   sampler_drop_Sampler(&line);
 }
 
+// A line may repeat a paused board for hours, so what records nothing mustn't keep any memory.
+static void test_pauses_and_refusals_keep_no_memory(void) {
+  sampler_Sampler line = start(1);
+  EXPECT(board(&line, 1) == sampler_Instruction_inspect);
+  sampler_U64ListOrRefusal hold = sampler_Sampler_report_defect(&line, 1);
+  EXPECT(hold.kind == sampler_U64ListOrRefusal_ok);
+  sampler_drop_U64List(&hold.ok);
+  EXPECT(board(&line, 2) == sampler_Instruction_inspect);
+
+  size_t before = bytes_in_use();
+  for (uint64_t id = 3; id < 1000; id++) {
+    sampler_U64Slice reels = {&id, 1};
+    EXPECT(board_with_reel(&line, id, id) == sampler_Instruction_pause);
+    EXPECT(sampler_Sampler_report_board(&line, 1, id, reels).kind == sampler_InstructionOrRefusal_failed);
+    EXPECT(sampler_Sampler_report_good(&line, 1).kind == sampler_NothingOrRefusal_failed);
+    EXPECT(sampler_Sampler_report_good(&line, id).kind == sampler_NothingOrRefusal_failed);
+    EXPECT(sampler_Sampler_report_defect(&line, 1).kind == sampler_U64ListOrRefusal_failed);
+    EXPECT(sampler_Sampler_report_defect(&line, id).kind == sampler_U64ListOrRefusal_failed);
+    EXPECT(sampler_Sampler_is_paused(&line) && !sampler_Sampler_is_relaxed(&line, id));
+  }
+  EXPECT(bytes_in_use() == before);
+  sampler_drop_Sampler(&line);
+}
+
+static void test_hold_outlives_sampler(void) {
+  sampler_Sampler line = start(10);
+  for (uint64_t id = 1; id <= 3; id++) board(&line, id);
+  sampler_U64ListOrRefusal hold = sampler_Sampler_report_defect(&line, 2);
+  sampler_drop_Sampler(&line);
+
+  EXPECT(hold.kind == sampler_U64ListOrRefusal_ok && hold.ok.size == 3);
+  EXPECT(bytes_in_use() == hold.ok.capacity * sizeof(uint64_t));
+  for (size_t i = 0; i < hold.ok.size; i++) EXPECT(hold.ok.data[i] == 1 + i);
+  sampler_drop_U64List(&hold.ok);
+}
+
+static sampler_TryStatus try_board(sampler_Heap *heap, sampler_Sampler *line, uint64_t id) {
+  sampler_U64Slice new_reel = {&id, 1};
+  return sampler_TRY(heap, sampler_Sampler_report_board(line, id, MACHINE, new_reel));
+}
+
+// The call that runs out stops, and the sampler is freed along with its heap.
+static void test_out_of_memory(void) {
+  sampler_Heap heap = {.limit = 1 << 20};
+  sampler_Plan plan = {.required_streak = 2, .sample_interval = 3, .bench_capacity = INT64_MAX};
+  static sampler_SamplerOrBadPlan made;
+  EXPECT(sampler_TRY(&heap, made = sampler_Sampler_new(&plan)) == sampler_RETURNED);
+
+  sampler_TryStatus status = sampler_RETURNED;
+  for (uint64_t id = 0; id < 100000 && status == sampler_RETURNED; id++) status = try_board(&heap, &made.ok, id);
+  EXPECT(status == sampler_OUT_OF_MEMORY && heap.size == 0);
+}
+
+// Runs a test, and checks that the library has then freed all that it took.
+static void run(void (*test)(void)) {
+  test();
+  EXPECT(bytes_in_use() == 0);
+}
+
 int main(void) {
-  test_bad_plan();
-  test_full_bench();
-  test_streak();
-  test_reel_change();
-  test_hold();
-  test_refusals();
+  run(test_bad_plan);
+  run(test_full_bench);
+  run(test_streak);
+  run(test_reel_change);
+  run(test_hold);
+  run(test_refusals);
+  run(test_pauses_and_refusals_keep_no_memory);
+  run(test_hold_outlives_sampler);
+  run(test_out_of_memory);
   puts("The C tests passed.");
 }
