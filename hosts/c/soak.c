@@ -1,24 +1,42 @@
 // Runs a million boards through the library, and checks from the factory's side that no defective
 // board gets away. Only the simulation knows which boards are really defective.
 //
-// A machine's fault lasts until the bench finds it. Faults begin at random, and more often with a
-// new reel. Results come back in any order.
+// A fault in a machine or a reel lasts until one of its boards is reported defective. Faults begin
+// at random, and more often with a new reel. Reels move between machines, and can feed several at
+// once. Results come back in any order.
 #include <stdio.h>
 #include <stdlib.h>
+#include <string.h>
 #include "memory_check.h"
 #include "sampler.h"
 
-enum { BOARDS = 1000000, MACHINES = 4, REELS = 100, BENCH_CAPACITY = 12 };
+enum { BOARDS = 1000000, MACHINES = 4, REELS = 100, STREAK = 20, INTERVAL = 10, BENCH_CAPACITY = 12 };
+// Faults that are still there at the end take a few more boards to find.
+enum { MAX_BOARDS = 2 * BOARDS, MAX_SOURCES = 10000, MAX_SETUPS = 10000 };
+// A source stays in the same slot of any machine. Only the first few slots' reels are passed around,
+// and the last slot has the machine itself.
+enum { SHARED_SLOTS = 2, MACHINE_SLOT = REELS, SLOTS };
 
-typedef struct { uint64_t reels[REELS]; bool is_faulty; } Machine;
-typedef struct { int machine; bool is_defective, is_held; } Board;
+typedef struct { bool is_faulty; long added_at; } Source;
+typedef struct { uint64_t sources[SLOTS]; } Setup;
+typedef struct {
+  Setup loaded;
+  const Setup *last_used;
+  int owed_checks, passed_in_a_row;
+} Machine;
+typedef struct {
+  const Setup *setup;
+  bool is_defective, is_found_good, is_suspect, is_held;
+} Board;
 
 static sampler_Sampler sampler;
+static Source sources[MAX_SOURCES];
+static Setup setups[MAX_SETUPS];
 static Machine machines[MACHINES];
-// Faults that are still there at the end take a few more boards to find.
-static Board boards[2 * BOARDS];
-static uint64_t bench[BENCH_CAPACITY];
-static long made, on_bench, inspected, pauses, defects, next_reel;
+static Board boards[MAX_BOARDS];
+static long bench[BENCH_CAPACITY];
+static long source_count, setup_count, made, on_bench;
+static long inspected, pauses, defects, caught_by_reel, tightened_by_reel;
 
 static void expect(bool is_true, const char *what) {
   if (is_true) return;
@@ -35,17 +53,61 @@ static long random_below(long n) {
   return (long)(state % (uint64_t)n);
 }
 
-static void disturb(Machine *machine) {
-  if (random_below(5000) == 0) machine->is_faulty = true;
-  if (random_below(300) == 0) {
-    machine->reels[random_below(REELS)] = next_reel++;
-    if (random_below(10) == 0) machine->is_faulty = true;
-  }
+static uint64_t new_source(bool is_faulty) {
+  expect(source_count < MAX_SOURCES, "the simulation has room for a source");
+  sources[source_count] = (Source){.is_faulty = is_faulty, .added_at = made};
+  return source_count++;
 }
 
-static void report_board(int machine) {
-  sampler_U64Slice reels = {machines[machine].reels, REELS};
-  sampler_InstructionOrRefusal answer = sampler_Sampler_report_board(&sampler, made, machine, reels);
+static bool has_fault(const Setup *setup) {
+  for (int slot = 0; slot < SLOTS; slot++) {
+    if (sources[setup->sources[slot]].is_faulty) return true;
+  }
+  return false;
+}
+
+static bool share_source(const Setup *a, const Setup *b) {
+  for (int slot = 0; slot < SLOTS; slot++) {
+    if (a->sources[slot] == b->sources[slot]) return true;
+  }
+  return false;
+}
+
+// A bad reel only leaves a machine by going to another. If it ran out between two samples, no
+// sampling could find it.
+static void disturb(Machine *machine) {
+  uint64_t *loaded = machine->loaded.sources;
+  if (random_below(5000) == 0) sources[loaded[MACHINE_SLOT]].is_faulty = true;
+  if (random_below(5000) == 0) sources[loaded[random_below(SHARED_SLOTS)]].is_faulty = true;
+  if (random_below(300) != 0) return;
+
+  bool is_borrowed = random_below(4) == 0;
+  long slot = random_below(is_borrowed ? SHARED_SLOTS : REELS);
+  if (sources[loaded[slot]].is_faulty) return;
+  if (!is_borrowed) {
+    loaded[slot] = new_source(random_below(10) == 0);
+    return;
+  }
+
+  Machine *lender = &machines[random_below(MACHINES)];
+  if (lender == machine) return;
+  loaded[slot] = lender->loaded.sources[slot];
+  if (random_below(2) == 0) lender->loaded.sources[slot] = new_source(false);
+}
+
+static void note_reel_change(Machine *machine) {
+  if (machine->last_used && memcmp(machine->last_used, &machine->loaded, sizeof(Setup)) == 0) return;
+  expect(setup_count < MAX_SETUPS, "the simulation has room for a setup");
+  setups[setup_count] = machine->loaded;
+  machine->last_used = &setups[setup_count++];
+  machine->owed_checks = STREAK;
+}
+
+static void report_board(Machine *machine) {
+  expect(made < MAX_BOARDS, "the last faults are found");
+  const uint64_t *loaded = machine->loaded.sources;
+  sampler_U64Slice reels = {loaded, REELS};
+  sampler_InstructionOrRefusal answer = sampler_Sampler_report_board(&sampler, made, loaded[MACHINE_SLOT], reels);
   expect(answer.kind == sampler_InstructionOrRefusal_ok, "a new board is accepted");
   expect((answer.ok == sampler_Instruction_pause) == (on_bench == BENCH_CAPACITY), "just a full bench pauses");
   if (answer.ok == sampler_Instruction_pause) {
@@ -53,53 +115,99 @@ static void report_board(int machine) {
     return;
   }
 
+  note_reel_change(machine);
+  long id = made++;
+  boards[id] = (Board){.setup = machine->last_used, .is_defective = has_fault(machine->last_used)};
   if (answer.ok == sampler_Instruction_inspect) {
-    bench[on_bench++] = made;
+    bench[on_bench++] = id;
     inspected++;
+    machine->passed_in_a_row = 0;
+    if (machine->owed_checks > 0) machine->owed_checks--;
+  } else {
+    expect(machine->owed_checks == 0, "a whole streak is inspected after a defect or a reel change");
+    expect(++machine->passed_in_a_row < INTERVAL, "each interval has a sample");
   }
-  boards[made++] = (Board){.machine = machine, .is_defective = machines[machine].is_faulty};
+}
+
+// Marks the boards that a defect should hold, one source at a time, and returns how many there are.
+static size_t mark_suspects(long defect) {
+  size_t count = 0;
+  for (int slot = 0; slot < SLOTS; slot++) {
+    uint64_t source = boards[defect].setup->sources[slot];
+    for (long id = made - 1; id >= sources[source].added_at; id--) {
+      Board *board = &boards[id];
+      if (board->setup->sources[slot] != source) continue;
+      if (board->is_found_good && id < defect) break;
+      if (board->is_found_good || board->is_suspect) continue;
+      board->is_suspect = true;
+      count++;
+    }
+  }
+  return count;
+}
+
+static void hold_boards(long defect, sampler_U64List hold) {
+  expect(hold.size == mark_suspects(defect), "every suspect board is held");
+  uint64_t machine = boards[defect].setup->sources[MACHINE_SLOT];
+  for (size_t i = 0; i < hold.size; i++) {
+    expect(hold.data[i] < (uint64_t)made && boards[hold.data[i]].is_suspect, "an unrelated board isn't held");
+    expect(i == 0 || hold.data[i - 1] < hold.data[i], "a hold is in production order");
+
+    Board *board = &boards[hold.data[i]];
+    caught_by_reel += board->is_defective && !board->is_held && board->setup->sources[MACHINE_SLOT] != machine;
+    board->is_suspect = false;
+    board->is_held = true;
+  }
+}
+
+static void report_good(long id) {
+  expect(sampler_Sampler_report_good(&sampler, id).kind == sampler_NothingOrRefusal_ok, "a result is accepted");
+  boards[id].is_found_good = true;
+}
+
+static void report_defect(long id) {
+  sampler_U64ListOrRefusal hold = sampler_Sampler_report_defect(&sampler, id);
+  expect(hold.kind == sampler_U64ListOrRefusal_ok, "a defect is accepted");
+  hold_boards(id, hold.ok);
+  sampler_drop_U64List(&hold.ok);
+  defects++;
+
+  const Setup *origin = boards[id].setup;
+  for (int slot = 0; slot < SLOTS; slot++) sources[origin->sources[slot]].is_faulty = false;
+  for (Machine *machine = machines; machine < machines + MACHINES; machine++) {
+    if (!machine->last_used || !share_source(machine->last_used, origin)) continue;
+    machine->owed_checks = STREAK;
+    tightened_by_reel += machine->last_used->sources[MACHINE_SLOT] != origin->sources[MACHINE_SLOT];
+  }
 }
 
 static void report_any_result(void) {
   long place = random_below(on_bench);
-  uint64_t id = bench[place];
+  long id = bench[place];
   bench[place] = bench[--on_bench];
-  if (!boards[id].is_defective) {
-    expect(sampler_Sampler_report_good(&sampler, id).kind == sampler_NothingOrRefusal_ok, "a result is accepted");
-    return;
-  }
-
-  sampler_U64ListOrRefusal hold = sampler_Sampler_report_defect(&sampler, id);
-  expect(hold.kind == sampler_U64ListOrRefusal_ok, "a defect is accepted");
-  for (size_t i = 0; i < hold.ok.size; i++) {
-    Board *held = &boards[hold.ok.data[i]];
-    expect(held->machine == boards[id].machine, "an unrelated board isn't held");
-    held->is_held = true;
-  }
-  sampler_drop_U64List(&hold.ok);
-  machines[boards[id].machine].is_faulty = false;
-  defects++;
+  if (boards[id].is_defective) report_defect(id);
+  else report_good(id);
 }
 
 int main(void) {
-  sampler_Plan plan = {.required_streak = 20, .sample_interval = 10, .bench_capacity = BENCH_CAPACITY};
+  sampler_Plan plan = {.required_streak = STREAK, .sample_interval = INTERVAL, .bench_capacity = BENCH_CAPACITY};
   sampler_SamplerOrBadPlan started = sampler_Sampler_new(&plan);
   expect(started.kind == sampler_SamplerOrBadPlan_ok, "the plan is accepted");
   sampler = started.ok;
   for (int m = 0; m < MACHINES; m++) {
-    for (int r = 0; r < REELS; r++) machines[m].reels[r] = next_reel++;
+    for (int slot = 0; slot < SLOTS; slot++) machines[m].loaded.sources[slot] = new_source(false);
   }
 
   while (made < BOARDS) {
-    int machine = random_below(MACHINES);
-    disturb(&machines[machine]);
+    Machine *machine = &machines[random_below(MACHINES)];
+    disturb(machine);
     report_board(machine);
     if (on_bench > 0 && random_below(10) < 3) report_any_result();
   }
 
   for (int m = 0; m < MACHINES; m++) {
-    while (machines[m].is_faulty || on_bench > 0) {
-      if (machines[m].is_faulty) report_board(m);
+    while (has_fault(&machines[m].loaded) || on_bench > 0) {
+      if (has_fault(&machines[m].loaded)) report_board(&machines[m]);
       if (on_bench > 0) report_any_result();
     }
   }
@@ -110,9 +218,11 @@ int main(void) {
     held += boards[id].is_held;
   }
   expect(defects > 0 && pauses > 0, "the run has defects and pauses");
+  expect(caught_by_reel > 100 && tightened_by_reel > 100, "defects often follow a reel to another machine");
   expect(inspected < made / 4, "most boards pass");
   expect(bytes_in_use() < 80000000, "the history takes no more memory than README.md says");
 
   printf("%ld boards: %ld inspected, %ld found defective, %ld held, %ld pauses.\n", made, inspected, defects, held, pauses);
+  printf("Through a reel, %ld defective boards were caught and %ld machines tightened.\n", caught_by_reel, tightened_by_reel);
   sampler_drop_Sampler(&sampler);
 }
