@@ -69,7 +69,10 @@ For any sequence of reports:
 ## What's only tested
 - That the claims mean what the rules do. Every instruction, hold, refusal and `is_relaxed` is compared
   with a slow model on random shifts.
-- The C interface and the example, and a million simulated boards in which no defective one gets away.
+- The C interface and the example.
+- That no defective board gets away, in a simulation of a million. Its reels move between machines
+  and feed several at once, and defects are also reported late, for boards that passed or were found
+  good. Each hold is compared with the factory's own record.
 - That the C calls free all that they take. Each C program runs with an allocator that counts, which
   also shows that a pause or a refusal keeps no memory, and that a million boards fit in 80 MB.
 

@@ -3,7 +3,8 @@
 //
 // A fault in a machine or a reel lasts until one of its boards is reported defective. Faults begin
 // at random, and more often with a new reel. Reels move between machines, and can feed several at
-// once. Results come back in any order.
+// once. Results come back in any order. The bench misses some defects, and a later test finds those,
+// and also tries some of the boards that passed.
 #include <stdio.h>
 #include <stdlib.h>
 #include <string.h>
@@ -16,6 +17,7 @@ enum { MAX_BOARDS = 2 * BOARDS, MAX_SOURCES = 10000, MAX_SETUPS = 10000 };
 // A source stays in the same slot of any machine. Only the first few slots' reels are passed around,
 // and the last slot has the machine itself.
 enum { SHARED_SLOTS = 2, MACHINE_SLOT = REELS, SLOTS };
+enum { LATER_TEST_CAPACITY = 8 };
 
 typedef struct { bool is_faulty; long added_at; } Source;
 typedef struct { uint64_t sources[SLOTS]; } Setup;
@@ -35,8 +37,10 @@ static Setup setups[MAX_SETUPS];
 static Machine machines[MACHINES];
 static Board boards[MAX_BOARDS];
 static long bench[BENCH_CAPACITY];
-static long source_count, setup_count, made, on_bench;
+static long later_test[LATER_TEST_CAPACITY];
+static long source_count, setup_count, made, on_bench, at_later_test;
 static long inspected, pauses, defects, caught_by_reel, tightened_by_reel;
+static long passed_but_defective, passed_and_good, overruled;
 
 static void expect(bool is_true, const char *what) {
   if (is_true) return;
@@ -51,6 +55,13 @@ static long random_below(long n) {
   state ^= state >> 7;
   state ^= state << 17;
   return (long)(state % (uint64_t)n);
+}
+
+static long take_any(long *ids, long *count) {
+  long place = random_below(*count);
+  long id = ids[place];
+  ids[place] = ids[--*count];
+  return id;
 }
 
 static uint64_t new_source(bool is_faulty) {
@@ -95,40 +106,6 @@ static void disturb(Machine *machine) {
   if (random_below(2) == 0) lender->loaded.sources[slot] = new_source(false);
 }
 
-static void note_reel_change(Machine *machine) {
-  if (machine->last_used && memcmp(machine->last_used, &machine->loaded, sizeof(Setup)) == 0) return;
-  expect(setup_count < MAX_SETUPS, "the simulation has room for a setup");
-  setups[setup_count] = machine->loaded;
-  machine->last_used = &setups[setup_count++];
-  machine->owed_checks = STREAK;
-}
-
-static void report_board(Machine *machine) {
-  expect(made < MAX_BOARDS, "the last faults are found");
-  const uint64_t *loaded = machine->loaded.sources;
-  sampler_U64Slice reels = {loaded, REELS};
-  sampler_InstructionOrRefusal answer = sampler_Sampler_report_board(&sampler, made, loaded[MACHINE_SLOT], reels);
-  expect(answer.kind == sampler_InstructionOrRefusal_ok, "a new board is accepted");
-  expect((answer.ok == sampler_Instruction_pause) == (on_bench == BENCH_CAPACITY), "just a full bench pauses");
-  if (answer.ok == sampler_Instruction_pause) {
-    pauses++;
-    return;
-  }
-
-  note_reel_change(machine);
-  long id = made++;
-  boards[id] = (Board){.setup = machine->last_used, .is_defective = has_fault(machine->last_used)};
-  if (answer.ok == sampler_Instruction_inspect) {
-    bench[on_bench++] = id;
-    inspected++;
-    machine->passed_in_a_row = 0;
-    if (machine->owed_checks > 0) machine->owed_checks--;
-  } else {
-    expect(machine->owed_checks == 0, "a whole streak is inspected after a defect or a reel change");
-    expect(++machine->passed_in_a_row < INTERVAL, "each interval has a sample");
-  }
-}
-
 // Marks the boards that a defect should hold, one source at a time, and returns how many there are.
 static size_t mark_suspects(long defect) {
   size_t count = 0;
@@ -168,6 +145,7 @@ static void report_good(long id) {
 static void report_defect(long id) {
   sampler_U64ListOrRefusal hold = sampler_Sampler_report_defect(&sampler, id);
   expect(hold.kind == sampler_U64ListOrRefusal_ok, "a defect is accepted");
+  boards[id].is_found_good = false;
   hold_boards(id, hold.ok);
   sampler_drop_U64List(&hold.ok);
   defects++;
@@ -181,12 +159,69 @@ static void report_defect(long id) {
   }
 }
 
+static void report_any_later_result(void) {
+  long id = take_any(later_test, &at_later_test);
+  if (!boards[id].is_defective) {
+    passed_and_good++;
+    report_good(id);
+    return;
+  }
+
+  if (boards[id].is_found_good) overruled++;
+  else passed_but_defective++;
+  report_defect(id);
+}
+
+// A board waits here until it's pushed out, which is typically hundreds of boards later.
+static void send_to_later_test(long id) {
+  later_test[at_later_test++] = id;
+  if (at_later_test == LATER_TEST_CAPACITY) report_any_later_result();
+}
+
+static void note_reel_change(Machine *machine) {
+  if (machine->last_used && memcmp(machine->last_used, &machine->loaded, sizeof(Setup)) == 0) return;
+  expect(setup_count < MAX_SETUPS, "the simulation has room for a setup");
+  setups[setup_count] = machine->loaded;
+  machine->last_used = &setups[setup_count++];
+  machine->owed_checks = STREAK;
+}
+
+static void report_board(Machine *machine) {
+  expect(made < MAX_BOARDS, "the last faults are found");
+  const uint64_t *loaded = machine->loaded.sources;
+  sampler_U64Slice reels = {loaded, REELS};
+  sampler_InstructionOrRefusal answer = sampler_Sampler_report_board(&sampler, made, loaded[MACHINE_SLOT], reels);
+  expect(answer.kind == sampler_InstructionOrRefusal_ok, "a new board is accepted");
+  expect((answer.ok == sampler_Instruction_pause) == (on_bench == BENCH_CAPACITY), "just a full bench pauses");
+  if (answer.ok == sampler_Instruction_pause) {
+    pauses++;
+    return;
+  }
+
+  note_reel_change(machine);
+  long id = made++;
+  boards[id] = (Board){.setup = machine->last_used, .is_defective = has_fault(machine->last_used)};
+  if (answer.ok == sampler_Instruction_inspect) {
+    bench[on_bench++] = id;
+    inspected++;
+    machine->passed_in_a_row = 0;
+    if (machine->owed_checks > 0) machine->owed_checks--;
+  } else {
+    expect(machine->owed_checks == 0, "a whole streak is inspected after a defect or a reel change");
+    expect(++machine->passed_in_a_row < INTERVAL, "each interval has a sample");
+    if (random_below(boards[id].is_defective ? 15 : 100) == 0) send_to_later_test(id);
+  }
+}
+
 static void report_any_result(void) {
-  long place = random_below(on_bench);
-  long id = bench[place];
-  bench[place] = bench[--on_bench];
-  if (boards[id].is_defective) report_defect(id);
-  else report_good(id);
+  long id = take_any(bench, &on_bench);
+  if (boards[id].is_defective && random_below(10) > 0) {
+    report_defect(id);
+    return;
+  }
+
+  report_good(id);
+  if (boards[id].is_defective) send_to_later_test(id);
 }
 
 int main(void) {
@@ -212,6 +247,8 @@ int main(void) {
     }
   }
 
+  while (at_later_test > 0) report_any_later_result();
+
   long held = 0;
   for (long id = 0; id < made; id++) {
     expect(boards[id].is_held || !boards[id].is_defective, "every defective board is held");
@@ -219,10 +256,15 @@ int main(void) {
   }
   expect(defects > 0 && pauses > 0, "the run has defects and pauses");
   expect(caught_by_reel > 100 && tightened_by_reel > 100, "defects often follow a reel to another machine");
+  expect(passed_but_defective > 100 && passed_and_good > 100 && overruled > 100, "each kind of late result is common");
   expect(inspected < made / 4, "most boards pass");
   expect(bytes_in_use() < 80000000, "the history takes no more memory than README.md says");
 
   printf("%ld boards: %ld inspected, %ld found defective, %ld held, %ld pauses.\n", made, inspected, defects, held, pauses);
   printf("Through a reel, %ld defective boards were caught and %ld machines tightened.\n", caught_by_reel, tightened_by_reel);
+  printf("The later test found %ld defects that had passed, and %ld that the bench had missed.\n", passed_but_defective, overruled);
+
+  // A defect in the very first board holds much of the history, which would have hidden any escape.
+  report_defect(0);
   sampler_drop_Sampler(&sampler);
 }
