@@ -45,7 +45,7 @@ static long passed_but_defective, passed_and_good, overruled;
 static void expect(bool is_true, const char *what) {
   if (is_true) return;
   fprintf(stderr, "soak.c: failed after %ld boards: %s\n", made, what);
-  exit(1);
+  _Exit(1);  // This skips the memory check, which would only report what's still in use.
 }
 
 // This is xorshift, so that every run is the same.

@@ -11,7 +11,7 @@ enum { MACHINE = 1, REEL = 10 };
 static void expect(bool is_true, const char *condition, int line) {
   if (is_true) return;
   fprintf(stderr, "tests.c:%d: failed: %s\n", line, condition);
-  exit(1);
+  _Exit(1);  // This skips the memory check, which would only report what's still in use.
 }
 
 // Starts a line that relaxes after 2 good boards, and then inspects one board in 3.
