@@ -64,7 +64,7 @@ For any sequence of reports:
 - A pause or a refused report changes nothing, and a report is only refused for a repeated board, an
   unknown board or a repeated result. (A defect after a good result is accepted.) The refusal says
   which of those it was. A plan is refused just when a number is less than 1, and the refusal names one.
-- No call panics. Running out of memory still ends the process, unless you use `sampler_TRY`.
+- Every report returns, and no call panics. Running out of memory still ends the process, unless you use `sampler_TRY`.
 
 ## What's only tested
 - That the claims mean what the rules do. Every instruction, hold, refusal and `is_relaxed` is compared

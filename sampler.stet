@@ -128,6 +128,7 @@ export fn Sampler.report_board(
 ) -> Instruction fails Refusal {
   spec before = old @boards
 
+  claim terminates
   claim @plan == old @plan
   claim fails == before.any(board => board.id == id)
   claim if fails { fails :duplicate_board }
@@ -217,6 +218,7 @@ export fn Sampler.report_board(
 
 // Reports that a board was inspected and found good. Results may come in any order.
 export fn Sampler.report_good(edit self, id: BoardId) fails Refusal {
+  claim terminates
   claim @plan == old @plan
   claim succeeds
     == (old @boards).any(board => board.id == id and board.status is :passed | :on_bench)
@@ -253,6 +255,7 @@ export fn Sampler.report_good(edit self, id: BoardId) fails Refusal {
 // Returns the boards to hold, in production order: this one, and every other from its machine or
 // one of its reels since that source's last good check, unless it was itself found good.
 export fn Sampler.report_defect(edit self, id: BoardId) -> List<BoardId> fails Refusal {
+  claim terminates
   claim @plan == old @plan
   claim succeeds == (old @boards).any(board => board.id == id and board.status is not :defective)
   claim if fails {
