@@ -20,11 +20,13 @@ SPEC.md is silent on these. Each has the answer that risks extra inspection, and
    relaxes as soon as that streak is complete.
 2. After a defect or a reel change, every board is inspected until a new streak is complete.
 3. A defect holds every board from the same machine or reel since that source's last good check,
-   apart from boards that were themselves found good. It holds no others.
+   apart from boards that were themselves found good. It holds no others, and lists them in
+   production order, once each.
 4. The bench is never sent more than it has room for. A full bench pauses the line, and no check is
    skipped because of it.
-5. Light sampling never goes longer than the plan's interval without a check.
-6. A report that's refused changes nothing.
+5. Light sampling never goes longer than the plan's interval without a check, and takes no more
+   samples than the interval asks for.
+6. A report that's refused changes nothing, and is given the true reason.
 7. A sampler's plan never changes.
 
 ## Other rules

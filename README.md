@@ -50,10 +50,10 @@ history, tracing a defect took 10 ms on a new reel, and half a second on one of 
 ## What's proved
 For any sequence of reports:
 - A sampler keeps the plan that it was made with.
-- A board passes only if its machine has made the required number of good boards in a row, in
-  production order, since its last reel change and since the last defect was reported against it or
-  any of its reels. `is_relaxed` is true exactly when it has, so a machine relaxes with the result
-  that completes its streak.
+- A machine is relaxed exactly when its first `required_streak` boards, in production order, have all
+  been found good. They're counted from its last reel change, or from when the last defect was
+  reported against it or any of its reels, whichever is later. That's what `is_relaxed` returns, and
+  a board passes only if its machine is relaxed and has the same reels as before.
 - A machine never has `sample_interval` boards in a row pass without a check. Nor does a relaxed
   machine inspect too many: with the same reels, it passes exactly `sample_interval - 1` boards after
   each one that it sent to the bench.
@@ -66,10 +66,18 @@ For any sequence of reports:
   which of those it was. A plan is refused just when a number is less than 1, and the refusal names one.
 - Every report returns, and no call panics. Running out of memory still ends the process, unless you use `sampler_TRY`.
 
+The proofs are about the Stet source, and take the compiler and its standard library on trust. They
+assume that your program keeps to the header's rules for handles and memory. They're about what you
+report, so they can't tell if a board is out of order or a result is wrong, and they set no limit on
+time or memory. No rule is left to a check at run time.
+
+The header from `stet release` lists each claim as proved. One from `stet build` lists them all as
+not proved, since that command doesn't run the prover.
+
 ## What's only tested
 - That the claims mean what the rules do. Every instruction, hold, refusal and `is_relaxed` is compared
   with a slow model on random shifts.
-- The C interface and the example.
+- The C interface and the example, including running out of memory inside `sampler_TRY`.
 - That no defective board gets away, in a simulation of a million. Its reels move between machines
   and feed several at once, and defects are also reported late, for boards that passed or were found
   good. Each hold is compared with the factory's own record.
