@@ -50,21 +50,23 @@ history, tracing a defect took 10 ms on a new reel, and half a second on one of 
 ## What's proved
 For any sequence of reports:
 - A sampler keeps the plan that it was made with.
-- A machine is relaxed exactly when its first `required_streak` boards, in production order, have all
-  been found good. They're counted from its last reel change, or from when the last defect was
+- A machine is relaxed exactly when its first `required_streak` boards, in production order, have
+  all been found good. They're counted from its last reel change, or from when the last defect was
   reported against it or any of its reels, whichever is later. That's what `is_relaxed` returns, and
   a board passes only if its machine is relaxed and has the same reels as before.
 - A machine never has `sample_interval` boards in a row pass without a check. Nor does a relaxed
-  machine inspect too many: with the same reels, it passes exactly `sample_interval - 1` boards after
-  each one that it sent to the bench.
+  machine inspect too many: with the same reels, it passes exactly `sample_interval - 1` boards
+  after each one that it sent to the bench.
 - A defect holds exactly the boards that share its machine or a reel, were made since that source's
-  last good check before it, and haven't themselves been found good. That includes the defective one.
-  The list is in production order, and names no board twice.
+  last good check before it, and haven't themselves been found good. That includes the defective
+  one. The list is in production order, and names no board twice.
 - The bench never has more boards than its capacity. A new board is paused exactly when it's full.
 - A pause or a refused report changes nothing, and a report is only refused for a repeated board, an
   unknown board or a repeated result. (A defect after a good result is accepted.) The refusal says
-  which of those it was. A plan is refused just when a number is less than 1, and the refusal names one.
-- Every report returns, and no call panics. Running out of memory still ends the process, unless you use `sampler_TRY`.
+  which of those it was. A plan is refused just when a number is less than 1, and the refusal names
+  one.
+- Every report returns, and no call panics. Running out of memory still ends the process, unless you
+  use `sampler_TRY`.
 
 The proofs are about the Stet source, and take the compiler and its standard library on trust. They
 assume that your program keeps to the header's rules for handles and memory. They're about what you
@@ -75,8 +77,8 @@ The header from `stet release` lists each claim as proved. One from `stet build`
 not proved, since that command doesn't run the prover.
 
 ## What's only tested
-- That the claims mean what the rules do. Every instruction, hold, refusal and `is_relaxed` is compared
-  with a slow model on random shifts.
+- That the claims mean what the rules do. Every instruction, hold, refusal and `is_relaxed` is
+  compared with a slow model on random shifts.
 - The C interface and the example, including running out of memory inside `sampler_TRY`.
 - That no defective board gets away, in a simulation of a million. Its reels move between machines
   and feed several at once, and defects are also reported late, for boards that passed or were found
