@@ -26,3 +26,6 @@ diff hosts/c/line.expected dist/line.txt
 
 compile soak
 dist/soak
+
+compile speed
+dist/speed
