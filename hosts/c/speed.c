@@ -76,6 +76,103 @@ static void test_bad_changeover(void) {
   sampler_drop_Sampler(&line.sampler);
 }
 
+// This is xorshift, so that a seed always gives the same shift.
+static long random_below(uint64_t *state, long n) {
+  *state ^= *state << 13;
+  *state ^= *state >> 7;
+  *state ^= *state << 17;
+  return (long)(*state % (uint64_t)n);
+}
+
+enum { MACHINES = 3, PRODUCTS = 12, STEPS = 1000, STEPS_BETWEEN_BREAKS = 200 };
+
+// A shift's boards are numbered from here, apart from all the others.
+static const uint64_t FIRST_SHIFT_BOARD = UINT64_C(1) << 40;
+
+typedef struct {
+  Line line;
+  uint64_t random;
+  Machine machines[MACHINES];
+  // The sets of reels on the shelf. One may be new, used before, or feeding another machine too.
+  Machine products[PRODUCTS];
+  long made;
+  uint64_t digest_of_answers;
+} Shift;
+
+static void note_answer(Shift *shift, uint64_t answer) {
+  shift->digest_of_answers = (shift->digest_of_answers + answer + 1) * UINT64_C(0x100000001b3);
+}
+
+static void load_any_product(Shift *shift, Machine *machine) {
+  uint64_t id = machine->id;
+  *machine = shift->products[random_below(&shift->random, PRODUCTS)];
+  machine->id = id;
+}
+
+// Picks one of the last few boards, or as often any from the whole shift.
+static uint64_t any_board(Shift *shift) {
+  bool is_recent = shift->made > 5 && random_below(&shift->random, 2) == 0;
+  return FIRST_SHIFT_BOARD + shift->made - random_below(&shift->random, is_recent ? 5 : shift->made + 1);
+}
+
+static void take_any_step(Shift *shift) {
+  Machine *machine = &shift->machines[random_below(&shift->random, MACHINES)];
+  long kind = random_below(&shift->random, 100);
+  if (kind < 3) {
+    load_any_product(shift, machine);
+  } else if (kind < 6) {
+    machine->reels[random_below(&shift->random, REELS)] = shift->line.next_reel++;
+  } else if (kind < 14) {
+    sampler_U64ListOrRefusal hold = sampler_Sampler_report_defect(&shift->line.sampler, any_board(shift));
+    note_answer(shift, hold.kind);
+    if (hold.kind != sampler_U64ListOrRefusal_ok) return;
+    for (size_t i = 0; i < hold.ok.size; i++) note_answer(shift, hold.ok.data[i]);
+    sampler_drop_U64List(&hold.ok);
+  } else if (kind < 60) {
+    note_answer(shift, sampler_Sampler_report_good(&shift->line.sampler, any_board(shift)).kind);
+  } else {
+    note_answer(shift, report_board(&shift->line, FIRST_SHIFT_BOARD + shift->made++, machine));
+  }
+}
+
+typedef struct { uint64_t digest_of_answers; double seconds; } Outcome;
+
+// Runs a random shift among stretches of boards that have no bearing on it. Each of its machines
+// makes one beforehand with other reels, and another machine makes one during each break. Only the
+// shift's own calls are timed.
+static Outcome run_shift(uint64_t seed, long stretch) {
+  Shift shift = {.line = start(), .random = seed * UINT64_C(0x9e3779b97f4a7c15)};
+  for (int i = 0; i < PRODUCTS; i++) change_over(&shift.line, &shift.products[i]);
+  for (int i = 0; i < MACHINES; i++) {
+    shift.machines[i].id = i;
+    change_over(&shift.line, &shift.machines[i]);
+    make_good_boards(&shift.line, &shift.machines[i], stretch);
+    load_any_product(&shift, &shift.machines[i]);
+  }
+
+  Machine other = {.id = MACHINES};
+  change_over(&shift.line, &other);
+  double total = 0;
+  for (int done = 0; done < STEPS; done += STEPS_BETWEEN_BREAKS) {
+    make_good_boards(&shift.line, &other, stretch);
+    double began = seconds();
+    for (int step = 0; step < STEPS_BETWEEN_BREAKS; step++) take_any_step(&shift);
+    total += seconds() - began;
+  }
+
+  sampler_drop_Sampler(&shift.line.sampler);
+  return (Outcome){shift.digest_of_answers, total};
+}
+
+static void test_unrelated_boards_make_no_difference(uint64_t seed) {
+  Outcome alone = run_shift(seed, 0), some = run_shift(seed, 2500), many = run_shift(seed, 16 * 2500);
+  printf("A shift took %.3f s, and %.3f s among 16 times as many other boards.\n", some.seconds, many.seconds);
+  expect(some.digest_of_answers == alone.digest_of_answers && many.digest_of_answers == alone.digest_of_answers,
+    "unrelated boards change no answer");
+  expect(many.seconds < 4 * some.seconds, "a shift's time doesn't grow with the number of unrelated boards");
+}
+
 int main(void) {
+  for (uint64_t seed = 1; seed <= 5; seed++) test_unrelated_boards_make_no_difference(seed);
   test_bad_changeover();
 }
