@@ -6,12 +6,13 @@ pub module
 // A panic would end the line program.
 must not panic
 
-import ./history { Board, has_new_status, is_suspect, trace_suspects }
+import ./history { Board, has_new_status, is_recorded, is_suspect, trace_suspects }
 import ./run {
   Run, all_passed, count_made, count_shows_streak, passes_since_sample, past_passes_stay,
   stretches_grow,
 }
 import ./setup { Setup }
+import ./usage { Usage }
 
 pub type BoardId = history.BoardId
 pub type MachineId = setup.MachineId
@@ -56,6 +57,7 @@ pub type Sampler {
   first_plan: ProofOnly<Plan>,
   boards: List<Board> = [],
   positions: Map<BoardId, Size> = Map(),
+  usage: Usage = Usage.new(),
   runs: Map<MachineId, Run> = Map(),
   on_bench: Size = 0,
 }
@@ -67,6 +69,9 @@ pub type Sampler {
   // Each id names one board.
   claim every id, position in @positions { position < @boards.size and @boards[position].id == id }
   claim every position, board in @boards { @positions.get(board.id) == position }
+
+  // A trace can't skip a board that was made with a source that it's following.
+  claim is_recorded(@boards, @usage) and @usage.ends_by(@boards.size)
 
   // The bench never has more boards than it has room for.
   claim @on_bench == @boards.count(board => board.status is :on_bench)
@@ -207,6 +212,8 @@ export fn Sampler.report_board(
     was_sent_to_bench: proof_only(not passes),
   })
 
+  @usage.add(run.setup.sources, @boards.size)
+
   // Without this, the proof about the sampling interval takes a long search.
   proof stretches_grow(before, @boards, @boards[before.size])
   proof past_passes_stay(before, @boards, before.size)
@@ -330,5 +337,5 @@ export fn Sampler.report_defect(edit self, id: BoardId) -> List<BoardId> fails R
     }
   }
 
-  trace_suspects(@boards, position).map(at => @boards[at].id)
+  trace_suspects(@boards, @usage, position).map(at => @boards[at].id)
 }

@@ -267,3 +267,13 @@ test "production order is the order of the reports, and not of the ids" {
   line.report_good(90)
   expect line.report_defect(10) == [70, 10]
 }
+
+test "a trace crosses a long break in either direction, wherever it ends" {
+  // Machine 1 stands idle while machine 2 makes this many boards, and its reel then moves on.
+  idle = u64(each(994, 995, 996, 1000, 1001, 1994, 1995, 1996, 3500))
+  var line = relaxed_line(bench_capacity: 9999, reels: [10])
+  expect line.make(4, 5, reels: [10]) == ".."
+  _ = line.make(100, 99 + idle, machine: 2, reels: [20])
+  _ = line.make(6, 6, machine: 3, reels: [10])
+  expect line.report_defect(each(4, 6)) == [4, 5, 6]
+}
