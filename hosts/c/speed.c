@@ -1,5 +1,5 @@
 // Checks that a long history doesn't slow the line down. It only compares one processor time with
-// another, so it doesn't matter how fast or busy the computer is.
+// another, so it doesn't matter how fast the computer is.
 #include <stdio.h>
 #include <stdlib.h>
 #include <time.h>
@@ -164,8 +164,19 @@ static Outcome run_shift(uint64_t seed, long stretch) {
   return (Outcome){shift.digest_of_answers, total};
 }
 
+// The work is the same each time, but a busy computer can make one run take three times as long.
+static Outcome fastest_of_three(uint64_t seed, long stretch) {
+  Outcome fastest = run_shift(seed, stretch);
+  for (int run = 1; run < 3; run++) {
+    Outcome outcome = run_shift(seed, stretch);
+    if (outcome.seconds < fastest.seconds) fastest = outcome;
+  }
+  return fastest;
+}
+
 static void test_unrelated_boards_make_no_difference(uint64_t seed) {
-  Outcome alone = run_shift(seed, 0), some = run_shift(seed, 2500), many = run_shift(seed, 16 * 2500);
+  Outcome alone = run_shift(seed, 0);
+  Outcome some = fastest_of_three(seed, 2500), many = fastest_of_three(seed, 16 * 2500);
   printf("A shift took %.3f s, and %.3f s among 16 times as many other boards.\n", some.seconds, many.seconds);
   expect(some.digest_of_answers == alone.digest_of_answers && many.digest_of_answers == alone.digest_of_answers,
     "unrelated boards change no answer");
