@@ -44,8 +44,15 @@ at a time. [NOTES.md](NOTES.md) has the finer rules.
 
 A sampler remembers every board, since a defect can be reported for any of them, and saves nothing.
 It has no clock and no randomness, so to recover from a restart, replay your log of reports into a
-new one. A million boards with 100 reels each take about 80 MB, and under 10 µs a board. With that
-history, tracing a defect took 10 ms on a new reel, and half a second on one of the oldest boards.
+new one.
+
+With 100 reels on each machine, a board takes about 5 µs to report. A million boards take 60 MB,
+plus about 4.5 KB for each reel change. That's under 80 MB with a change every 300 boards, and
+280 MB with one every 20.
+
+A defect's time depends on the stretch that it has to trace, and not on the rest of the history. A
+million boards in, one on new reels took under 1 ms. One on the oldest boards held 200,000 of them,
+and took half a second.
 
 ## What's proved
 For any sequence of reports:
@@ -84,7 +91,9 @@ not proved, since that command doesn't run the prover.
   and feed several at once, and defects are also reported late, for boards that passed or were found
   good. Each hold is compared with the factory's own record.
 - That the C calls free all that they take. Each C program runs with an allocator that counts, which
-  also shows that a pause or a refusal keeps no memory, and that a million boards fit in 80 MB.
+  also shows that a pause or a refusal keeps no memory, and that the simulation fits in 80 MB.
+- That boards with no bearing on a defect don't slow its trace. Random shifts are timed among short
+  and long stretches of them.
 
 Sampling can't find a fault that begins and ends between two checks, such as the bad end of a reel
 that runs out before the next sample.
