@@ -1,7 +1,8 @@
 # Notes
 
 ## Open questions
-SPEC.md is silent on these. Each has the answer that risks extra inspection, and not an escape.
+SPEC.md is silent on these. The first four have the answer that risks extra inspection, and not an
+escape. With the answer to the fifth, defective boards can get away.
 
 1. **What is a "source"?** A board's machine, and each of its reels. A result doesn't say which
    was at fault, so a defect counts against all of them, and follows a reel to other machines.
@@ -9,10 +10,25 @@ SPEC.md is silent on these. Each has the answer that risks extra inspection, and
    defective board in production order, among the results known so far. The hold runs from there to
    the newest board, even past a later good check, since a fault can come and go. So a defect that's
    reported very late holds many boards.
-3. **Do boards made before a defect was reported count toward the next streak?** No. Otherwise a
+3. **Do boards recorded before a defect was reported count toward the next streak?** No. Otherwise a
    late defect could arrive with its streak already complete, and tighten nothing.
 4. **Does a full bench also stop a board that would have passed?** Yes, the whole line pauses. Give
    the bench room for one more than the samples that are normally out, or each one stops the line.
+5. **Should the last boards from a reel be checked when it comes off?** They aren't. Up to
+   `sample_interval - 1` boards pass after a reel's last sample, and if that end of it is bad,
+   nothing finds them. A reel change could hold them, or ask for the last one to be inspected.
+6. **Should a defect hold a board that's paused?** It doesn't, since that board isn't recorded yet.
+   If it shares a source, it's inspected when it's reported again, and counts toward the new streak.
+   To hold it, the library would have to remember paused boards.
+7. **Do held boards use the same bench?** They're taken not to. If they're checked there, it can
+   fill without the line pausing. They'd need a call of their own to take a place.
+8. **Should a result that never comes time out?** It doesn't. It keeps its place on the bench, and
+   if it's part of a streak, its machine never relaxes. The only way out is to give it a result, and
+   calling it defective holds other boards. A call for a lost board would avoid that.
+9. **Can a board go through several machines?** No, its second report is refused. A line with
+   machines in series has to report them as one, with all of their reels.
+10. **May old boards be forgotten?** None is, so memory grows until the sampler is replaced, and the
+    process ends if it runs out. With an age after which no defect is reported, they could be.
 
 ## Rules that must always hold
 1. No board passes unchecked until its machine has made the required number of good boards in a

@@ -33,7 +33,7 @@ your choosing.
 | Call | What it returns |
 |-|-|
 | `sampler_Sampler_new(&plan)` | A sampler for one line and its bench. Free it with `sampler_drop_Sampler`. |
-| `sampler_Sampler_report_board(&s, board, machine, reels)` | `pass`, `inspect` or `pause`. Report boards in production order, each with all the reels on its machine. After `pause`, report the same board again once a result is in. |
+| `sampler_Sampler_report_board(&s, board, machine, reels)` | `pass`, `inspect` or `pause`. Report boards in production order, each with all the reels on its machine. After `pause`, report the same board again once a result is in, with the reels that it was made with. |
 | `sampler_Sampler_report_good(&s, board)` | Nothing. Results may come in any order. |
 | `sampler_Sampler_report_defect(&s, board)` | The boards to hold. Free the list with `sampler_drop_U64List`. |
 | `sampler_Sampler_is_paused(&s)` | Whether the bench is full. |
@@ -66,8 +66,10 @@ For any sequence of reports:
   after each one that it sent to the bench.
 - A defect holds exactly the boards that share its machine or a reel, were made since that source's
   last good check before it, and haven't themselves been found good. That includes the defective
-  one. The list is in production order, and names no board twice.
-- The bench never has more boards than its capacity. A new board is paused exactly when it's full.
+  one, but not a board that's still paused, which hasn't been recorded. The list is in production
+  order, and names no board twice.
+- No more boards are sent to the bench than it has room for. A new board is paused exactly when it's
+  full. Held boards that you take there yourself aren't counted.
 - A pause or a refused report changes nothing, and a report is only refused for a repeated board, an
   unknown board or a repeated result. (A defect after a good result is accepted.) The refusal says
   which of those it was. A plan is refused just when a number is less than 1, and the refusal names

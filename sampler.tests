@@ -149,6 +149,22 @@ test "a sample that's due waits for the bench, and is then taken" {
   expect line.make(8, 9) == "IP"
 }
 
+test "a board that's paused when a defect comes in isn't held, but is inspected" {
+  var line = relaxed_line(bench_capacity: 1)
+  expect line.make(4, 8) == "...IP"
+  expect line.report_defect(7) == [4, 5, 6, 7]
+  expect line.make(8, 8) == "I"
+
+  // It's the first board of the new streak.
+  line.report_good(8)
+  for id in [9, 10] {
+    expect line.make(u64(id), u64(id)) == "I"
+    line.report_good(u64(id))
+  }
+
+  expect line.is_relaxed(1)
+}
+
 test "a result for a board that passed makes no room on the bench" {
   var line = relaxed_line(bench_capacity: 1)
   expect line.make(4, 7) == "...I"
