@@ -1,34 +1,7 @@
 # Notes
 
 ## Open questions
-SPEC.md is silent on these. The first four have the answer that risks extra inspection, and not an
-escape. With the answer to the fifth, defective boards can get away.
-
-1. **What is a "source"?** A board's machine, and each of its reels. A result doesn't say which
-   was at fault, so a defect counts against all of them, and follows a reel to other machines.
-2. **Which check is the "last good" one, when results come out of order?** The last one before the
-   defective board in production order, among the results known so far. The hold runs from there to
-   the newest board, even past a later good check, since a fault can come and go. So a defect that's
-   reported very late holds many boards.
-3. **Do boards recorded before a defect was reported count toward the next streak?** No. Otherwise a
-   late defect could arrive with its streak already complete, and tighten nothing.
-4. **Does a full bench also stop a board that would have passed?** Yes, the whole line pauses. Give
-   the bench room for one more than the samples that are normally out, or each one stops the line.
-5. **Should the last boards from a reel be checked when it comes off?** They aren't. Up to
-   `sample_interval - 1` boards pass after a reel's last sample, and if that end of it is bad,
-   nothing finds them. A reel change could hold them, or ask for the last one to be inspected.
-6. **Should a defect hold a board that's paused?** It doesn't, since that board isn't recorded yet.
-   If it shares a source, it's inspected when it's reported again, and counts toward the new streak.
-   To hold it, the library would have to remember paused boards.
-7. **Do held boards use the same bench?** They're taken not to. If they're checked there, it can
-   fill without the line pausing. They'd need a call of their own to take a place.
-8. **Should a result that never comes time out?** It doesn't. It keeps its place on the bench, and
-   if it's part of a streak, its machine never relaxes. The only way out is to give it a result, and
-   calling it defective holds other boards. A call for a lost board would avoid that.
-9. **Can a board go through several machines?** No, its second report is refused. A line with
-   machines in series has to report them as one, with all of their reels.
-10. **May old boards be forgotten?** None is, so memory grows until the sampler is replaced, and the
-    process ends if it runs out. With an age after which no defect is reported, they could be.
+None.
 
 ## Rules that must always hold
 1. No board passes unchecked until its machine has made the required number of good boards in a
@@ -38,28 +11,65 @@ escape. With the answer to the fifth, defective boards can get away.
 3. A defect holds every board from the same machine or reel since that source's last good check,
    apart from boards that were themselves found good. It holds no others, and lists them in
    production order, once each.
-4. The bench is never sent more than it has room for. A full bench pauses the line, and no check is
-   skipped because of it.
+4. The bench is never sent more than it has room for, fetched boards included. A full bench pauses
+   the line, and no check is skipped because of it. It delays a last-off check, and never cancels it.
 5. Light sampling never goes longer than the plan's interval without a check, and takes no more
-   samples than the interval asks for.
+   samples than the interval asks for. A last-off check is on top of the samples, and doesn't put
+   off the next one.
 6. A report that's refused changes nothing, and is given the true reason.
 7. A sampler's plan never changes.
+8. No board is recorded with changed reels until its machine's previous board, if it has one, has
+   been sent to the bench or has a result.
+9. No board is fetched twice, and none but one that needs a last-off check. A machine needs one when
+   its last board was passed, has no result and hasn't been fetched, whether or not it's held.
 
 ## Other rules
+### Streaks and samples
 - Streaks and samples are counted for each machine. A relaxed one passes `sample_interval - 1`
   boards, and has the next inspected.
-- A streak begins with the machine's first board after a defect or a reel change. While one of its
-  results is out, the machine stays at full inspection, however many later boards are good.
+- A streak begins with the machine's first board after a reel change, or after a defect was
+  reported. While one of its results is out, the machine stays at full inspection, however many
+  later boards are good.
 - Any difference in a machine's set of reels is a reel change, even going back to earlier ones.
   Their order doesn't matter, nor does a repeat, and a board may have none.
 - A reel change tightens inspection, but holds nothing.
 - A defect also tightens any other machine whose last board used one of its reels.
-- A paused board isn't recorded, so it's in no hold yet. It's judged when it's reported again, and
-  may then pass, if the results that made room also completed its machine's streak.
+
+### Last-off checks
+- At a reel change, a machine that needs a last-off check gets `fetch`, which names its last board.
+  The new board isn't recorded, and is reported again. A repeated id is refused first, and a full
+  bench answers `pause` before any `fetch`.
+- A machine that stops has nothing to fetch if it's unknown or needs no last-off check, even when
+  the bench is full. Otherwise it gets `pause` if the bench is full, and else `fetch`.
+- Only a stop that gets `fetch` changes anything, so one that gets `pause` has to be reported again.
+  If the machine first makes another board with the same reels, that one is now its last.
+- A stop doesn't tighten inspection, and the machine may carry on afterward.
+- A fetched board takes a place on the bench until its result comes, which counts like any other.
+
+### Results and holds
+- A board's sources are its machine and each of its reels. A defect counts against all of them, and
+  follows a reel to other machines.
+- A source's last good check is the last one before the defective board in production order, among
+  the results known so far. The hold runs from there to the newest board, even past a later good
+  check. So a defect that's reported very late holds many boards.
 - A result is accepted for a board that was passed, as when held boards are checked. It counts like
-  any other, but frees no place on the bench, and a good one doesn't put off the next sample.
+  any other, but a good one doesn't put off the next sample.
 - A defect is final: a good result after rework is refused, since it says nothing about the source.
 - Each defect's list is complete, so it can repeat boards that are already held. The library never
   releases a hold.
-- Only a result frees a place on the bench. If a board is lost there, report it as defective.
-- A board's id can be used only once, so a board has one machine.
+
+### The bench
+- A full bench pauses the whole line, even a board that would have passed. Give the bench room for
+  one more than the checks that are normally out, or each one stops the line.
+- A board that gets `pause` or `fetch` isn't recorded, so it's in no hold. It's judged when it's
+  reported again. A paused one may then pass, if the results that made room also completed its
+  machine's streak.
+- Held boards are checked away from the bench, unless they're fetched. So the result for a board
+  that was passed and never fetched frees no place.
+- A result never times out, and only a result frees a place on the bench. If a board is lost there,
+  report it as defective.
+
+### Boards
+- A board has one machine, and its id can be used only once. A line with machines in series has to
+  report them as one, with all of their reels.
+- No board is forgotten, so memory grows until the sampler is replaced.
