@@ -14,7 +14,7 @@ pub data Board {
   setup: Frozen<Setup>,
   status: Status,
   // Whether the line was told to inspect it, which its status stops showing once it has a result.
-  was_sent_to_bench: ProofOnly<Bool>,
+  was_sampled: ProofOnly<Bool>,
 }
 
 // The board with this id now has this status, and nothing else has changed.

@@ -83,21 +83,14 @@ pub spec fn passes_since_sample(boards: [Board], machine: MachineId, from: Int, 
 
   earlier = passes_since_sample(boards, machine, from, to - 1)
   last = boards[to - 1]
-  if last.setup.machine != machine {
-    earlier
-  } else if last.was_sent_to_bench {
-    0
-  } else {
-    earlier + 1
-  }
+  if last.setup.machine != machine { earlier } else if last.was_sampled { 0 } else { earlier + 1 }
 }
 
 // Results and later boards don't change what the line was told.
 pub proof fn past_passes_stay(before: [Board], after: [Board], to: Int) {
   require 0 <= to <= before.size <= after.size
   require every at, board in before {
-    after[at].setup.machine == board.setup.machine
-      and after[at].was_sent_to_bench == board.was_sent_to_bench
+    after[at].setup.machine == board.setup.machine and after[at].was_sampled == board.was_sampled
   }
 
   claim every machine: MachineId {

@@ -151,7 +151,7 @@ export fn Sampler.report_board(
       and @boards[before.size].id == id
       and @boards[before.size].setup.is_made_of(machine, reels)
       and @boards[before.size].status == if result is :pass { :passed } else { :on_bench }
-      and @boards[before.size].was_sent_to_bench == (result is :inspect)
+      and @boards[before.size].was_sampled == (result is :inspect)
   }
 
   // A board passes exactly when its machine has a full streak with these same reels, and no sample
@@ -209,7 +209,7 @@ export fn Sampler.report_board(
     id,
     setup: run.setup,
     status: if passes { :passed } else { :on_bench },
-    was_sent_to_bench: proof_only(not passes),
+    was_sampled: proof_only(not passes),
   })
 
   @usage.add(run.setup.sources, @boards.size)

@@ -12,7 +12,7 @@ fn id_of(at: Int) -> u64 { u64(at + 1) *% 0x9e37_79b9_7f4a_7c15 }
 data Made {
   machine: u64,
   reels: List<u64>,
-  was_sent_to_bench: Bool,
+  was_sampled: Bool,
   is_good: Bool = false,
   // How many boards had been made when this one was reported defective.
   defect_reported_at: Int? = none,
@@ -21,7 +21,7 @@ data Made {
 type Model { plan: Plan, boards: List<Made> = [] }
 
 fn Made.is_on_bench(self) -> Bool {
-  @was_sent_to_bench and not @is_good and @defect_reported_at is none
+  @was_sampled and not @is_good and @defect_reported_at is none
 }
 
 fn has_same_reels(a: [u64], b: [u64]) -> Bool { a.all(x => b.has(x)) and b.all(x => a.has(x)) }
@@ -58,7 +58,7 @@ fn Model.instruction(self, machine: u64, reels: [u64]) -> Instruction {
   if not @has_streak(machine, reels) { return :inspect }
 
   recent = @boards_since_upset(machine, reels)
-  is_due = not recent.last_items(@plan.sample_interval - 1).any(board => board.was_sent_to_bench)
+  is_due = not recent.last_items(@plan.sample_interval - 1).any(board => board.was_sampled)
   if is_due { :inspect } else { :pass }
 }
 
@@ -103,7 +103,7 @@ fn Pair.make(edit self, machine: u64, reels: [u64]) -> Instruction {
   expect @line.is_paused() == (expected == :pause)
   expect @line.report_board(id_of(@model.boards.size), machine, reels) == expected
   if expected != :pause {
-    @model.boards.push(Made { machine, reels, was_sent_to_bench: expected == :inspect })
+    @model.boards.push(Made { machine, reels, was_sampled: expected == :inspect })
   }
 
   @compare_relaxed()
