@@ -5,7 +5,8 @@ import ./usage { Usage, longest_break }
 
 pub type BoardId = u64
 
-// `passed` went by without a check, and `on_bench` is waiting for its result.
+// `passed` went by without a check, and `on_bench` is waiting for its result. A passed board that's
+// fetched is then `on_bench`.
 pub type Status = passed | on_bench | good | defective
 
 pub data Board {
@@ -13,7 +14,8 @@ pub data Board {
   // A setup can have hundreds of reels, so the boards that are made with it share one copy.
   setup: Frozen<Setup>,
   status: Status,
-  // Whether the line was told to inspect it, which its status stops showing once it has a result.
+  // Whether the line was told to inspect it when it was made. Its status stops showing that once
+  // it's fetched or has a result.
   was_sampled: ProofOnly<Bool>,
 }
 

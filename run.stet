@@ -12,6 +12,8 @@ pub data Run {
   // The position in the history of the first board that the streak hasn't looked past.
   counted_to: Size,
   passed_in_a_row: Size = 0,
+  // The position of the machine's last board. After a defect, that's before the run's start.
+  last_board: Size,
 }
 
 pub spec fn count_made(boards: [Board], machine: MachineId) -> Int {
@@ -118,8 +120,8 @@ pub proof fn stretches_grow(before: [Board], after: [Board], added: Board) {
 }
 
 // Begins at full inspection, with the board that will have the position `start`.
-pub fn Run.new(take setup: Frozen<Setup>, start: Size) -> Run {
-  Run { setup, start, counted_to: start }
+pub fn Run.new(take setup: Frozen<Setup>, start: Size, last_board: Size) -> Run {
+  Run { setup, start, counted_to: start, last_board }
 }
 
 pub fn Run.is_relaxed(self, required_streak: Int) -> Bool { @streak >= required_streak }

@@ -40,6 +40,9 @@ pub type Instruction =
   // Stop the line, since the bench is full. The board wasn't recorded, so report it again after a
   // result has made room.
   | pause
+  // The reels have changed, so take this earlier board, the last off the old ones, to the bench.
+  // The new board wasn't recorded, so report it again.
+  | fetch(BoardId)
 
 // Why a report was refused. The sampler is left as it was.
 pub type Refusal =
@@ -122,9 +125,23 @@ export fn Sampler.is_relaxed(self, machine: MachineId) -> Bool {
   @runs.get(machine) is some(run) and run.is_relaxed(@plan.required_streak)
 }
 
+// Returns the position of a machine's last board, if that needs a last-off check.
+fn Sampler.last_off_to_check(self, machine: MachineId) -> Size? {
+  run = try @runs.get(machine)
+  if @boards[run.last_board].status is :passed { run.last_board } else { none }
+}
+
+// Gives a board that passed a place on the bench, and returns its id. It isn't a sample, so its
+// machine's count of passes carries on.
+fn Sampler.fetch(edit self, position: Size) -> BoardId {
+  @boards[position].status = :on_bench
+  @on_bench += 1
+  @boards[position].id
+}
+
 // Reports the next board in production order, and returns what to do with it. `reels` has the reels
 // that are loaded on its machine, in any order. If they differ from those of the machine's last
-// board, it returns to full inspection.
+// board, it returns to full inspection, and that last board is fetched first if it went unchecked.
 export fn Sampler.report_board(
   edit self,
   id: BoardId,
@@ -198,9 +215,13 @@ export fn Sampler.report_board(
 
   loaded = Setup.new(machine, reels)
   is_same_run = @runs.get(machine) is some(last) and last.setup.sources == loaded.sources
-  if not is_same_run { @runs[machine] = Run.new(Frozen.of(loaded), @boards.size) }
+  if not is_same_run {
+    if @last_off_to_check(machine) is some(position) { return :fetch(@fetch(position)) }
+    @runs[machine] = Run.new(Frozen.of(loaded), start: @boards.size, last_board: @boards.size)
+  }
 
   edit run = @runs[machine]
+  run.last_board = @boards.size
   passes = run.is_relaxed(@plan.required_streak) and run.passed_in_a_row < @plan.sample_interval - 1
   run.passed_in_a_row = if passes { run.passed_in_a_row + 1 } else { 0 }
 
@@ -333,7 +354,7 @@ export fn Sampler.report_defect(edit self, id: BoardId) -> List<BoardId> fails R
   // A machine that loads one of these reels later will be tightened by that reel change.
   for _, edit run in @runs {
     if run.setup.shares_source(@boards[position].setup.value) {
-      run = Run.new(run.setup, @boards.size)
+      run = Run.new(run.setup, start: @boards.size, last_board: run.last_board)
     }
   }
 

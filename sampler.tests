@@ -4,18 +4,23 @@ fn new_line(bench_capacity: Int = 100) -> Sampler {
 }
 
 // Reports the boards from `first` to `last`. Returns a character for each: I for inspect, a dot for
-// pass, and P for pause.
+// pass, and P for pause. A fetch adds an F, and the board is then reported again.
 fn Sampler.make(edit self, first: u64, last: u64, machine: u64 = 1, reels: [u64] = []) -> Text {
   var instructions = ""
   for id in first..=last {
-    instructions.add(match @report_board(id, machine, reels) {
-      :inspect => "I"
-      :pass => "."
-      :pause => "P"
-    })
+    instruction = @report_board(id, machine, reels)
+    instructions.add(letter(instruction))
+    if instruction is :fetch(_) { instructions.add(letter(@report_board(id, machine, reels))) }
   }
 
   instructions
+}
+
+table letter(instruction: Instruction) -> Str {
+  :inspect  => "I"
+  :pass     => "."
+  :pause    => "P"
+  :fetch(_) => "F"
 }
 
 fn Sampler.approve(edit self, ids: [u64]) {

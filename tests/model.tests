@@ -13,6 +13,7 @@ data Made {
   machine: u64,
   reels: List<u64>,
   was_sampled: Bool,
+  was_fetched: Bool = false,
   is_good: Bool = false,
   // How many boards had been made when this one was reported defective.
   defect_reported_at: Int? = none,
@@ -20,9 +21,9 @@ data Made {
 
 type Model { plan: Plan, boards: List<Made> = [] }
 
-fn Made.is_on_bench(self) -> Bool {
-  @was_sampled and not @is_good and @defect_reported_at is none
-}
+fn Made.has_result(self) -> Bool { @is_good or @defect_reported_at is not none }
+
+fn Made.is_on_bench(self) -> Bool { (@was_sampled or @was_fetched) and not @has_result() }
 
 fn has_same_reels(a: [u64], b: [u64]) -> Bool { a.all(x => b.has(x)) and b.all(x => a.has(x)) }
 
@@ -52,8 +53,25 @@ fn Model.is_relaxed(self, machine: u64) -> Bool {
     and @has_streak(machine, last.reels)
 }
 
+// Returns the machine's last board, if that was passed, has no result and hasn't been fetched.
+fn Model.last_off_to_check(self, machine: u64) -> Int? {
+  at = try @boards.find_last_where(board => board.machine == machine)
+  last = @boards[at]
+  if last.was_sampled or last.has_result() or last.was_fetched { none } else { at }
+}
+
+fn Model.fetch(edit self, id: u64) {
+  for at, edit board in @boards {
+    if id_of(at) == id { board.was_fetched = true }
+  }
+}
+
 fn Model.instruction(self, machine: u64, reels: [u64]) -> Instruction {
   if @boards.count(board => board.is_on_bench()) == @plan.bench_capacity { return :pause }
+
+  if @last_off_to_check(machine) is some(at) and not has_same_reels(@boards[at].reels, reels) {
+    return :fetch(id_of(at))
+  }
 
   if not @has_streak(machine, reels) { return :inspect }
 
@@ -102,8 +120,12 @@ fn Pair.make(edit self, machine: u64, reels: [u64]) -> Instruction {
   expected = @model.instruction(machine, reels)
   expect @line.is_paused() == (expected == :pause)
   expect @line.report_board(id_of(@model.boards.size), machine, reels) == expected
-  if expected != :pause {
-    @model.boards.push(Made { machine, reels, was_sampled: expected == :inspect })
+  match expected {
+    :pause => {}
+    :fetch(id) => @model.fetch(id)
+    :pass | :inspect => {
+      @model.boards.push(Made { machine, reels, was_sampled: expected == :inspect })
+    }
   }
 
   @compare_relaxed()

@@ -9,7 +9,7 @@
 
 enum { MACHINE = 1, BOARDS = 30, FIRST_BAD_BOARD = 12, BENCH_CAPACITY = 2, BENCH_MINUTES = 3 };
 
-typedef struct { uint64_t board; bool is_defective; int ready_at; } Check;
+typedef struct { uint64_t board; int ready_at; } Check;
 
 typedef struct {
   sampler_Sampler sampler;
@@ -17,6 +17,7 @@ typedef struct {
   uint64_t next_board;
   uint64_t reels[2];
   bool is_reel_bad;
+  bool is_defective[BOARDS + 1];
   Check bench[BENCH_CAPACITY];  // The oldest is first.
   int on_bench;
 } Line;
@@ -27,22 +28,31 @@ static void refused(sampler_Refusal reason) {
   exit(1);
 }
 
+static void send_to_bench(Line *line, uint64_t board) {
+  line->bench[line->on_bench++] = (Check){board, line->minute + BENCH_MINUTES};
+}
+
 static void report_next_board(Line *line) {
   uint64_t board = line->next_board;
   if (board == FIRST_BAD_BOARD) line->is_reel_bad = true;
+  line->is_defective[board] = line->is_reel_bad;
 
   sampler_U64Slice reels = {line->reels, 2};
   sampler_InstructionOrRefusal answer = sampler_Sampler_report_board(&line->sampler, board, MACHINE, reels);
   if (answer.kind != sampler_InstructionOrRefusal_ok) refused(answer.failed);
 
   printf("%3d min  board %2" PRIu64 "  ", line->minute, board);
-  switch (answer.ok) {
+  switch (answer.ok.kind) {
     case sampler_Instruction_pause:
       puts("pause, the bench is full");
       return;  // The same board is reported again.
+    case sampler_Instruction_fetch:
+      printf("fetch %" PRIu64 ", the last off the old reels\n", answer.ok.fetch);
+      send_to_bench(line, answer.ok.fetch);
+      return;  // The new board is reported again.
     case sampler_Instruction_inspect:
       puts("inspect");
-      line->bench[line->on_bench++] = (Check){board, line->is_reel_bad, line->minute + BENCH_MINUTES};
+      send_to_bench(line, board);
       break;
     case sampler_Instruction_pass:
       puts("pass");
@@ -57,7 +67,7 @@ static void report_oldest_result(Line *line) {
   for (int i = 0; i < line->on_bench; i++) line->bench[i] = line->bench[i + 1];
 
   printf("%3d min  board %2" PRIu64 "  ", line->minute, check.board);
-  if (!check.is_defective) {
+  if (!line->is_defective[check.board]) {
     sampler_NothingOrRefusal answer = sampler_Sampler_report_good(&line->sampler, check.board);
     if (answer.kind != sampler_NothingOrRefusal_ok) refused(answer.failed);
     puts("  was good");

@@ -22,25 +22,28 @@
  16 min  board 15  pass
  17 min  board 16  pass
  18 min  board 14    was DEFECTIVE, so hold 10 11 12 13 14 15 16
- 18 min  board 17  inspect
- 19 min  board 18  inspect
- 20 min  board 19  pause, the bench is full
- 21 min  board 17    was good
- 21 min  board 19  inspect
- 22 min  board 18    was good
- 22 min  board 20  inspect
- 23 min  board 21  pause, the bench is full
- 24 min  board 19    was good
- 24 min  board 21  pass
- 25 min  board 20    was good
- 25 min  board 22  pass
- 26 min  board 23  pass
- 27 min  board 24  pass
- 28 min  board 25  inspect
- 29 min  board 26  pass
- 30 min  board 27  pass
- 31 min  board 25    was good
- 31 min  board 28  pass
- 32 min  board 29  pass
- 33 min  board 30  inspect
- 36 min  board 30    was good
+ 18 min  board 17  fetch 16, the last off the old reels
+ 19 min  board 17  inspect
+ 20 min  board 18  pause, the bench is full
+ 21 min  board 16    was DEFECTIVE, so hold 10 11 12 13 14 15 16 17
+ 21 min  board 18  inspect
+ 22 min  board 17    was good
+ 22 min  board 19  inspect
+ 23 min  board 20  pause, the bench is full
+ 24 min  board 18    was good
+ 24 min  board 20  inspect
+ 25 min  board 19    was good
+ 25 min  board 21  inspect
+ 26 min  board 22  pause, the bench is full
+ 27 min  board 20    was good
+ 27 min  board 22  pass
+ 28 min  board 21    was good
+ 28 min  board 23  pass
+ 29 min  board 24  pass
+ 30 min  board 25  pass
+ 31 min  board 26  inspect
+ 32 min  board 27  pass
+ 33 min  board 28  pass
+ 34 min  board 26    was good
+ 34 min  board 29  pass
+ 35 min  board 30  pass

@@ -24,11 +24,12 @@ typedef struct { uint64_t sources[SLOTS]; } Setup;
 typedef struct {
   Setup loaded;
   const Setup *last_used;
+  long last_board;
   int owed_checks, passed_in_a_row;
 } Machine;
 typedef struct {
   const Setup *setup;
-  bool is_defective, is_found_good, is_suspect, is_held;
+  bool is_defective, was_sent_to_bench, has_result, is_found_good, is_suspect, is_held;
 } Board;
 
 static sampler_Sampler sampler;
@@ -39,7 +40,7 @@ static Board boards[MAX_BOARDS];
 static long bench[BENCH_CAPACITY];
 static long later_test[LATER_TEST_CAPACITY];
 static long source_count, setup_count, made, on_bench, at_later_test;
-static long inspected, pauses, defects, caught_by_reel, tightened_by_reel;
+static long inspected, fetched, pauses, defects, caught_by_reel, tightened_by_reel;
 static long passed_but_defective, passed_and_good, overruled;
 
 static void expect(bool is_true, const char *what) {
@@ -139,12 +140,14 @@ static void hold_boards(long defect, sampler_U64List hold) {
 
 static void report_good(long id) {
   expect(sampler_Sampler_report_good(&sampler, id).kind == sampler_NothingOrRefusal_ok, "a result is accepted");
+  boards[id].has_result = true;
   boards[id].is_found_good = true;
 }
 
 static void report_defect(long id) {
   sampler_U64ListOrRefusal hold = sampler_Sampler_report_defect(&sampler, id);
   expect(hold.kind == sampler_U64ListOrRefusal_ok, "a defect is accepted");
+  boards[id].has_result = true;
   boards[id].is_found_good = false;
   hold_boards(id, hold.ok);
   sampler_drop_U64List(&hold.ok);
@@ -178,8 +181,36 @@ static void send_to_later_test(long id) {
   if (at_later_test == LATER_TEST_CAPACITY) report_any_later_result();
 }
 
+static void send_to_bench(long id) {
+  expect(on_bench < BENCH_CAPACITY, "the bench has room");
+  bench[on_bench++] = id;
+  boards[id].was_sent_to_bench = true;
+  inspected++;
+}
+
+static bool has_same_reels(const Machine *machine) {
+  return machine->last_used && memcmp(machine->last_used, &machine->loaded, sizeof(Setup)) == 0;
+}
+
+static bool needs_last_off_check(const Machine *machine) {
+  const Board *last = &boards[machine->last_board];
+  return machine->last_used && !last->was_sent_to_bench && !last->has_result;
+}
+
+static void fetch(const Machine *machine, long id) {
+  expect(needs_last_off_check(machine) && id == machine->last_board, "only an unchecked last board is fetched");
+  send_to_bench(id);
+  fetched++;
+
+  // A board that was waiting for the later test goes to the bench instead.
+  for (long place = 0; place < at_later_test; place++) {
+    if (later_test[place] == id) later_test[place] = later_test[--at_later_test];
+  }
+}
+
 static void note_reel_change(Machine *machine) {
-  if (machine->last_used && memcmp(machine->last_used, &machine->loaded, sizeof(Setup)) == 0) return;
+  if (has_same_reels(machine)) return;
+  expect(!needs_last_off_check(machine), "the last board off the old reels is checked first");
   expect(setup_count < MAX_SETUPS, "the simulation has room for a setup");
   setups[setup_count] = machine->loaded;
   machine->last_used = &setups[setup_count++];
@@ -192,18 +223,22 @@ static void report_board(Machine *machine) {
   sampler_U64Slice reels = {loaded, REELS};
   sampler_InstructionOrRefusal answer = sampler_Sampler_report_board(&sampler, made, loaded[MACHINE_SLOT], reels);
   expect(answer.kind == sampler_InstructionOrRefusal_ok, "a new board is accepted");
-  expect((answer.ok == sampler_Instruction_pause) == (on_bench == BENCH_CAPACITY), "just a full bench pauses");
-  if (answer.ok == sampler_Instruction_pause) {
+  expect((answer.ok.kind == sampler_Instruction_pause) == (on_bench == BENCH_CAPACITY), "just a full bench pauses");
+  if (answer.ok.kind == sampler_Instruction_pause) {
     pauses++;
+    return;
+  }
+  if (answer.ok.kind == sampler_Instruction_fetch) {
+    expect(!has_same_reels(machine), "only a reel change fetches in place of a new board");
+    fetch(machine, answer.ok.fetch);
     return;
   }
 
   note_reel_change(machine);
-  long id = made++;
+  long id = machine->last_board = made++;
   boards[id] = (Board){.setup = machine->last_used, .is_defective = has_fault(machine->last_used)};
-  if (answer.ok == sampler_Instruction_inspect) {
-    bench[on_bench++] = id;
-    inspected++;
+  if (answer.ok.kind == sampler_Instruction_inspect) {
+    send_to_bench(id);
     machine->passed_in_a_row = 0;
     if (machine->owed_checks > 0) machine->owed_checks--;
   } else {
@@ -254,7 +289,7 @@ int main(void) {
     expect(boards[id].is_held || !boards[id].is_defective, "every defective board is held");
     held += boards[id].is_held;
   }
-  expect(defects > 0 && pauses > 0, "the run has defects and pauses");
+  expect(defects > 0 && pauses > 0 && fetched > 100, "the run has defects, pauses and fetches");
   expect(caught_by_reel > 100 && tightened_by_reel > 100, "defects often follow a reel to another machine");
   expect(passed_but_defective > 100 && passed_and_good > 100 && overruled > 100, "each kind of late result is common");
   expect(inspected < made / 4, "most boards pass");

@@ -45,7 +45,7 @@ static void report_good(Line *line, uint64_t id) {
 static void make_good_boards(Line *line, const Machine *machine, long count) {
   for (bool was_checked = false; count > 0 || !was_checked; count--) {
     uint64_t id = line->next_board++;
-    was_checked = report_board(line, id, machine) == sampler_Instruction_inspect;
+    was_checked = report_board(line, id, machine).kind == sampler_Instruction_inspect;
     if (was_checked) report_good(line, id);
   }
 }
@@ -64,7 +64,7 @@ static void test_bad_changeover(void) {
   change_over(&line, &machine);
   for (size_t count = 1; count <= 50; count++) {
     uint64_t id = line.next_board++;
-    expect(report_board(&line, id, &machine) == sampler_Instruction_inspect, "the new boards are inspected");
+    expect(report_board(&line, id, &machine).kind == sampler_Instruction_inspect, "the new boards are inspected");
     sampler_U64ListOrRefusal hold = sampler_Sampler_report_defect(&line.sampler, id);
     expect(hold.kind == sampler_U64ListOrRefusal_ok && hold.ok.size == count, "just the new boards are held");
     sampler_drop_U64List(&hold.ok);
@@ -131,7 +131,10 @@ static void take_any_step(Shift *shift) {
   } else if (kind < 60) {
     note_answer(shift, sampler_Sampler_report_good(&shift->line.sampler, any_board(shift)).kind);
   } else {
-    note_answer(shift, report_board(&shift->line, FIRST_SHIFT_BOARD + shift->made++, machine));
+    sampler_Instruction instruction = report_board(&shift->line, FIRST_SHIFT_BOARD + shift->made, machine);
+    note_answer(shift, instruction.kind);
+    if (instruction.kind == sampler_Instruction_fetch) note_answer(shift, instruction.fetch);
+    else shift->made++;
   }
 }
 

@@ -29,8 +29,8 @@ static sampler_Instruction board_with_reel(sampler_Sampler *line, uint64_t id, u
   return answer.ok;
 }
 
-static sampler_Instruction board(sampler_Sampler *line, uint64_t id) {
-  return board_with_reel(line, id, REEL);
+static int board(sampler_Sampler *line, uint64_t id) {
+  return board_with_reel(line, id, REEL).kind;
 }
 
 static void good(sampler_Sampler *line, uint64_t id) {
@@ -73,7 +73,9 @@ static void test_reel_change(void) {
     good(&line, id);
   }
   EXPECT(board(&line, 3) == sampler_Instruction_pass);
-  EXPECT(board_with_reel(&line, 4, REEL + 1) == sampler_Instruction_inspect);
+  sampler_Instruction change = board_with_reel(&line, 4, REEL + 1);
+  EXPECT(change.kind == sampler_Instruction_fetch && change.fetch == 3);
+  EXPECT(board_with_reel(&line, 4, REEL + 1).kind == sampler_Instruction_inspect);
   EXPECT(!sampler_Sampler_is_relaxed(&line, MACHINE));
   sampler_drop_Sampler(&line);
 }
@@ -121,7 +123,7 @@ static void test_pauses_and_refusals_keep_no_memory(void) {
   size_t before = bytes_in_use();
   for (uint64_t id = 3; id < 1000; id++) {
     sampler_U64Slice reels = {&id, 1};
-    EXPECT(board_with_reel(&line, id, id) == sampler_Instruction_pause);
+    EXPECT(board_with_reel(&line, id, id).kind == sampler_Instruction_pause);
     EXPECT(sampler_Sampler_report_board(&line, 1, id, reels).kind == sampler_InstructionOrRefusal_failed);
     EXPECT(sampler_Sampler_report_good(&line, 1).kind == sampler_NothingOrRefusal_failed);
     EXPECT(sampler_Sampler_report_good(&line, id).kind == sampler_NothingOrRefusal_failed);

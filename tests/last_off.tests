@@ -1,0 +1,73 @@
+// The check on a machine's last board, when its reels change.
+
+import sampler { Plan, Sampler }
+
+const old_reels: List<u64> = [10, 20]
+const new_reels: List<u64> = [10, 21]
+
+// Machine 1 has relaxed after boards 1 and 2, and boards 3 to 5 have passed.
+fn line_with_passed_boards(bench_capacity: Int = 2) -> Sampler {
+  var line = Sampler.new(Plan { required_streak: 2, sample_interval: 5, bench_capacity })
+  for id in 1..=2 {
+    expect line.report_board(u64(id), 1, old_reels) == :inspect
+    line.report_good(u64(id))
+  }
+
+  for id in 3..=5 { expect line.report_board(u64(id), 1, old_reels) == :pass }
+  line
+}
+
+test "a reel change fetches the last board, and a defect there holds the reel's end" {
+  var line = line_with_passed_boards()
+  expect line.report_board(6, 1, new_reels) == :fetch(5)
+  expect line.report_board(6, 1, new_reels) == :inspect
+  expect line.is_paused()
+  expect line.report_defect(5) == [3, 4, 5, 6]
+  expect not line.is_paused()
+}
+
+test "a fetch doesn't record the new board, and its result counts like any other" {
+  var line = line_with_passed_boards(bench_capacity: 1)
+  expect line.report_board(6, 1, new_reels) == :fetch(5)
+  expect line.report_good(6) fails :unknown_board
+  expect line.report_board(6, 1, new_reels) == :pause
+  line.report_good(5)
+  expect line.report_board(6, 1, new_reels) == :inspect
+  expect line.report_defect(6) == [6]
+}
+
+test "a last board that was a sample isn't fetched" {
+  var line = line_with_passed_boards()
+  expect line.report_board(6, 1, old_reels) == :pass
+  expect line.report_board(7, 1, old_reels) == :inspect
+  expect line.report_board(8, 1, new_reels) == :inspect
+}
+
+test "a repeated id is refused before any fetch, and a last board with a result isn't fetched" {
+  var line = line_with_passed_boards()
+  expect line.report_board(4, 1, new_reels) fails :duplicate_board
+  if each(true, false) { line.report_good(5) } else { _ = line.report_defect(5) }
+  expect line.report_board(6, 1, new_reels) == :inspect
+}
+
+test "a full bench delays a last-off check" {
+  var line = line_with_passed_boards()
+  for id in 101..=102 { expect line.report_board(u64(id), 2, [30]) == :inspect }
+  expect line.report_board(6, 1, new_reels) == :pause
+  line.report_good(101)
+  expect line.report_board(6, 1, new_reels) == :fetch(5)
+  expect line.report_board(6, 1, new_reels) == :pause
+}
+
+test "a last board that's held is still fetched" {
+  var line = line_with_passed_boards()
+  expect line.report_defect(3) == [3, 4, 5]
+  expect line.report_board(6, 1, [10, 20, 30]) == :fetch(5)
+}
+
+test "replacing, adding or removing a reel fetches, but another machine's first board doesn't" {
+  var line = line_with_passed_boards()
+  reels: List<u64> = each([10, 21], [10, 20, 30], [10], [])
+  expect line.report_board(101, 2, reels) == :inspect
+  expect line.report_board(6, 1, reels) == :fetch(5)
+}
