@@ -44,6 +44,16 @@ pub type Instruction =
   // The new board wasn't recorded, so report it again.
   | fetch(BoardId)
 
+// What to do when a machine has stopped.
+pub type StopInstruction =
+  // It needs no last-off check.
+  | nothing_to_fetch
+  // Its last board needs a check, but the bench is full. Report the stop again after a result has
+  // made room.
+  | pause
+  // Take this board, the last that it made, to the bench.
+  | fetch(BoardId)
+
 // Why a report was refused. The sampler is left as it was.
 pub type Refusal =
   // A board with this id was already recorded.
@@ -242,6 +252,13 @@ export fn Sampler.report_board(
 
   @on_bench += 1
   :inspect
+}
+
+// Reports that a machine has stopped, as at the end of a job or a shift, and returns whether to
+// fetch its last board. This doesn't tighten inspection, and the machine may carry on afterward.
+export fn Sampler.report_stop(edit self, machine: MachineId) -> StopInstruction {
+  position = @last_off_to_check(machine) else return :nothing_to_fetch
+  if @is_paused() { :pause } else { :fetch(@fetch(position)) }
 }
 
 // Reports that a board was inspected and found good. Results may come in any order.

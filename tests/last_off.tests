@@ -1,4 +1,4 @@
-// The check on a machine's last board, when its reels change.
+// The check on a machine's last board, when its reels change or it stops.
 
 import sampler { Plan, Sampler }
 
@@ -54,6 +54,8 @@ test "a full bench delays a last-off check" {
   var line = line_with_passed_boards()
   for id in 101..=102 { expect line.report_board(u64(id), 2, [30]) == :inspect }
   expect line.report_board(6, 1, new_reels) == :pause
+  expect line.report_stop(1) == :pause
+  expect line.report_stop(2) == :nothing_to_fetch
   line.report_good(101)
   expect line.report_board(6, 1, new_reels) == :fetch(5)
   expect line.report_board(6, 1, new_reels) == :pause
@@ -70,4 +72,33 @@ test "replacing, adding or removing a reel fetches, but another machine's first 
   reels: List<u64> = each([10, 21], [10, 20, 30], [10], [])
   expect line.report_board(101, 2, reels) == :inspect
   expect line.report_board(6, 1, reels) == :fetch(5)
+}
+
+test "a stop fetches once, and neither tightens inspection nor puts off the next sample" {
+  var line = line_with_passed_boards()
+  expect line.report_stop(1) == :fetch(5)
+  expect line.report_stop(1) == :nothing_to_fetch
+  expect line.report_stop(9) == :nothing_to_fetch
+  expect line.is_relaxed(1)
+  expect line.report_board(6, 1, old_reels) == :pass
+  expect line.report_board(7, 1, old_reels) == :inspect
+}
+
+test "a board that a stop fetched isn't fetched again at a reel change" {
+  var line = line_with_passed_boards()
+  expect line.report_stop(1) == :fetch(5)
+  expect line.report_board(6, 1, new_reels) == :inspect
+}
+
+test "a stop that met a full bench fetches whichever board is last when it's reported again" {
+  var line = line_with_passed_boards(bench_capacity: 1)
+  expect line.report_board(101, 2, [30]) == :inspect
+  expect line.report_stop(1) == :pause
+  expect line.report_stop(9) == :nothing_to_fetch
+  line.report_good(101)
+
+  last: u64 = each(5, 6)
+  if last == 6 { expect line.report_board(6, 1, old_reels) == :pass }
+  expect line.report_stop(1) == :fetch(last)
+  expect line.is_paused()
 }

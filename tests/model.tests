@@ -2,7 +2,7 @@
 // the whole record of the line.
 
 import random
-import sampler { Instruction, Plan, Sampler }
+import sampler { Instruction, Plan, Sampler, StopInstruction }
 
 const machines = 3
 
@@ -66,8 +66,17 @@ fn Model.fetch(edit self, id: u64) {
   }
 }
 
+fn Model.is_bench_full(self) -> Bool {
+  @boards.count(board => board.is_on_bench()) == @plan.bench_capacity
+}
+
+fn Model.stop_instruction(self, machine: u64) -> StopInstruction {
+  at = @last_off_to_check(machine) else return :nothing_to_fetch
+  if @is_bench_full() { :pause } else { :fetch(id_of(at)) }
+}
+
 fn Model.instruction(self, machine: u64, reels: [u64]) -> Instruction {
-  if @boards.count(board => board.is_on_bench()) == @plan.bench_capacity { return :pause }
+  if @is_bench_full() { return :pause }
 
   if @last_off_to_check(machine) is some(at) and not has_same_reels(@boards[at].reels, reels) {
     return :fetch(id_of(at))
@@ -132,6 +141,14 @@ fn Pair.make(edit self, machine: u64, reels: [u64]) -> Instruction {
   expected
 }
 
+fn Pair.stop(edit self, machine: u64) {
+  expected = @model.stop_instruction(machine)
+  expect @line.report_stop(machine) == expected
+  if expected is :fetch(id) { @model.fetch(id) }
+  expect @line.is_paused() == @model.is_bench_full()
+  @compare_relaxed()
+}
+
 // Reports a board's id again, with reels that would be a change if the report were accepted.
 fn Pair.repeat(edit self, at: Int) {
   board = @model.boards.get(at) else return
@@ -164,7 +181,7 @@ fn Pair.check(edit self, at: Int, is_good: Bool) {
 type Small = Int where 1 <= it <= 3
 type Id = u64 where it < machines
 type Age = Int where 0 <= it <= 6
-type Step = make(Id) | load(Id, List<Id>) | good(Age) | defect(Age) | repeat(Age)
+type Step = make(Id) | load(Id, List<Id>) | stop(Id) | good(Age) | defect(Age) | repeat(Age)
 
 test "any short sequence of reports agrees with the model" (
   required_streak: Small,
@@ -178,6 +195,7 @@ test "any short sequence of reports agrees with the model" (
     match step {
       :make(machine) => _ = pair.make(machine, loaded[Int(machine)])
       :load(machine, reels) => loaded[Int(machine)] = reels.map(reel => u64(reel))
+      :stop(machine) => pair.stop(machine)
       :good(age) => pair.check(max(pair.model.boards.size - age, 0), true)
       :defect(age) => pair.check(max(pair.model.boards.size - age, 0), false)
       :repeat(age) => pair.repeat(max(pair.model.boards.size - age, 0))
@@ -209,9 +227,11 @@ test "a long, mostly quiet shift agrees with the model" {
         if rng.choice(bench) is some(at) { pair.check(at, rng.below(25) > 0) }
       }
       50 => pair.repeat(rng.below(pair.model.boards.size + 1))
+      51..=53 => pair.stop(u64(machine))
       else => if pair.make(u64(machine), loaded[machine]) == :pass { passes += 1 }
     }
   }
 
   expect passes > 20
+  expect pair.model.boards.any(board => board.was_fetched)
 }

@@ -1,7 +1,8 @@
 // A small line program, with a simulated machine and bench in place of the scanners and gates.
 //
 // The machine makes a board a minute, and the bench takes three minutes over one. The machine's
-// second reel goes bad partway through, and is replaced when the first defect is found.
+// second reel goes bad partway through, and is replaced when the first defect is found. The last
+// board off that reel is fetched for a check, and so is the last board of the job.
 #include <inttypes.h>
 #include <stdio.h>
 #include <stdlib.h>
@@ -20,6 +21,7 @@ typedef struct {
   bool is_defective[BOARDS + 1];
   Check bench[BENCH_CAPACITY];  // The oldest is first.
   int on_bench;
+  bool has_stopped;
 } Line;
 
 // This program never repeats or invents a board, so a refusal would be its own bug.
@@ -61,6 +63,25 @@ static void report_next_board(Line *line) {
   line->next_board++;
 }
 
+static void report_stop(Line *line) {
+  sampler_StopInstruction answer = sampler_Sampler_report_stop(&line->sampler, MACHINE);
+
+  printf("%3d min  stopped   ", line->minute);
+  switch (answer.kind) {
+    case sampler_StopInstruction_pause:
+      puts("pause, the bench is full");
+      return;  // The stop is reported again.
+    case sampler_StopInstruction_fetch:
+      printf("fetch %" PRIu64 ", the last of the job\n", answer.fetch);
+      send_to_bench(line, answer.fetch);
+      break;
+    case sampler_StopInstruction_nothing_to_fetch:
+      puts("nothing to fetch");
+      break;
+  }
+  line->has_stopped = true;
+}
+
 static void report_oldest_result(Line *line) {
   Check check = line->bench[0];
   line->on_bench--;
@@ -94,9 +115,10 @@ int main(void) {
   }
 
   Line line = {.sampler = made.ok, .next_board = 1, .reels = {100, 200}};
-  for (; line.next_board <= BOARDS || line.on_bench > 0; line.minute++) {
+  for (; !line.has_stopped || line.on_bench > 0; line.minute++) {
     while (line.on_bench > 0 && line.bench[0].ready_at <= line.minute) report_oldest_result(&line);
     if (line.next_board <= BOARDS) report_next_board(&line);
+    else if (!line.has_stopped) report_stop(&line);
   }
 
   sampler_drop_Sampler(&line.sampler);

@@ -47,3 +47,5 @@
  34 min  board 26    was good
  34 min  board 29  pass
  35 min  board 30  pass
+ 36 min  stopped   fetch 30, the last of the job
+ 39 min  board 30    was good

@@ -80,6 +80,25 @@ static void test_reel_change(void) {
   sampler_drop_Sampler(&line);
 }
 
+static void test_stop(void) {
+  sampler_Sampler line = start(1);
+  for (uint64_t id = 1; id <= 2; id++) {
+    EXPECT(board(&line, id) == sampler_Instruction_inspect);
+    good(&line, id);
+  }
+  EXPECT(board(&line, 3) == sampler_Instruction_pass);
+
+  sampler_U64Slice no_reels = {NULL, 0};
+  EXPECT(sampler_Sampler_report_board(&line, 4, MACHINE + 1, no_reels).kind == sampler_InstructionOrRefusal_ok);
+  EXPECT(sampler_Sampler_report_stop(&line, MACHINE).kind == sampler_StopInstruction_pause);
+  good(&line, 4);
+
+  sampler_StopInstruction stop = sampler_Sampler_report_stop(&line, MACHINE);
+  EXPECT(stop.kind == sampler_StopInstruction_fetch && stop.fetch == 3);
+  EXPECT(sampler_Sampler_report_stop(&line, MACHINE).kind == sampler_StopInstruction_nothing_to_fetch);
+  sampler_drop_Sampler(&line);
+}
+
 static void test_hold(void) {
   sampler_Sampler line = start(10);
   for (uint64_t id = 1; id <= 6; id++) {
@@ -129,6 +148,7 @@ static void test_pauses_and_refusals_keep_no_memory(void) {
     EXPECT(sampler_Sampler_report_good(&line, id).kind == sampler_NothingOrRefusal_failed);
     EXPECT(sampler_Sampler_report_defect(&line, 1).kind == sampler_U64ListOrRefusal_failed);
     EXPECT(sampler_Sampler_report_defect(&line, id).kind == sampler_U64ListOrRefusal_failed);
+    EXPECT(sampler_Sampler_report_stop(&line, id).kind == sampler_StopInstruction_nothing_to_fetch);
     EXPECT(sampler_Sampler_is_paused(&line) && !sampler_Sampler_is_relaxed(&line, id));
   }
   EXPECT(bytes_in_use() == before);
@@ -175,6 +195,7 @@ int main(void) {
   run(test_full_bench);
   run(test_streak);
   run(test_reel_change);
+  run(test_stop);
   run(test_hold);
   run(test_refusals);
   run(test_pauses_and_refusals_keep_no_memory);
