@@ -102,3 +102,34 @@ test "a stop that met a full bench fetches whichever board is last when it's rep
   expect line.report_stop(1) == :fetch(last)
   expect line.is_paused()
 }
+
+// A shift has 1,400 boards, with a reel change every 50. One reel in five has its last four bad.
+test "no board from a bad reel end gets away, wherever the samples fall" {
+  plan = Plan { required_streak: each(1..=12), sample_interval: each(5, 10), bench_capacity: 1 }
+  var line = Sampler.new(plan), held = Set<u64>()
+  for id in 0..1400 {
+    reels = [10, 100 + u64(id / 50)]
+    var instruction = line.report_board(u64(id), 1, reels)
+    if instruction is :fetch(last) {
+      held.extend(check(edit line, last))
+      instruction = line.report_board(u64(id), 1, reels)
+    }
+
+    if instruction is :inspect { held.extend(check(edit line, u64(id))) }
+  }
+
+  if line.report_stop(1) is :fetch(last) { held.extend(check(edit line, last)) }
+  for id in 0..1400 {
+    if is_bad(u64(id)) { expect held.has(u64(id)) }
+  }
+}
+
+// The shift's last reel, number 27, is one of the bad ones.
+fn is_bad(id: u64) -> Bool { id / 50 % 5 == 2 and id % 50 >= 46 }
+
+// Reports a board's result, and returns the boards to hold.
+fn check(edit line: Sampler, id: u64) -> List<u64> {
+  if is_bad(id) { return line.report_defect(id) }
+  line.report_good(id)
+  []
+}

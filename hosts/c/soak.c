@@ -3,8 +3,9 @@
 //
 // A fault in a machine or a reel lasts until one of its boards is reported defective. Faults begin
 // at random, and more often with a new reel. Reels move between machines, and can feed several at
-// once. Results come back in any order. The bench misses some defects, and a later test finds those,
-// and also tries some of the boards that passed.
+// once. Some have a bad end, which runs out within a few boards. Machines stop now and then. Results
+// come back in any order. The bench misses some defects, and a later test finds those, and also
+// tries some of the boards that passed.
 #include <stdio.h>
 #include <stdlib.h>
 #include <string.h>
@@ -12,8 +13,7 @@
 #include "sampler.h"
 
 enum { BOARDS = 1000000, MACHINES = 4, REELS = 100, STREAK = 20, INTERVAL = 10, BENCH_CAPACITY = 12 };
-// Faults that are still there at the end take a few more boards to find.
-enum { MAX_BOARDS = 2 * BOARDS, MAX_SOURCES = 10000, MAX_SETUPS = 10000 };
+enum { MAX_SOURCES = 10000, MAX_SETUPS = 10000 };
 // A source stays in the same slot of any machine. Only the first few slots' reels are passed around,
 // and the last slot has the machine itself.
 enum { SHARED_SLOTS = 2, MACHINE_SLOT = REELS, SLOTS };
@@ -26,6 +26,8 @@ typedef struct {
   const Setup *last_used;
   long last_board;
   int owed_checks, passed_in_a_row;
+  // The reel in this slot runs out after this many more boards, unless that's 0.
+  int ending_slot, boards_left;
 } Machine;
 typedef struct {
   const Setup *setup;
@@ -36,11 +38,11 @@ static sampler_Sampler sampler;
 static Source sources[MAX_SOURCES];
 static Setup setups[MAX_SETUPS];
 static Machine machines[MACHINES];
-static Board boards[MAX_BOARDS];
+static Board boards[BOARDS];
 static long bench[BENCH_CAPACITY];
 static long later_test[LATER_TEST_CAPACITY];
 static long source_count, setup_count, made, on_bench, at_later_test;
-static long inspected, fetched, pauses, defects, caught_by_reel, tightened_by_reel;
+static long inspected, fetched, fetched_at_stop, fetched_defective, pauses, defects, caught_by_reel, tightened_by_reel;
 static long passed_but_defective, passed_and_good, overruled;
 
 static void expect(bool is_true, const char *what) {
@@ -85,8 +87,6 @@ static bool share_source(const Setup *a, const Setup *b) {
   return false;
 }
 
-// A bad reel only leaves a machine by going to another. If it ran out between two samples, no
-// sampling could find it.
 static void disturb(Machine *machine) {
   uint64_t *loaded = machine->loaded.sources;
   if (random_below(5000) == 0) sources[loaded[MACHINE_SLOT]].is_faulty = true;
@@ -95,7 +95,12 @@ static void disturb(Machine *machine) {
 
   bool is_borrowed = random_below(4) == 0;
   long slot = random_below(is_borrowed ? SHARED_SLOTS : REELS);
-  if (sources[loaded[slot]].is_faulty) return;
+  if (!is_borrowed && machine->boards_left == 0 && random_below(20) == 0) {
+    sources[loaded[slot]].is_faulty = true;
+    machine->ending_slot = slot;
+    machine->boards_left = 1 + random_below(4);
+    return;
+  }
   if (!is_borrowed) {
     loaded[slot] = new_source(random_below(10) == 0);
     return;
@@ -201,6 +206,7 @@ static void fetch(const Machine *machine, long id) {
   expect(needs_last_off_check(machine) && id == machine->last_board, "only an unchecked last board is fetched");
   send_to_bench(id);
   fetched++;
+  fetched_defective += boards[id].is_defective && !boards[id].is_held;
 
   // A board that was waiting for the later test goes to the bench instead.
   for (long place = 0; place < at_later_test; place++) {
@@ -218,7 +224,6 @@ static void note_reel_change(Machine *machine) {
 }
 
 static void report_board(Machine *machine) {
-  expect(made < MAX_BOARDS, "the last faults are found");
   const uint64_t *loaded = machine->loaded.sources;
   sampler_U64Slice reels = {loaded, REELS};
   sampler_InstructionOrRefusal answer = sampler_Sampler_report_board(&sampler, made, loaded[MACHINE_SLOT], reels);
@@ -246,6 +251,26 @@ static void report_board(Machine *machine) {
     expect(++machine->passed_in_a_row < INTERVAL, "each interval has a sample");
     if (random_below(boards[id].is_defective ? 15 : 100) == 0) send_to_later_test(id);
   }
+
+  if (machine->boards_left > 0 && --machine->boards_left == 0) {
+    machine->loaded.sources[machine->ending_slot] = new_source(false);
+  }
+}
+
+// Returns whether the machine is done, as opposed to waiting for room on the bench.
+static bool report_stop(const Machine *machine) {
+  sampler_StopInstruction answer = sampler_Sampler_report_stop(&sampler, machine->loaded.sources[MACHINE_SLOT]);
+  expect((answer.kind == sampler_StopInstruction_nothing_to_fetch) == !needs_last_off_check(machine),
+    "a stop asks for each last-off check that's needed");
+  if (answer.kind == sampler_StopInstruction_pause) {
+    expect(on_bench == BENCH_CAPACITY, "just a full bench pauses a stop");
+    return false;
+  }
+  if (answer.kind == sampler_StopInstruction_fetch) {
+    fetch(machine, answer.fetch);
+    fetched_at_stop++;
+  }
+  return true;
 }
 
 static void report_any_result(void) {
@@ -272,16 +297,16 @@ int main(void) {
     Machine *machine = &machines[random_below(MACHINES)];
     disturb(machine);
     report_board(machine);
+    if (random_below(2000) == 0) report_stop(machine);
     if (on_bench > 0 && random_below(10) < 3) report_any_result();
   }
 
-  for (int m = 0; m < MACHINES; m++) {
-    while (has_fault(&machines[m].loaded) || on_bench > 0) {
-      if (has_fault(&machines[m].loaded)) report_board(&machines[m]);
-      if (on_bench > 0) report_any_result();
-    }
+  // With no more boards to come, only the stops can find a fault that began since the last sample.
+  for (Machine *machine = machines; machine < machines + MACHINES; machine++) {
+    while (!report_stop(machine)) report_any_result();
   }
 
+  while (on_bench > 0) report_any_result();
   while (at_later_test > 0) report_any_later_result();
 
   long held = 0;
@@ -289,7 +314,9 @@ int main(void) {
     expect(boards[id].is_held || !boards[id].is_defective, "every defective board is held");
     held += boards[id].is_held;
   }
-  expect(defects > 0 && pauses > 0 && fetched > 100, "the run has defects, pauses and fetches");
+  expect(defects > 0 && pauses > 0, "the run has defects and pauses");
+  expect(fetched - fetched_at_stop > 100 && fetched_at_stop > 100 && fetched_defective > 50,
+    "both kinds of last-off check are common, and often find a defect");
   expect(caught_by_reel > 100 && tightened_by_reel > 100, "defects often follow a reel to another machine");
   expect(passed_but_defective > 100 && passed_and_good > 100 && overruled > 100, "each kind of late result is common");
   expect(inspected < made / 4, "most boards pass");
@@ -297,6 +324,8 @@ int main(void) {
 
   printf("%ld boards: %ld inspected, %ld found defective, %ld held, %ld pauses.\n", made, inspected, defects, held, pauses);
   printf("Through a reel, %ld defective boards were caught and %ld machines tightened.\n", caught_by_reel, tightened_by_reel);
+  printf("Of %ld last-off checks, %ld were at a stop, and %ld were of a defective board that wasn't yet held.\n",
+    fetched, fetched_at_stop, fetched_defective);
   printf("The later test found %ld defects that had passed, and %ld that the bench had missed.\n", passed_but_defective, overruled);
 
   // A defect in the very first board holds much of the history, which would have hidden any escape.
