@@ -1,6 +1,6 @@
 // What's remembered about each board. A history is a list of boards in production order.
 
-import ./setup { Setup, Source }
+import ./setup { MachineId, Setup, Source }
 import ./usage { Usage, longest_break }
 
 pub type BoardId = u64
@@ -23,6 +23,36 @@ pub data Board {
 pub spec fn has_new_status(before: [Board], after: [Board], id: BoardId, status: Status) -> Bool {
   after.size == before.size and every at, board in before {
     identical(after[at], if board.id == id { Board { ..board, status } } else { board })
+  }
+}
+
+// The board at `at` is the last that this machine made before the position `end`.
+pub spec fn is_last_made(boards: [Board], machine: MachineId, at: Int, end: Int) -> Bool {
+  0 <= at < end <= boards.size
+    and boards[at].setup.machine == machine
+    and every later in at + 1..end { boards[later].setup.machine != machine }
+}
+
+// The board at `at` is this machine's last. It was passed, has no result and hasn't been fetched.
+pub spec fn needs_last_off_check(boards: [Board], machine: MachineId, at: Int) -> Bool {
+  is_last_made(boards, machine, at, boards.size) and boards[at].status is :passed
+}
+
+// The board with this id needed the machine's last-off check, and is now on the bench. No other
+// board has changed. Nothing ever makes a board `passed` again, so it can't be fetched twice.
+pub spec fn was_fetched(before: [Board], after: [Board], machine: MachineId, id: BoardId) -> Bool {
+  has_new_status(before, after, id, :on_bench)
+    and any at, board in before { board.id == id and needs_last_off_check(before, machine, at) }
+}
+
+// Wherever a machine's reels changed, the board before was sent to the bench or has a result.
+pub spec fn has_no_unchecked_reel_end(boards: [Board]) -> Bool {
+  every next, board in boards {
+    every at in 0..next {
+      if is_last_made(boards, board.setup.machine, at, next) and boards[at].status is :passed {
+        boards[at].setup.sources == board.setup.sources
+      }
+    }
   }
 }
 

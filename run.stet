@@ -1,6 +1,6 @@
 // One machine's sampling, since it last went back to full inspection.
 
-import ./history { Board }
+import ./history { Board, is_last_made }
 import ./setup { MachineId, Setup }
 
 pub data Run {
@@ -32,6 +32,12 @@ pub spec fn Run.matches(self, boards: [Board]) -> Bool {
         and (if is_own and at < @counted_to { board.status is :good })
         and (if board.status is :defective { not @setup.shares_source(board.setup.value) })
     }
+}
+
+// `last_board` really is the machine's last, and was made with the run's reels.
+pub spec fn Run.knows_last_board(self, boards: [Board]) -> Bool {
+  is_last_made(boards, @setup.machine, @last_board, boards.size)
+    and boards[@last_board].setup.sources == @setup.sources
 }
 
 // The run has at least this many boards, and its first ones, in production order, were all found
@@ -88,7 +94,7 @@ pub spec fn passes_since_sample(boards: [Board], machine: MachineId, from: Int, 
   if last.setup.machine != machine { earlier } else if last.was_sampled { 0 } else { earlier + 1 }
 }
 
-// Results and later boards don't change what the line was told.
+// Results, fetches and later boards don't change which boards were samples.
 pub proof fn past_passes_stay(before: [Board], after: [Board], to: Int) {
   require 0 <= to <= before.size <= after.size
   require every at, board in before {

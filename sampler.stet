@@ -6,7 +6,10 @@ pub module
 // A panic would end the line program.
 must not panic
 
-import ./history { Board, has_new_status, is_recorded, is_suspect, trace_suspects }
+import ./history {
+  Board, has_new_status, has_no_unchecked_reel_end, is_recorded, is_suspect, needs_last_off_check,
+  trace_suspects, was_fetched,
+}
 import ./run {
   Run, all_passed, count_made, count_shows_streak, passes_since_sample, past_passes_stay,
   stretches_grow,
@@ -90,10 +93,14 @@ pub type Sampler {
   claim @on_bench == @boards.count(board => board.status is :on_bench)
   claim @on_bench <= @plan.bench_capacity
 
+  // The last board before a reel change never goes unchecked.
+  claim has_no_unchecked_reel_end(@boards)
+
   // Each machine has a run, whose counts are borne out by the history.
   claim every board in @boards { @runs.has(board.setup.machine) }
   claim every machine, run in @runs { run.setup.machine == machine and run.matches(@boards) }
   claim every _, run in @runs { run.is_up_to_date(@boards, @plan.required_streak) }
+  claim every _, run in @runs { run.knows_last_board(@boards) }
   claim every _, run in @runs { run.counts_passes(@boards) }
   claim every machine, run in @runs {
     run.passed_in_a_row == passes_since_sample(@boards, machine, run.start, @boards.size)
@@ -137,6 +144,9 @@ export fn Sampler.is_relaxed(self, machine: MachineId) -> Bool {
 
 // Returns the position of a machine's last board, if that needs a last-off check.
 fn Sampler.last_off_to_check(self, machine: MachineId) -> Size? {
+  claim every at in 0..@boards.size { (result == at) == needs_last_off_check(@boards, machine, at) }
+  claim if result is some(at) { at < @boards.size }
+
   run = try @runs.get(machine)
   if @boards[run.last_board].status is :passed { run.last_board } else { none }
 }
@@ -144,7 +154,14 @@ fn Sampler.last_off_to_check(self, machine: MachineId) -> Size? {
 // Gives a board that passed a place on the bench, and returns its id. It isn't a sample, so its
 // machine's count of passes carries on.
 fn Sampler.fetch(edit self, position: Size) -> BoardId {
+  proved require position < @boards.size and @boards[position].status is :passed
+  proved require @on_bench < @plan.bench_capacity
+  claim result == (old @boards)[position].id
+  claim has_new_status(old @boards, @boards, result, :on_bench)
+  claim identical(self, Sampler { ..old self, boards: @boards, on_bench: @on_bench })
+
   @boards[position].status = :on_bench
+  proof past_passes_stay(old @boards, @boards, @boards.size)
   @on_bench += 1
   @boards[position].id
 }
@@ -171,8 +188,21 @@ export fn Sampler.report_board(
   // A pause uses nothing up, so a check that's due stays due.
   claim if fails or result is :pause { identical(self, old self) }
 
-  // Otherwise the board is recorded just as it was reported.
+  // With room on the bench, it fetches exactly when the reels differ from those of a last board
+  // that needs a check.
   claim if succeeds and result is not :pause {
+    (result is :fetch(_)) == any at, last in before {
+      needs_last_off_check(before, machine, at) and not last.setup.is_made_of(machine, reels)
+    }
+  }
+
+  // A fetch puts that board on the bench, records no new one, and leaves every run as it was.
+  claim if succeeds and result is :fetch(last) {
+    was_fetched(before, @boards, machine, last) and identical(@runs, old @runs)
+  }
+
+  // Otherwise the board is recorded just as it was reported.
+  claim if succeeds and result is :pass | :inspect {
     @boards.size == before.size + 1
       and identical(@boards[..before.size], before)
       and @boards[before.size].id == id
@@ -183,7 +213,7 @@ export fn Sampler.report_board(
 
   // A board passes exactly when its machine has a full streak with these same reels, and no sample
   // is due.
-  claim if succeeds and result is not :pause {
+  claim if succeeds and result is :pass | :inspect {
     (result is :pass)
       == ((old @runs).get(machine) is some(run)
         and run.has_clean_streak(before, @plan.required_streak)
@@ -202,7 +232,7 @@ export fn Sampler.report_board(
   }
 
   // A reel change begins a new run, and no other machine's run is touched.
-  claim if succeeds and result is not :pause {
+  claim if succeeds and result is :pass | :inspect {
     @runs.get(machine) is some(run)
       and run.setup.is_made_of(machine, reels)
       and if (old @runs).get(machine) is some(last) and last.setup.sources == run.setup.sources {
@@ -226,7 +256,12 @@ export fn Sampler.report_board(
   loaded = Setup.new(machine, reels)
   is_same_run = @runs.get(machine) is some(last) and last.setup.sources == loaded.sources
   if not is_same_run {
-    if @last_off_to_check(machine) is some(position) { return :fetch(@fetch(position)) }
+    if @last_off_to_check(machine) is some(position) {
+      // Without this, the proof of when it fetches takes a long search.
+      prove not @boards[position].setup.is_made_of(machine, reels)
+      return :fetch(@fetch(position))
+    }
+
     @runs[machine] = Run.new(Frozen.of(loaded), start: @boards.size, last_board: @boards.size)
   }
 
@@ -257,6 +292,24 @@ export fn Sampler.report_board(
 // Reports that a machine has stopped, as at the end of a job or a shift, and returns whether to
 // fetch its last board. This doesn't tighten inspection, and the machine may carry on afterward.
 export fn Sampler.report_stop(edit self, machine: MachineId) -> StopInstruction {
+  spec before = old @boards
+  spec is_check_needed = any at in 0..before.size { needs_last_off_check(before, machine, at) }
+  spec is_bench_full =
+    before.count(board => board.status is :on_bench) == (old @plan).bench_capacity
+
+  claim terminates
+  claim @plan == old @plan
+  claim (result is :nothing_to_fetch) == not is_check_needed
+  claim (result is :pause) == (is_check_needed and is_bench_full)
+  claim if result is :fetch(last) {
+    was_fetched(before, @boards, machine, last)
+  } else {
+    identical(self, old self)
+  }
+
+  // Every machine keeps its streak, and its count toward the next sample.
+  claim identical(@runs, old @runs)
+
   position = @last_off_to_check(machine) else return :nothing_to_fetch
   if @is_paused() { :pause } else { :fetch(@fetch(position)) }
 }
