@@ -161,7 +161,6 @@ fn Sampler.fetch(edit self, position: Size) -> BoardId {
   claim identical(self, Sampler { ..old self, boards: @boards, on_bench: @on_bench })
 
   @boards[position].status = :on_bench
-  proof past_passes_stay(old @boards, @boards, @boards.size)
   @on_bench += 1
   @boards[position].id
 }
