@@ -12,7 +12,8 @@ None.
    apart from boards that were themselves found good. It holds no others, and lists them in
    production order, once each.
 4. The bench is never sent more than it has room for, fetched boards included. A full bench pauses
-   the line, and no check is skipped because of it. It delays a last-off check, and never cancels it.
+   the line, and no check is skipped because of it. It delays a last-off check, and never cancels
+   it.
 5. Light sampling never goes longer than the plan's interval without a check, and takes no more
    samples than the interval asks for. A last-off check is on top of the samples, and doesn't put
    off the next one.
