@@ -1,7 +1,11 @@
 # Notes
 
 ## Open questions
-None.
+1. Should a board on recall keep later boards from its sources waiting, as a held one does? The
+   ticket's "held" is taken to mean that standing alone, so it doesn't. If a board on recall turns
+   out to be defective, it can name boards that shipped in the meantime.
+2. Should a release make a board ready if its reel has run out with no later good check? The ticket
+   says that a release isn't a good result, so that board waits until it's checked itself.
 
 ## Rules that must always hold
 1. No board passes unchecked until its machine has made the required number of good boards in a
@@ -23,6 +27,12 @@ None.
    been sent to the bench or has a result.
 9. No board is fetched twice, and none but one that needs a last-off check. A machine needs one when
    its last board was passed, has no result and hasn't been fetched, whether or not it's held.
+10. Only a ready board ships, and no board is ready while a defect on another that's held, on the
+    bench, in need of a last-off check or not yet made would name it.
+11. A board that a defect named stays held, or on recall if it has shipped, until it has a result or
+    every hold on it has been released.
+12. Releasing and shipping change no answer about sampling: no instruction, no defect's list, no
+    refusal of a board or a result, and neither `is_paused` nor `is_relaxed`.
 
 ## Other rules
 ### Streaks and samples
@@ -56,8 +66,25 @@ None.
 - A result is accepted for a board that was passed, as when held boards are checked. It counts like
   any other, but a good one doesn't put off the next sample.
 - A defect is final: a good result after rework is refused, since it says nothing about the source.
-- Each defect's list is complete, so it can repeat boards that are already held. The library never
-  releases a hold.
+- Each defect's list is complete, so it can repeat boards that are already held, and names boards
+  that have shipped or were released.
+- Each accepted defect opens a hold, known by the defective board's id, on the boards in its list.
+  Later boards don't join it. A board is under each open hold that lists it, until it has a result.
+- A hold stays open until it's released, even with no board under it. It can be released only once.
+- A release returns the boards that were under that hold and are now under none, shipped or not. It
+  isn't a good result: they're judged as any others, and a later defect can hold them again.
+
+### Standing and shipping
+- A board's standing is the first that fits of defective, recall, shipped, held, on the bench, ready
+  and waiting. So a held board that's on the bench is only listed as held, though it keeps its place.
+- A board is ready if it was found good, or each of its sources clears it. A source does that when a
+  later board from it was found good, and no board from it made before the good one is held, is on
+  the bench or needs a last-off check. Different sources may clear it by different boards.
+- So a held board keeps every later unchecked board from its sources waiting, however many good
+  checks follow. A ready board that hasn't shipped can go back to waiting, or be held.
+- A shipment is refused as already shipped if it was, even if the board is now defective or on
+  recall, and otherwise as not ready unless it's ready. A shipped board can still get a result.
+- A call that takes a recorded board's id refuses an unknown one before anything else.
 
 ### The bench
 - A full bench pauses the whole line, even a board that would have passed. Give the bench room for
