@@ -1,0 +1,35 @@
+// The positions on either side of where one page ends and the next begins.
+data Edge { page: u8 where it < 3, step: u8 where it < 4 }
+
+fn Edge.position(self) -> Size { (Int(@page) + 1) * page_size + Int(@step) - 2 }
+
+type Step = add(Edge) | remove(Edge) | remove_all(List<Edge>)
+
+test "a set of positions agrees with a plain set, and keeps no empty page" (steps: List<Step>) {
+  var positions = Positions.new(), model = Set<Size>()
+  for step in steps {
+    match step {
+      :add(edge) => {
+        positions.add(edge.position())
+        model.add(edge.position())
+      }
+      :remove(edge) => {
+        positions.remove(edge.position())
+        model.swap_remove(edge.position())
+      }
+      :remove_all(edges) => {
+        var other = Positions.new()
+        for edge in edges {
+          other.add(edge.position())
+          model.swap_remove(edge.position())
+        }
+
+        positions.remove_all(other)
+      }
+    }
+
+    expect positions.list() == model.keys().sorted()
+    expect model.all(position => positions.has(position)) and not positions.has(0)
+    expect positions.pages.size == Set.of(model.map(position => position / page_size)).size
+  }
+}
