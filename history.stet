@@ -19,6 +19,8 @@ pub data Board {
   was_sampled: ProofOnly<Bool>,
 }
 
+pub fn Board.has_result(self) -> Bool { @status is :good | :defective }
+
 // The board with this id now has this status, and nothing else has changed.
 pub spec fn has_new_status(before: [Board], after: [Board], id: BoardId, status: Status) -> Bool {
   after.size == before.size and every at, board in before {

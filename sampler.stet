@@ -15,6 +15,7 @@ import ./run {
   stretches_grow,
 }
 import ./setup { Setup }
+import ./stock { Stock }
 import ./usage { Usage }
 
 pub type BoardId = history.BoardId
@@ -66,6 +67,13 @@ pub type Refusal =
   // The board already has a result.
   | already_checked
 
+// Why a release was refused. The sampler is left as it was.
+pub type ReleaseRefusal =
+  // No board with this id was recorded.
+  | unknown_board
+  // The board wasn't reported defective, or its hold was already released.
+  | no_open_hold
+
 // The state of one line, with its one inspection bench.
 pub type Sampler {
   plan: Plan,
@@ -76,6 +84,7 @@ pub type Sampler {
   usage: Usage = Usage.new(),
   runs: Map<MachineId, Run> = Map(),
   on_bench: Size = 0,
+  stock: Stock = Stock.new(),
 }
   claim @plan.required_streak >= 1 and @plan.sample_interval >= 1 and @plan.bench_capacity >= 1
 
@@ -341,6 +350,7 @@ export fn Sampler.report_good(edit self, id: BoardId) fails Refusal {
 
   if status is :on_bench { @on_bench -= 1 }
   @boards[position].status = :good
+  @stock.note_result(position)
   proof past_passes_stay(old @boards, @boards, @boards.size)
   @runs[@boards[position].setup.machine].count_streak(@boards, @plan.required_streak)
 }
@@ -350,7 +360,8 @@ export fn Sampler.report_good(edit self, id: BoardId) fails Refusal {
 // test can find what the bench missed.
 //
 // Returns the boards to hold, in production order: this one, and every other from its machine or
-// one of its reels since that source's last good check, unless it was itself found good.
+// one of its reels since that source's last good check, unless it was itself found good. It
+// opens a hold on them, which is known by this board's id and stays open until it's released.
 export fn Sampler.report_defect(edit self, id: BoardId) -> List<BoardId> fails Refusal {
   claim terminates
   claim @plan == old @plan
@@ -418,6 +429,7 @@ export fn Sampler.report_defect(edit self, id: BoardId) -> List<BoardId> fails R
 
   if status is :on_bench { @on_bench -= 1 }
   @boards[position].status = :defective
+  @stock.note_result(position)
   proof past_passes_stay(old @boards, @boards, @boards.size)
 
   // A machine that loads one of these reels later will be tightened by that reel change.
@@ -427,5 +439,24 @@ export fn Sampler.report_defect(edit self, id: BoardId) -> List<BoardId> fails R
     }
   }
 
-  trace_suspects(@boards, @usage, position).map(at => @boards[at].id)
+  suspects = trace_suspects(@boards, @usage, position)
+  @stock.open_hold(@boards, position, suspects)
+  suspects.map(at => @boards[at].id)
+}
+
+// Returns the open holds that a board is under, as their defective boards' ids, in production
+// order. A board that has a result is under none.
+export fn Sampler.holds_on(self, id: BoardId) -> List<BoardId> fails Refusal {
+  position = @positions.get(id) else fail :unknown_board
+  @stock.holds_on(position).map(at => @boards[at].id)
+}
+
+// Releases the hold that this defective board opened. That isn't a good result, so a later defect
+// can hold its boards again.
+//
+// Returns the boards that were under it and are now under no hold, in production order.
+export fn Sampler.release_hold(edit self, id: BoardId) -> List<BoardId> fails ReleaseRefusal {
+  position = @positions.get(id) else fail :unknown_board
+  freed = @stock.release(@boards, position) else fail :no_open_hold
+  freed.map(at => @boards[at].id)
 }

@@ -19,7 +19,10 @@ data Made {
   defect_reported_at: Int? = none,
 }
 
-type Model { plan: Plan, boards: List<Made> = [] }
+// A defect, and the ids in its list.
+data Hold { defect: Int, listed: List<u64> }
+
+type Model { plan: Plan, boards: List<Made> = [], open_holds: List<Hold> = [] }
 
 fn Made.has_result(self) -> Bool { @is_good or @defect_reported_at is not none }
 
@@ -64,6 +67,15 @@ fn Model.fetch(edit self, id: u64) {
   for at, edit board in @boards {
     if id_of(at) == id { board.was_fetched = true }
   }
+}
+
+fn Model.bench(self) -> List<Int> {
+  var positions = List<Int>()
+  for at, board in @boards {
+    if board.is_on_bench() { positions.push(at) }
+  }
+
+  positions
 }
 
 fn Model.is_bench_full(self) -> Bool {
@@ -113,6 +125,21 @@ fn Model.holds(self, defect: Int) -> List<u64> {
   positions.map(id_of)
 }
 
+fn Model.holds_on(self, at: Int) -> List<u64> {
+  if @boards[at].has_result() { return [] }
+  holds = @open_holds.filter(hold => hold.listed.has(id_of(at)))
+  holds.map(hold => hold.defect).sorted().map(id_of)
+}
+
+fn Model.ids_where(self, is_wanted: fn(Int) -> Bool) -> List<u64> {
+  var ids = List<u64>()
+  for at in 0..@boards.size {
+    if is_wanted(at) { ids.push(id_of(at)) }
+  }
+
+  ids
+}
+
 // The library and the model, side by side. Each method takes one step in both, and compares them.
 type Pair { line: Sampler, model: Model }
 
@@ -123,6 +150,11 @@ fn Pair.compare_relaxed(self) {
   for machine in 0..=machines {
     expect @line.is_relaxed(u64(machine)) == @model.is_relaxed(u64(machine))
   }
+}
+
+fn Pair.compare_holds(self) {
+  for at in 0..@model.boards.size { expect @line.holds_on(id_of(at)) == @model.holds_on(at) }
+  expect @line.holds_on(id_of(@model.boards.size)) fails :unknown_board
 }
 
 fn Pair.make(edit self, machine: u64, reels: [u64]) -> Instruction {
@@ -167,7 +199,9 @@ fn Pair.check(edit self, at: Int, is_good: Bool) {
   } else if not is_good {
     @model.boards[at].is_good = false
     @model.boards[at].defect_reported_at = @model.boards.size
-    expect @line.report_defect(id) == @model.holds(at)
+    listed = @model.holds(at)
+    expect @line.report_defect(id) == listed
+    @model.open_holds.push(Hold { defect: at, listed })
   } else if @model.boards[at].is_good {
     expect @line.report_good(id) fails :already_checked
   } else {
@@ -178,10 +212,32 @@ fn Pair.check(edit self, at: Int, is_good: Bool) {
   @compare_relaxed()
 }
 
+fn Pair.release(edit self, at: Int) {
+  id = id_of(at)
+  if at >= @model.boards.size {
+    expect @line.release_hold(id) fails :unknown_board
+  } else if not @model.open_holds.any(hold => hold.defect == at) {
+    expect @line.release_hold(id) fails :no_open_hold
+  } else {
+    expect @line.release_hold(id) == @model.ids_where(board => @model.holds_on(board) == [id])
+    @model.open_holds.retain(hold => hold.defect != at)
+  }
+
+  @compare_relaxed()
+}
+
 type Small = Int where 1 <= it <= 3
 type Id = u64 where it < machines
 type Age = Int where 0 <= it <= 6
-type Step = make(Id) | load(Id, List<Id>) | stop(Id) | good(Age) | defect(Age) | repeat(Age)
+
+type Step =
+  | make(Id)
+  | load(Id, List<Id>)
+  | stop(Id)
+  | good(Age)
+  | defect(Age)
+  | repeat(Age)
+  | release(Age)
 
 test "any short sequence of reports agrees with the model" (
   required_streak: Small,
@@ -199,7 +255,10 @@ test "any short sequence of reports agrees with the model" (
       :good(age) => pair.check(max(pair.model.boards.size - age, 0), true)
       :defect(age) => pair.check(max(pair.model.boards.size - age, 0), false)
       :repeat(age) => pair.repeat(max(pair.model.boards.size - age, 0))
+      :release(age) => pair.release(max(pair.model.boards.size - age, 0))
     }
+
+    pair.compare_holds()
   }
 }
 
@@ -218,20 +277,42 @@ test "a long, mostly quiet shift agrees with the model" {
     match rng.below(100) {
       0..=2 => loaded[machine] = List.filled_by(rng.below(4), _ => u64(rng.below(8)))
       3..=5 => pair.check(rng.below(pair.model.boards.size + 1), rng.below(3) > 0)
-      6..=49 => {
-        var bench = List<Int>()
-        for at, board in pair.model.boards {
-          if board.is_on_bench() { bench.push(at) }
-        }
-
-        if rng.choice(bench) is some(at) { pair.check(at, rng.below(25) > 0) }
-      }
+      6..=49 => if rng.choice(pair.model.bench()) is some(at) { pair.check(at, rng.below(25) > 0) }
       50 => pair.repeat(rng.below(pair.model.boards.size + 1))
       51..=53 => pair.stop(u64(machine))
       else => if pair.make(u64(machine), loaded[machine]) == :pass { passes += 1 }
     }
   }
 
+  pair.compare_holds()
+
   expect passes > 20
   expect pair.model.boards.any(board => board.was_fetched)
+}
+
+// A shift that's short enough to compare every board after every step, and whose holds are mostly
+// released. Its machines share four reels, so one's hold often bears on another.
+test "a shift with holds and releases agrees with the model" {
+  var rng = random.new(u64(each(0..60)))
+  plan = Plan {
+    required_streak: 1 + rng.below(2),
+    sample_interval: 2 + rng.below(4),
+    bench_capacity: 1 + rng.below(5),
+  }
+
+  var pair = Pair.new(plan), loaded = List.filled(machines, List<u64>())
+  for _ in 0..160 {
+    machine = rng.below(machines)
+    any_board = rng.below(pair.model.boards.size + 1)
+    match rng.below(100) {
+      0..=7 => loaded[machine] = List.filled_by(rng.below(3), _ => u64(rng.below(4)))
+      8..=13 => pair.check(any_board, rng.below(2) == 0)
+      14..=39 => if rng.choice(pair.model.bench()) is some(at) { pair.check(at, rng.below(12) > 0) }
+      40..=44 => pair.release(rng.choice(pair.model.open_holds)?.defect else any_board)
+      45..=47 => pair.stop(u64(machine))
+      else => _ = pair.make(u64(machine), loaded[machine])
+    }
+
+    pair.compare_holds()
+  }
 }

@@ -1,0 +1,43 @@
+// The open holds, and which boards are under them.
+
+import ./history { Board }
+import ./positions { Positions }
+
+pub type Stock {
+  // For each open hold, by its defective board's position, the boards that were under it when it
+  // opened. One that has had a result since then is left in, but isn't under it.
+  holds: Map<Size, Positions> = Map(),
+  // The boards that are under any hold.
+  held: Positions = Positions.new(),
+}
+
+pub fn Stock.new() -> Stock { Stock {} }
+
+// Returns the holds that a board is under, as their defective boards' positions, in order.
+pub fn Stock.holds_on(self, position: Size) -> List<Size> {
+  if not @held.has(position) { return [] }
+  @holds.keys().filter(defect => @holds[defect].has(position)).sorted()
+}
+
+// Takes a board out from under all of its holds, since it now has a result.
+pub fn Stock.note_result(edit self, position: Size) { @held.remove(position) }
+
+pub fn Stock.open_hold(edit self, boards: [Board], defect: Size, suspects: [Size]) {
+  var hold = Positions.new()
+  for at in suspects {
+    if boards[at].has_result() { continue }
+    hold.add(at)
+    @held.add(at)
+  }
+
+  @holds[defect] = hold
+}
+
+// Closes a hold, and returns the boards that were under it and are now under none, in production
+// order. Returns none if it wasn't open.
+pub fn Stock.release(edit self, boards: [Board], defect: Size) -> List<Size>? {
+  var freed = try @holds.swap_remove(defect)
+  for _, other in @holds { freed.remove_all(other) }
+  @held.remove_all(freed)
+  freed.list().filter(at => not boards[at].has_result())
+}
