@@ -6,6 +6,7 @@ pub module
 // A panic would end the line program.
 must not panic
 
+import ./checks { LastChecks, Limits }
 import ./history {
   Board, has_new_status, has_no_unchecked_reel_end, is_recorded, is_suspect, needs_last_off_check,
   trace_suspects, was_fetched,
@@ -58,6 +59,21 @@ pub type StopInstruction =
   // Take this board, the last that it made, to the bench.
   | fetch(BoardId)
 
+// Where a board stands. It has the first of these that fits it now.
+pub type Standing =
+  // It was reported defective.
+  | defective
+  // It's under a hold.
+  | held
+  // It was inspected or fetched, and has no result.
+  | on_bench
+  // It was found good, or each of its sources clears it. A source does that when a later board from
+  // it was found good, and none from it before that one is held, is on the bench or needs a
+  // last-off check.
+  | ready
+  // It passed, and isn't cleared yet.
+  | waiting
+
 // Why a report was refused. The sampler is left as it was.
 pub type Refusal =
   // A board with this id was already recorded.
@@ -83,7 +99,9 @@ pub type Sampler {
   positions: Map<BoardId, Size> = Map(),
   usage: Usage = Usage.new(),
   runs: Map<MachineId, Run> = Map(),
-  on_bench: Size = 0,
+  // The positions of the boards that are on the bench.
+  bench: Set<Size> = Set(),
+  last_checks: LastChecks = LastChecks.new(),
   stock: Stock = Stock.new(),
 }
   claim @plan.required_streak >= 1 and @plan.sample_interval >= 1 and @plan.bench_capacity >= 1
@@ -99,8 +117,8 @@ pub type Sampler {
   claim is_recorded(@boards, @usage) and @usage.ends_by(@boards.size)
 
   // The bench never has more boards than it has room for.
-  claim @on_bench == @boards.count(board => board.status is :on_bench)
-  claim @on_bench <= @plan.bench_capacity
+  claim @bench.size == @boards.count(board => board.status is :on_bench)
+  claim @bench.size <= @plan.bench_capacity
 
   // The last board before a reel change never goes unchecked.
   claim has_no_unchecked_reel_end(@boards)
@@ -135,7 +153,7 @@ export fn Sampler.new(plan: Plan) -> Sampler fails BadPlan {
 export fn Sampler.is_paused(self) -> Bool {
   claim result == (@boards.count(board => board.status is :on_bench) == @plan.bench_capacity)
 
-  @on_bench >= @plan.bench_capacity
+  @bench.size >= @plan.bench_capacity
 }
 
 // Returns whether a machine is being sampled lightly, as opposed to having every board inspected.
@@ -164,13 +182,13 @@ fn Sampler.last_off_to_check(self, machine: MachineId) -> Size? {
 // machine's count of passes carries on.
 fn Sampler.fetch(edit self, position: Size) -> BoardId {
   proved require position < @boards.size and @boards[position].status is :passed
-  proved require @on_bench < @plan.bench_capacity
+  proved require @bench.size < @plan.bench_capacity
   claim result == (old @boards)[position].id
   claim has_new_status(old @boards, @boards, result, :on_bench)
-  claim identical(self, Sampler { ..old self, boards: @boards, on_bench: @on_bench })
+  claim identical(self, Sampler { ..old self, boards: @boards, bench: @bench })
 
   @boards[position].status = :on_bench
-  @on_bench += 1
+  @bench.add(position)
   @boards[position].id
 }
 
@@ -293,7 +311,7 @@ export fn Sampler.report_board(
   proof past_passes_stay(before, @boards, before.size)
   if passes { return :pass }
 
-  @on_bench += 1
+  @bench.add(@boards.size - 1)
   :inspect
 }
 
@@ -348,8 +366,9 @@ export fn Sampler.report_good(edit self, id: BoardId) fails Refusal {
   status = @boards[position].status
   if status is :good | :defective { fail :already_checked }
 
-  if status is :on_bench { @on_bench -= 1 }
+  @bench.swap_remove(position)
   @boards[position].status = :good
+  @last_checks.note_good(@boards, position)
   @stock.note_result(position)
   proof past_passes_stay(old @boards, @boards, @boards.size)
   @runs[@boards[position].setup.machine].count_streak(@boards, @plan.required_streak)
@@ -427,8 +446,9 @@ export fn Sampler.report_defect(edit self, id: BoardId) -> List<BoardId> fails R
   status = @boards[position].status
   if status is :defective { fail :already_checked }
 
-  if status is :on_bench { @on_bench -= 1 }
+  @bench.swap_remove(position)
   @boards[position].status = :defective
+  if status is :good { @last_checks.note_overruled(@boards, @usage, position) }
   @stock.note_result(position)
   proof past_passes_stay(old @boards, @boards, @boards.size)
 
@@ -459,4 +479,38 @@ export fn Sampler.release_hold(edit self, id: BoardId) -> List<BoardId> fails Re
   position = @positions.get(id) else fail :unknown_board
   freed = @stock.release(@boards, position) else fail :no_open_hold
   freed.map(at => @boards[at].id)
+}
+
+// Returns the boards that are held, are on the bench or need a last-off check, in production order.
+fn Sampler.blockers(self) -> List<Size> {
+  var blockers = @stock.held_boards()
+  for at in @bench { blockers.push(at) }
+  for machine, _ in @runs {
+    if @last_off_to_check(machine) is some(at) { blockers.push(at) }
+  }
+
+  blockers.sort()
+  blockers
+}
+
+// Returns a board's standing, or none if it's ready unless a blocker keeps it waiting. Only that
+// case needs a trace.
+fn Sampler.settled_standing(self, position: Size) -> Standing? {
+  status = @boards[position].status
+  if status is :defective { return :defective }
+  if @stock.is_held(position) { return :held }
+  if status is :on_bench { return :on_bench }
+  if status is :good { return :ready }
+  if @last_checks.unchecked_source(@boards, position) is not none { return :waiting }
+  none
+}
+
+// Returns a board's standing as of now. Later reports can change it, even from `ready`.
+export fn Sampler.standing(self, id: BoardId) -> Standing fails Refusal {
+  position = @positions.get(id) else fail :unknown_board
+  if @settled_standing(position) is some(standing) { return standing }
+
+  setup = @boards[position].setup
+  related = @blockers().filter(at => @boards[at].setup.shares_source(setup.value))
+  if Limits.new(@boards, @usage, related).allow(@boards, position) { :ready } else { :waiting }
 }

@@ -13,6 +13,10 @@ pub type Stock {
 
 pub fn Stock.new() -> Stock { Stock {} }
 
+pub fn Stock.is_held(self, position: Size) -> Bool { @held.has(position) }
+
+pub fn Stock.held_boards(self) -> List<Size> { @held.list() }
+
 // Returns the holds that a board is under, as their defective boards' positions, in order.
 pub fn Stock.holds_on(self, position: Size) -> List<Size> {
   if not @held.has(position) { return [] }

@@ -2,7 +2,7 @@
 // the whole record of the line.
 
 import random
-import sampler { Instruction, Plan, Sampler, StopInstruction }
+import sampler { Instruction, Plan, Sampler, Standing, StopInstruction }
 
 const machines = 3
 
@@ -140,6 +140,41 @@ fn Model.ids_where(self, is_wanted: fn(Int) -> Bool) -> List<u64> {
   ids
 }
 
+// `is_in_doubt` says which boards are held, are on the bench or need a last-off check.
+fn Model.source_clears(
+  self,
+  at: Int,
+  is_in_doubt: [Bool],
+  is_from_source: fn(Made) -> Bool,
+) -> Bool {
+  for other, board in @boards {
+    if not is_from_source(board) { continue }
+    if is_in_doubt[other] { return false }
+    if other > at and board.is_good { return true }
+  }
+
+  false
+}
+
+fn Model.is_held(self, at: Int) -> Bool { not @holds_on(at).is_empty() }
+
+fn Model.doubts(self) -> List<Bool> {
+  List.filled_by(@boards.size, at => {
+    @is_held(at) or @boards[at].is_on_bench() or @last_off_to_check(@boards[at].machine) == at
+  })
+}
+
+fn Model.standing(self, at: Int, is_in_doubt: [Bool]) -> Standing {
+  board = @boards[at]
+  if board.defect_reported_at is not none { return :defective }
+  if @is_held(at) { return :held }
+  if board.is_on_bench() { return :on_bench }
+
+  is_cleared = @source_clears(at, is_in_doubt, other => other.machine == board.machine)
+    and board.reels.all(reel => @source_clears(at, is_in_doubt, other => other.reels.has(reel)))
+  if board.is_good or is_cleared { :ready } else { :waiting }
+}
+
 // The library and the model, side by side. Each method takes one step in both, and compares them.
 type Pair { line: Sampler, model: Model }
 
@@ -152,9 +187,16 @@ fn Pair.compare_relaxed(self) {
   }
 }
 
-fn Pair.compare_holds(self) {
-  for at in 0..@model.boards.size { expect @line.holds_on(id_of(at)) == @model.holds_on(at) }
+fn Pair.compare_boards(self) {
+  is_in_doubt = @model.doubts()
+  standings = List.filled_by(@model.boards.size, at => @model.standing(at, is_in_doubt))
+  for at, standing in standings {
+    expect @line.holds_on(id_of(at)) == @model.holds_on(at)
+    expect @line.standing(id_of(at)) == standing
+  }
+
   expect @line.holds_on(id_of(@model.boards.size)) fails :unknown_board
+  expect @line.standing(id_of(@model.boards.size)) fails :unknown_board
 }
 
 fn Pair.make(edit self, machine: u64, reels: [u64]) -> Instruction {
@@ -258,7 +300,7 @@ test "any short sequence of reports agrees with the model" (
       :release(age) => pair.release(max(pair.model.boards.size - age, 0))
     }
 
-    pair.compare_holds()
+    pair.compare_boards()
   }
 }
 
@@ -284,7 +326,7 @@ test "a long, mostly quiet shift agrees with the model" {
     }
   }
 
-  pair.compare_holds()
+  pair.compare_boards()
 
   expect passes > 20
   expect pair.model.boards.any(board => board.was_fetched)
@@ -313,6 +355,6 @@ test "a shift with holds and releases agrees with the model" {
       else => _ = pair.make(u64(machine), loaded[machine])
     }
 
-    pair.compare_holds()
+    pair.compare_boards()
   }
 }

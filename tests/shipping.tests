@@ -54,3 +54,33 @@ test "a later board doesn't join a hold, and a hold with no board under it is st
   for id in [3, 4, 5, 6, 8, 9] { line.report_good(u64(id)) }
   expect line.release_hold(7) == []
 }
+
+test "a good check that's overruled clears nothing, but an earlier one still does" {
+  var line = line_with_sample_out()
+  line.report_good(7)
+  line.report_good(4)
+  expect line.standing(5) == :ready
+  _ = line.report_defect(7)
+  expect line.release_hold(7) == [5, 6, 8, 9]
+  expect line.standing(3) == :ready and line.standing(5) == :waiting
+}
+
+test "a board waits on a reel that moved to another machine, across a long break" {
+  idle = u64(each(990..=995)) + each(0, 1000, 2500)
+  var line = line_with_sample_out()
+  line.report_good(7)
+  line.report_good(9)
+  for id in 1000..1000 + idle {
+    if line.report_board(id, 2, [30]) == :inspect { line.report_good(id) }
+  }
+
+  // Board 8 is cleared by 9, which comes before the board that's now on the bench.
+  expect line.report_board(10, 3, [20]) == :inspect
+  expect line.standing(8) == :ready
+  _ = line.report_defect(9)
+  expect line.release_hold(9) == [8, 10]
+  line.inspect_good(11, with_reels: [10])
+  expect line.standing(6) == :ready and line.standing(8) == :waiting
+  line.report_good(10)
+  expect line.standing(8) == :ready
+}
