@@ -63,6 +63,10 @@ pub type StopInstruction =
 pub type Standing =
   // It was reported defective.
   | defective
+  // It has shipped, and is under a hold.
+  | recall
+  // It has shipped.
+  | shipped
   // It's under a hold.
   | held
   // It was inspected or fetched, and has no result.
@@ -89,6 +93,15 @@ pub type ReleaseRefusal =
   | unknown_board
   // The board wasn't reported defective, or its hold was already released.
   | no_open_hold
+
+// Why a shipment was refused. The sampler is left as it was.
+pub type ShipmentRefusal =
+  // No board with this id was recorded.
+  | unknown_board
+  // The board has shipped, whatever its standing is now.
+  | already_shipped
+  // Its standing isn't `ready`.
+  | not_ready
 
 // The state of one line, with its one inspection bench.
 pub type Sampler {
@@ -498,6 +511,8 @@ fn Sampler.blockers(self) -> List<Size> {
 fn Sampler.settled_standing(self, position: Size) -> Standing? {
   status = @boards[position].status
   if status is :defective { return :defective }
+  if @stock.is_recalled(position) { return :recall }
+  if @stock.has_shipped(position) { return :shipped }
   if @stock.is_held(position) { return :held }
   if status is :on_bench { return :on_bench }
   if status is :good { return :ready }
@@ -505,12 +520,38 @@ fn Sampler.settled_standing(self, position: Size) -> Standing? {
   none
 }
 
-// Returns a board's standing as of now. Later reports can change it, even from `ready`.
-export fn Sampler.standing(self, id: BoardId) -> Standing fails Refusal {
-  position = @positions.get(id) else fail :unknown_board
+fn Sampler.standing_at(self, position: Size) -> Standing {
   if @settled_standing(position) is some(standing) { return standing }
 
   setup = @boards[position].setup
   related = @blockers().filter(at => @boards[at].setup.shares_source(setup.value))
   if Limits.new(@boards, @usage, related).allow(@boards, position) { :ready } else { :waiting }
+}
+
+// Returns a board's standing as of now. Later reports can change it, even from `ready`.
+export fn Sampler.standing(self, id: BoardId) -> Standing fails Refusal {
+  @standing_at(@positions.get(id) else fail :unknown_board)
+}
+
+// Returns the boards that have this standing now, in production order.
+export fn Sampler.boards_with(self, standing: Standing) -> List<BoardId> {
+  if standing is :held { return @stock.held_boards().map(at => @boards[at].id) }
+
+  limits = Limits.new(@boards, @usage, @blockers())
+  var ids = List<BoardId>()
+  for at, board in @boards {
+    found = @settled_standing(at) else if limits.allow(@boards, at) { :ready } else { :waiting }
+    if found == standing { ids.push(board.id) }
+  }
+
+  ids
+}
+
+// Reports that a board is being shipped, which is accepted only if it's ready. It can still get a
+// result afterward, and a defect can still name it.
+export fn Sampler.report_shipped(edit self, id: BoardId) fails ShipmentRefusal {
+  position = @positions.get(id) else fail :unknown_board
+  if @stock.has_shipped(position) { fail :already_shipped }
+  if @standing_at(position) is not :ready { fail :not_ready }
+  @stock.ship(position)
 }

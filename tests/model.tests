@@ -15,6 +15,7 @@ data Made {
   was_sampled: Bool,
   was_fetched: Bool = false,
   is_good: Bool = false,
+  has_shipped: Bool = false,
   // How many boards had been made when this one was reported defective.
   defect_reported_at: Int? = none,
 }
@@ -156,7 +157,9 @@ fn Model.source_clears(
   false
 }
 
-fn Model.is_held(self, at: Int) -> Bool { not @holds_on(at).is_empty() }
+fn Model.is_held(self, at: Int) -> Bool {
+  not @boards[at].has_shipped and not @holds_on(at).is_empty()
+}
 
 fn Model.doubts(self) -> List<Bool> {
   List.filled_by(@boards.size, at => {
@@ -167,6 +170,10 @@ fn Model.doubts(self) -> List<Bool> {
 fn Model.standing(self, at: Int, is_in_doubt: [Bool]) -> Standing {
   board = @boards[at]
   if board.defect_reported_at is not none { return :defective }
+  if board.has_shipped {
+    return if @holds_on(at).is_empty() { :shipped } else { :recall }
+  }
+
   if @is_held(at) { return :held }
   if board.is_on_bench() { return :on_bench }
 
@@ -193,6 +200,10 @@ fn Pair.compare_boards(self) {
   for at, standing in standings {
     expect @line.holds_on(id_of(at)) == @model.holds_on(at)
     expect @line.standing(id_of(at)) == standing
+  }
+
+  for standing in Standing.all {
+    expect @line.boards_with(standing) == @model.ids_where(at => standings[at] == standing)
   }
 
   expect @line.holds_on(id_of(@model.boards.size)) fails :unknown_board
@@ -268,6 +279,22 @@ fn Pair.release(edit self, at: Int) {
   @compare_relaxed()
 }
 
+fn Pair.ship(edit self, at: Int) {
+  id = id_of(at)
+  if at >= @model.boards.size {
+    expect @line.report_shipped(id) fails :unknown_board
+  } else if @model.boards[at].has_shipped {
+    expect @line.report_shipped(id) fails :already_shipped
+  } else if @model.standing(at, @model.doubts()) != :ready {
+    expect @line.report_shipped(id) fails :not_ready
+  } else {
+    @model.boards[at].has_shipped = true
+    @line.report_shipped(id)
+  }
+
+  @compare_relaxed()
+}
+
 type Small = Int where 1 <= it <= 3
 type Id = u64 where it < machines
 type Age = Int where 0 <= it <= 6
@@ -280,6 +307,7 @@ type Step =
   | defect(Age)
   | repeat(Age)
   | release(Age)
+  | ship(Age)
 
 test "any short sequence of reports agrees with the model" (
   required_streak: Small,
@@ -297,6 +325,7 @@ test "any short sequence of reports agrees with the model" (
       :good(age) => pair.check(max(pair.model.boards.size - age, 0), true)
       :defect(age) => pair.check(max(pair.model.boards.size - age, 0), false)
       :repeat(age) => pair.repeat(max(pair.model.boards.size - age, 0))
+      :ship(age) => pair.ship(max(pair.model.boards.size - age, 0))
       :release(age) => pair.release(max(pair.model.boards.size - age, 0))
     }
 
@@ -334,7 +363,7 @@ test "a long, mostly quiet shift agrees with the model" {
 
 // A shift that's short enough to compare every board after every step, and whose holds are mostly
 // released. Its machines share four reels, so one's hold often bears on another.
-test "a shift with holds and releases agrees with the model" {
+test "a shift with holds, releases and shipments agrees with the model" {
   var rng = random.new(u64(each(0..60)))
   plan = Plan {
     required_streak: 1 + rng.below(2),
@@ -343,15 +372,16 @@ test "a shift with holds and releases agrees with the model" {
   }
 
   var pair = Pair.new(plan), loaded = List.filled(machines, List<u64>())
-  for _ in 0..160 {
+  for _ in 0..200 {
     machine = rng.below(machines)
     any_board = rng.below(pair.model.boards.size + 1)
-    match rng.below(100) {
+    match rng.below(125) {
       0..=7 => loaded[machine] = List.filled_by(rng.below(3), _ => u64(rng.below(4)))
       8..=13 => pair.check(any_board, rng.below(2) == 0)
       14..=39 => if rng.choice(pair.model.bench()) is some(at) { pair.check(at, rng.below(12) > 0) }
       40..=44 => pair.release(rng.choice(pair.model.open_holds)?.defect else any_board)
       45..=47 => pair.stop(u64(machine))
+      48..=72 => pair.ship(any_board)
       else => _ = pair.make(u64(machine), loaded[machine])
     }
 

@@ -19,6 +19,10 @@ fn Sampler.inspect_good(edit self, id: u64, machine: u64 = 1, with_reels: [u64] 
   @report_good(id)
 }
 
+fn ids(first: Int, last: Int) -> List<u64> {
+  List.filled_by(last - first + 1, at => u64(first + at))
+}
+
 // Boards 1 and 2 were found good, 7 is on the bench, and the rest up to 9 have passed.
 fn line_with_sample_out() -> Sampler {
   var line = Sampler.new(Plan { required_streak: 2, sample_interval: 5, bench_capacity: 2 })
@@ -30,20 +34,132 @@ fn line_with_sample_out() -> Sampler {
   line
 }
 
+test "a passed board can ship once the next sample is found good, and only once" {
+  var line = line_with_sample_out()
+  expect line.boards_with(:ready) == [1, 2]
+  expect line.boards_with(:on_bench) == [7]
+  expect line.boards_with(:waiting) == [3, 4, 5, 6, 8, 9]
+  expect line.report_shipped(3) fails :not_ready
+
+  line.report_good(7)
+  line.report_shipped(3)
+  expect line.report_shipped(3) fails :already_shipped
+  expect line.boards_with(:ready) == [1, 2, 4, 5, 6, 7]
+  expect line.boards_with(:waiting) == [8, 9]
+
+  expect line.holds_on(99) fails :unknown_board
+  expect line.release_hold(99) fails :unknown_board
+  expect line.standing(99) fails :unknown_board
+  expect line.report_shipped(99) fails :unknown_board
+}
+
 test "a board stays under overlapping holds until it has a result or both are released" {
   var line = line_with_sample_out()
   expect line.report_defect(7) == [3, 4, 5, 6, 7, 8, 9]
+  expect line.boards_with(:held) == [3, 4, 5, 6, 8, 9]
   line.report_good(4)
-  expect line.holds_on(4) == []
+  expect line.standing(4) == :ready and line.holds_on(4) == []
   expect line.report_defect(6) == [5, 6, 7, 8, 9]
   expect line.holds_on(5) == [6, 7]
   expect line.holds_on(3) == [7]
 
   expect line.release_hold(7) == [3]
+  expect line.standing(3) == :ready
   expect line.release_hold(7) fails :no_open_hold
   expect line.release_hold(4) fails :no_open_hold
   expect line.release_hold(6) == [5, 8, 9]
+  expect line.boards_with(:waiting) == [5, 8, 9]
   expect not line.is_relaxed(1)
+}
+
+test "a good sample clears nothing while an earlier one is still out" {
+  var line = line_with_sample_out()
+  line.pass_boards(10, 11)
+  line.inspect_good(12)
+  expect line.boards_with(:ready) == [1, 2, 12]
+  line.report_good(7)
+  expect line.boards_with(:ready) == ids(1, 12)
+}
+
+test "the end of a reel waits for its last-off check" {
+  var line = line_with_sample_out()
+  line.report_good(7)
+  expect line.report_board(10, 1, [10, 21]) == :fetch(9)
+  line.inspect_good(10, with_reels: [10, 21])
+  expect line.standing(8) == :waiting
+  line.report_good(9)
+  expect line.boards_with(:ready) == ids(1, 10)
+}
+
+test "a defect on a shipped board recalls the shipped ones that it names" {
+  var line = line_with_sample_out()
+  line.report_good(7)
+  for id in ids(1, 7) { line.report_shipped(id) }
+  expect line.report_defect(5) == [3, 4, 5, 6, 8, 9]
+  expect line.boards_with(:defective) == [5]
+  expect line.boards_with(:recall) == [3, 4, 6]
+  expect line.boards_with(:shipped) == [1, 2, 7]
+  expect line.boards_with(:held) == [8, 9]
+  expect line.report_shipped(5) fails :already_shipped
+
+  expect line.release_hold(5) == [3, 4, 6, 8, 9]
+  expect line.boards_with(:shipped) == [1, 2, 3, 4, 6, 7]
+  expect line.boards_with(:waiting) == [8, 9]
+}
+
+test "held boards keep later ones waiting until they're released" {
+  var line = line_with_sample_out()
+  _ = line.report_defect(7)
+  line.inspect_good(10)
+  line.inspect_good(11)
+  line.pass_boards(12, 15)
+  line.inspect_good(16)
+  expect line.boards_with(:waiting) == ids(12, 15)
+  expect line.release_hold(7) == [3, 4, 5, 6, 8, 9]
+  expect line.boards_with(:ready) == ids(1, 6) + ids(8, 16)
+}
+
+test "another machine's unchecked last board keeps boards from the same reel waiting" {
+  var line = line_with_sample_out()
+  line.report_good(7)
+  line.inspect_good(101, 2, [20])
+  line.inspect_good(102, 2, [20])
+  line.pass_boards(103, 106, 2, [20])
+  line.inspect_good(107, 2, [20])
+  expect line.boards_with(:waiting) == [8, 9] + ids(103, 106)
+  expect line.report_stop(1) == :fetch(9)
+  expect line.standing(103) == :waiting
+  line.report_good(9)
+  expect line.boards_with(:ready) == ids(1, 9) + ids(101, 107)
+}
+
+test "a held board keeps its place on the bench, and a released one can be held again" {
+  var line = line_with_sample_out()
+  expect line.report_defect(3) == ids(3, 9)
+  expect line.boards_with(:held) == ids(4, 9)
+  expect line.boards_with(:on_bench) == []
+  expect line.release_hold(3) == ids(4, 9)
+  expect line.boards_with(:on_bench) == [7]
+  expect line.boards_with(:waiting) == [4, 5, 6, 8, 9]
+  expect line.report_defect(7) == ids(3, 9)
+  expect line.boards_with(:held) == [4, 5, 6, 8, 9]
+}
+
+test "a board on recall keeps no other waiting, and a good result ends its recall" {
+  var line = line_with_sample_out()
+  line.report_good(7)
+  for id in ids(1, 4) { line.report_shipped(id) }
+  expect line.report_defect(5) == [3, 4, 5, 6, 8, 9]
+  for id in [6, 9] { line.report_good(u64(id)) }
+  expect line.standing(8) == :held
+  line.report_good(8)
+  line.inspect_good(10)
+  line.inspect_good(11)
+  line.pass_boards(12, 13)
+  line.report_good(13)
+  expect line.boards_with(:recall) == [3, 4] and line.standing(12) == :ready
+  line.report_good(3)
+  expect line.standing(3) == :shipped and line.holds_on(4) == [5]
 }
 
 test "a later board doesn't join a hold, and a hold with no board under it is still open" {
