@@ -16,6 +16,7 @@ import ./run {
   stretches_grow,
 }
 import ./setup { Setup }
+import ./shortlist { Shortlist }
 import ./stock { Stock }
 import ./usage { Usage }
 
@@ -116,6 +117,7 @@ pub type Sampler {
   bench: Set<Size> = Set(),
   last_checks: LastChecks = LastChecks.new(),
   stock: Stock = Stock.new(),
+  shortlist: Shortlist = Shortlist.new(),
 }
   claim @plan.required_streak >= 1 and @plan.sample_interval >= 1 and @plan.bench_capacity >= 1
 
@@ -318,6 +320,7 @@ export fn Sampler.report_board(
   })
 
   @usage.add(run.setup.sources, @boards.size)
+  @shortlist.add(@boards.size - 1)
 
   // Without this, the proof about the sampling interval takes a long search.
   proof stretches_grow(before, @boards, @boards[before.size])
@@ -382,6 +385,7 @@ export fn Sampler.report_good(edit self, id: BoardId) fails Refusal {
   @bench.swap_remove(position)
   @boards[position].status = :good
   @last_checks.note_good(@boards, position)
+  @shortlist.note_good(@boards, @last_checks, position)
   @stock.note_result(position)
   proof past_passes_stay(old @boards, @boards, @boards.size)
   @runs[@boards[position].setup.machine].count_streak(@boards, @plan.required_streak)
@@ -462,6 +466,7 @@ export fn Sampler.report_defect(edit self, id: BoardId) -> List<BoardId> fails R
   @bench.swap_remove(position)
   @boards[position].status = :defective
   if status is :good { @last_checks.note_overruled(@boards, @usage, position) }
+  @shortlist.remove(position)
   @stock.note_result(position)
   proof past_passes_stay(old @boards, @boards, @boards.size)
 
@@ -491,6 +496,10 @@ export fn Sampler.holds_on(self, id: BoardId) -> List<BoardId> fails Refusal {
 export fn Sampler.release_hold(edit self, id: BoardId) -> List<BoardId> fails ReleaseRefusal {
   position = @positions.get(id) else fail :unknown_board
   freed = @stock.release(@boards, position) else fail :no_open_hold
+  for at in freed {
+    if not @stock.has_shipped(at) { @shortlist.reconsider(@boards, @last_checks, at) }
+  }
+
   freed.map(at => @boards[at].id)
 }
 
@@ -520,6 +529,12 @@ fn Sampler.settled_standing(self, position: Size) -> Standing? {
   none
 }
 
+fn Sampler.standing_within(self, limits: Limits, position: Size) -> Standing {
+  if @settled_standing(position) is some(standing) { return standing }
+  if limits.allow(@boards, position) { :ready } else { :waiting }
+}
+
+// For one board, only the blockers that share a source with it are traced.
 fn Sampler.standing_at(self, position: Size) -> Standing {
   if @settled_standing(position) is some(standing) { return standing }
 
@@ -533,18 +548,19 @@ export fn Sampler.standing(self, id: BoardId) -> Standing fails Refusal {
   @standing_at(@positions.get(id) else fail :unknown_board)
 }
 
-// Returns the boards that have this standing now, in production order.
+// Returns the boards that have this standing now, in production order. Boards that have shipped
+// don't slow the `ready` and `held` lists, but the others read the whole history.
 export fn Sampler.boards_with(self, standing: Standing) -> List<BoardId> {
   if standing is :held { return @stock.held_boards().map(at => @boards[at].id) }
 
   limits = Limits.new(@boards, @usage, @blockers())
-  var ids = List<BoardId>()
-  for at, board in @boards {
-    found = @settled_standing(at) else if limits.allow(@boards, at) { :ready } else { :waiting }
-    if found == standing { ids.push(board.id) }
+  candidates: List<Size> = if standing is :ready {
+    @shortlist.list()
+  } else {
+    List.filled_by(@boards.size, at => at)
   }
 
-  ids
+  candidates.filter(at => @standing_within(limits, at) == standing).map(at => @boards[at].id)
 }
 
 // Reports that a board is being shipped, which is accepted only if it's ready. It can still get a
@@ -554,4 +570,5 @@ export fn Sampler.report_shipped(edit self, id: BoardId) fails ShipmentRefusal {
   if @stock.has_shipped(position) { fail :already_shipped }
   if @standing_at(position) is not :ready { fail :not_ready }
   @stock.ship(position)
+  @shortlist.remove(position)
 }

@@ -162,6 +162,22 @@ test "a board on recall keeps no other waiting, and a good result ends its recal
   expect line.standing(3) == :shipped and line.holds_on(4) == [5]
 }
 
+test "a released board from a spent reel waits until it's checked, or the reel is" {
+  var line = line_with_sample_out()
+  _ = line.report_defect(7)
+  _ = line.release_hold(7)
+  expect line.report_board(10, 1, [10, 21]) == :fetch(9)
+  _ = line.report_defect(9)
+  _ = line.release_hold(9)
+  line.inspect_good(10, with_reels: [10, 21])
+  expect line.boards_with(:waiting) == [3, 4, 5, 6, 8]
+
+  line.report_good(4)
+  expect line.boards_with(:ready) == [1, 2, 3, 4, 10]
+  line.inspect_good(11, 2, [20])
+  expect line.boards_with(:ready) == [1, 2, 3, 4, 5, 6, 8, 10, 11]
+}
+
 test "a later board doesn't join a hold, and a hold with no board under it is still open" {
   var line = line_with_sample_out()
   _ = line.report_defect(7)

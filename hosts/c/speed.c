@@ -186,7 +186,106 @@ static void test_unrelated_boards_make_no_difference(uint64_t seed) {
   expect(many.seconds < 4 * some.seconds, "a shift's time doesn't grow with the number of unrelated boards");
 }
 
+// A line that ships as it goes. Its one machine has two reels, so that a million boards don't take
+// long, and any cost of the history stands out.
+typedef struct { Line line; uint64_t reels[2]; long shipped; } Packing;
+
+static void ship_ready_boards(Packing *packing) {
+  sampler_Sampler *sampler = &packing->line.sampler;
+  sampler_U64List held = sampler_Sampler_boards_with(sampler, sampler_Standing_held);
+  expect(held.size == 0, "no board is left held");
+  sampler_drop_U64List(&held);
+
+  sampler_U64List ready = sampler_Sampler_boards_with(sampler, sampler_Standing_ready);
+  for (size_t i = 0; i < ready.size; i++) {
+    sampler_StandingOrRefusal standing = sampler_Sampler_standing(sampler, ready.data[i]);
+    expect(standing.kind == sampler_StandingOrRefusal_ok && standing.ok == sampler_Standing_ready, "a listed board is ready");
+    expect(sampler_Sampler_report_shipped(sampler, ready.data[i]).kind == sampler_NothingOrShipmentRefusal_ok, "it ships");
+  }
+  packing->shipped += ready.size;
+  sampler_drop_U64List(&ready);
+}
+
+// Makes boards until one is to be inspected, and returns that one.
+static uint64_t make_next_sample(Packing *packing) {
+  for (;;) {
+    uint64_t id = packing->line.next_board++;
+    sampler_U64Slice reels = {packing->reels, 2};
+    sampler_InstructionOrRefusal answer = sampler_Sampler_report_board(&packing->line.sampler, id, 1, reels);
+    expect(answer.kind == sampler_InstructionOrRefusal_ok, "a new board is accepted");
+    if (answer.ok.kind == sampler_Instruction_inspect) return id;
+  }
+}
+
+static void ship_more(Packing *packing, long count) {
+  for (long goal = packing->shipped + count; packing->shipped < goal;) {
+    report_good(&packing->line, make_next_sample(packing));
+    ship_ready_boards(packing);
+  }
+}
+
+static void report_defect(Line *line, uint64_t id) {
+  sampler_U64ListOrRefusal hold = sampler_Sampler_report_defect(&line->sampler, id);
+  expect(hold.kind == sampler_U64ListOrRefusal_ok, "a defect is accepted");
+  sampler_drop_U64List(&hold.ok);
+}
+
+static void release_hold(Line *line, uint64_t id) {
+  sampler_U64ListOrReleaseRefusal freed = sampler_Sampler_release_hold(&line->sampler, id);
+  expect(freed.kind == sampler_U64ListOrReleaseRefusal_ok, "a hold is released");
+  sampler_drop_U64List(&freed.ok);
+}
+
+// Runs a reel that leaves behind all that never ships or closes. A customer returns one of its
+// boards, and that recall stays open. It then ends in a defect, whose hold is released unchecked,
+// so that its last boards never become ready.
+static void run_troubled_reel(Packing *packing) {
+  Line *line = &packing->line;
+  ship_more(packing, 200);
+  report_defect(line, line->next_board - 20);
+  ship_more(packing, 40);
+
+  uint64_t defect = make_next_sample(packing);
+  report_defect(line, defect);
+  release_hold(line, defect);
+  packing->reels[1] = line->next_reel++;
+}
+
+static size_t count_boards_with(Packing *packing, sampler_Standing standing) {
+  sampler_U64List boards = sampler_Sampler_boards_with(&packing->line.sampler, standing);
+  size_t count = boards.size;
+  sampler_drop_U64List(&boards);
+  return count;
+}
+
+// Returns the time to ship a thousand boards, once this many have shipped. It's the fastest of ten.
+static double time_shipping_after(long shipped) {
+  Packing packing = {.line = start(), .reels = {0, 1}};
+  packing.line.next_reel = 2;
+  while (packing.shipped < shipped) run_troubled_reel(&packing);
+  expect(count_boards_with(&packing, sampler_Standing_waiting) > (size_t)shipped / 100, "many boards wait for ever");
+  expect(count_boards_with(&packing, sampler_Standing_recall) > (size_t)shipped / 100, "many boards are on recall");
+
+  double fastest = 0;
+  for (int run = 0; run < 10; run++) {
+    double began = seconds();
+    ship_more(&packing, 1000);
+    double taken = seconds() - began;
+    if (run == 0 || taken < fastest) fastest = taken;
+  }
+
+  sampler_drop_Sampler(&packing.line.sampler);
+  return fastest;
+}
+
+static void test_shipped_boards_make_no_difference(void) {
+  double early = time_shipping_after(1000), late = time_shipping_after(1000000);
+  printf("Shipping 1,000 boards took %.2f ms after a thousand, and %.2f ms after a million.\n", early * 1000, late * 1000);
+  expect(late < 3 * early, "the packing station's calls don't slow down as boards ship");
+}
+
 int main(void) {
   for (uint64_t seed = 1; seed <= 5; seed++) test_unrelated_boards_make_no_difference(seed);
   test_bad_changeover();
+  test_shipped_boards_make_no_difference();
 }
