@@ -3,7 +3,7 @@ data Edge { page: u8 where it < 3, step: u8 where it < 4 }
 
 fn Edge.position(self) -> Size { (Int(@page) + 1) * page_size + Int(@step) - 2 }
 
-type Step = add(Edge) | remove(Edge) | remove_all(List<Edge>)
+type Step = add(Edge) | remove(Edge) | add_all(List<Edge>) | remove_all(List<Edge>)
 
 test "a set of positions agrees with a plain set, and keeps no empty page" (steps: List<Step>) {
   var positions = Positions.new(), model = Set<Size>()
@@ -17,14 +17,13 @@ test "a set of positions agrees with a plain set, and keeps no empty page" (step
         positions.remove(edge.position())
         model.swap_remove(edge.position())
       }
+      :add_all(edges) => {
+        positions.add_all(Positions.of(edges.map(edge => edge.position())))
+        for edge in edges { model.add(edge.position()) }
+      }
       :remove_all(edges) => {
-        var other = Positions.new()
-        for edge in edges {
-          other.add(edge.position())
-          model.swap_remove(edge.position())
-        }
-
-        positions.remove_all(other)
+        positions.remove_all(Positions.of(edges.map(edge => edge.position())))
+        for edge in edges { model.swap_remove(edge.position()) }
       }
     }
 

@@ -40,13 +40,13 @@ pub fn Stock.note_result(edit self, position: Size) {
 pub fn Stock.ship(edit self, position: Size) { @shipped.add(position) }
 
 pub fn Stock.open_hold(edit self, boards: [Board], defect: Size, suspects: [Size]) {
-  var hold = Positions.new()
-  for at in suspects {
-    if boards[at].has_result() { continue }
-    hold.add(at)
-    if @shipped.has(at) { @recalled.add(at) } else { @held.add(at) }
-  }
+  unchecked = suspects.filter(at => not boards[at].has_result())
+  hold = Positions.of(unchecked)
+  recalled = Positions.of(unchecked.filter(at => @shipped.has(at)))
 
+  @held.add_all(hold)
+  @held.remove_all(recalled)
+  @recalled.add_all(recalled)
   @holds[defect] = hold
 }
 
