@@ -216,3 +216,57 @@ test "a board waits on a reel that moved to another machine, across a long break
   line.report_good(10)
   expect line.standing(8) == :ready
 }
+
+// A line whose bad boards are known, and which ships all that's ready after each result.
+type Shift { line: Sampler, bench: List<u64> = [], shipped: Set<u64> = Set() }
+
+// A shift has 1,400 boards, with a reel change every 50. One reel in five has its last four bad.
+fn is_bad(id: u64) -> Bool { id / 50 % 5 == 2 and id % 50 >= 46 }
+
+fn Shift.check(edit self, id: u64) {
+  @bench.retain(other => other != id)
+  if is_bad(id) {
+    expect not @line.report_defect(id).any(named => @shipped.has(named))
+  } else {
+    @line.report_good(id)
+  }
+
+  for ready in @line.boards_with(:ready) {
+    @line.report_shipped(ready)
+    @shipped.add(ready)
+  }
+}
+
+// Results come back only when the bench is full, and the newest may come first.
+fn Shift.make(edit self, id: u64, is_newest_first: Bool) {
+  loop {
+    match @line.report_board(id, 1, [10, 100 + id / 50]) {
+      :pause => @check(@bench[if is_newest_first and id % 7 > 0 { @bench.size - 1 } else { 0 }])
+      :fetch(last) => @bench.push(last)
+      :inspect => return @bench.push(id)
+      :pass => return
+    }
+  }
+}
+
+test "no board from a bad reel end ships, no shipped board is named, and every sound one ships" {
+  plan = Plan {
+    required_streak: each(1, 2, 7),
+    sample_interval: each(5, 10),
+    bench_capacity: each(1, 3),
+  }
+
+  is_newest_first = each(true, false)
+  var shift = Shift { line: Sampler.new(plan) }
+  for id in ids(0, 1399) {
+    shift.make(id, is_newest_first)
+    if id % 100 == 20 {
+      for held in shift.line.boards_with(:held) { shift.check(held) }
+    }
+  }
+
+  while shift.bench.first() is some(id) { shift.check(copy id) }
+  if shift.line.report_stop(1) is :fetch(last) { shift.check(last) }
+  for held in shift.line.boards_with(:held) { shift.check(held) }
+  for id in ids(0, 1399) { expect shift.shipped.has(id) == not is_bad(id) }
+}

@@ -117,6 +117,45 @@ static void test_hold(void) {
   sampler_drop_Sampler(&line);
 }
 
+// Checks a list, and frees it.
+static bool is_range(sampler_U64List list, uint64_t first, size_t size) {
+  bool is_same = list.size == size;
+  for (size_t i = 0; is_same && i < size; i++) is_same = list.data[i] == first + i;
+  sampler_drop_U64List(&list);
+  return is_same;
+}
+
+static void test_shipping_and_release(void) {
+  sampler_Sampler line = start(10);
+  for (uint64_t id = 1; id <= 6; id++) {
+    if (board(&line, id) == sampler_Instruction_inspect) good(&line, id);
+  }
+  EXPECT(is_range(sampler_Sampler_boards_with(&line, sampler_Standing_ready), 1, 5));
+  EXPECT(sampler_Sampler_report_shipped(&line, 3).kind == sampler_NothingOrShipmentRefusal_ok);
+
+  sampler_U64ListOrRefusal hold = sampler_Sampler_report_defect(&line, 5);
+  EXPECT(hold.kind == sampler_U64ListOrRefusal_ok && is_range(hold.ok, 3, 4));
+  sampler_StandingOrRefusal standing = sampler_Sampler_standing(&line, 3);
+  EXPECT(standing.kind == sampler_StandingOrRefusal_ok && standing.ok == sampler_Standing_recall);
+  sampler_U64ListOrRefusal holds = sampler_Sampler_holds_on(&line, 4);
+  EXPECT(holds.kind == sampler_U64ListOrRefusal_ok && is_range(holds.ok, 5, 1));
+
+  size_t before = bytes_in_use();
+  sampler_NothingOrShipmentRefusal shipment = sampler_Sampler_report_shipped(&line, 3);
+  EXPECT(shipment.kind == sampler_NothingOrShipmentRefusal_failed && shipment.failed == sampler_ShipmentRefusal_already_shipped);
+  shipment = sampler_Sampler_report_shipped(&line, 4);
+  EXPECT(shipment.kind == sampler_NothingOrShipmentRefusal_failed && shipment.failed == sampler_ShipmentRefusal_not_ready);
+  sampler_U64ListOrReleaseRefusal release = sampler_Sampler_release_hold(&line, 4);
+  EXPECT(release.kind == sampler_U64ListOrReleaseRefusal_failed && release.failed == sampler_ReleaseRefusal_no_open_hold);
+  EXPECT(bytes_in_use() == before);
+
+  good(&line, 6);
+  release = sampler_Sampler_release_hold(&line, 5);
+  EXPECT(release.kind == sampler_U64ListOrReleaseRefusal_ok && is_range(release.ok, 3, 2));
+  EXPECT(is_range(sampler_Sampler_boards_with(&line, sampler_Standing_held), 0, 0));
+  sampler_drop_Sampler(&line);
+}
+
 static void test_refusals(void) {
   sampler_Sampler line = start(1);
   EXPECT(board(&line, UINT64_MAX) == sampler_Instruction_inspect);
@@ -197,6 +236,7 @@ int main(void) {
   run(test_reel_change);
   run(test_stop);
   run(test_hold);
+  run(test_shipping_and_release);
   run(test_refusals);
   run(test_pauses_and_refusals_keep_no_memory);
   run(test_hold_outlives_sampler);
