@@ -1,8 +1,33 @@
 // How far the good checks of each machine and reel vouch for its boards.
 
-import ./history { Board }
+import ./history { Board, has_no_good_check, has_same_good_boards, is_changed_at, is_recorded }
 import ./setup { Source }
 import ./usage { Usage, longest_break }
+
+// No board from `source` after `at` and before `end` was found good. The one at `at` was, unless
+// that's 0.
+spec fn is_last_check(boards: [Board], source: Source, at: Int, end: Int) -> Bool {
+  has_no_good_check(boards, source, at + 1, end)
+    and (at == 0
+      or (0 < at < end <= boards.size
+        and boards[at].status is :good
+        and boards[at].setup.sources.has(source)))
+}
+
+fn record_check(edit found: Map<Source, Size>, sources: Set<Source>, position: Size) {
+  claim every source: Source {
+    found.get(source) == if sources.has(source) { position } else { (old found).get(source) }
+  }
+
+  for checked in sources {
+    invariant every source: Source {
+      is_done = sources.has(source) and not _rest.has(source)
+      found.get(source) == if is_done { position } else { (old found).get(source) }
+    }
+
+    found[checked] = position
+  }
+}
 
 // Records each of these sources' last good check before the position `end`. One that had none gets
 // 0, since no board comes before that. Like a defect's trace, it skips the history in which none of
@@ -14,15 +39,37 @@ fn find_last_checks(
   take followed: Set<Source>,
   end: Size,
 ) {
-  for source in followed { found[source] = 0 }
+  proved require end <= boards.size and is_recorded(boards, usage)
+  claim terminates
+  claim every source: Source {
+    if (old followed).has(source) {
+      found.get(source) is some(at) and is_last_check(boards, source, at, end)
+    } else {
+      found.get(source) == (old found).get(source)
+    }
+  }
 
+  record_check(edit found, followed, 0)
   var position = end
   while position > 0 and not followed.is_empty() {
+    invariant position <= end
+    invariant every source: Source {
+      if followed.has(source) {
+        (old followed).has(source)
+          and found.get(source) == 0
+          and has_no_good_check(boards, source, position, end)
+      } else if (old followed).has(source) {
+        found.get(source) is some(at) and is_last_check(boards, source, at, end)
+      } else {
+        found.get(source) == (old found).get(source)
+      }
+    }
+
     position -= 1
     board = boards[position]
     if board.status is :good {
-      checked = followed.intersection(board.setup.sources)
-      for source in checked { found[source] = position }
+      checked = followed.filter(source => board.setup.sources.has(source))
+      record_check(edit found, checked, position)
       followed.remove_all(checked)
     }
 
@@ -33,12 +80,39 @@ fn find_last_checks(
 // The position of each source's newest good board.
 pub type LastChecks { newest: Map<Source, Size> = Map() }
 
-pub fn LastChecks.new() -> LastChecks { LastChecks {} }
+pub spec fn LastChecks.match_history(self, boards: [Board]) -> Bool {
+  opaque
+  every source: Source {
+    is_last_check(boards, source, @newest.get(source) else 0, boards.size)
+  }
+}
+
+// Only a change in which boards are good matters.
+pub proof fn last_checks_stay(checks: LastChecks, before: [Board], after: [Board]) {
+  require checks.match_history(before) and has_same_good_boards(before, after)
+  claim checks.match_history(after)
+}
+
+pub fn LastChecks.new() -> LastChecks {
+  claim result.match_history([])
+
+  LastChecks {}
+}
 
 fn LastChecks.of(self, source: Source) -> Size { @newest.get(source) else 0 }
 
 // Returns a source of this board that has had no good check since it, if there is one.
 pub fn LastChecks.unchecked_source(self, boards: [Board], position: Size) -> Source? {
+  proved require position < boards.size and @match_history(boards)
+  claim if result is some(source) {
+    boards[position].setup.sources.has(source)
+      and has_no_good_check(boards, source, position + 1, boards.size)
+  } else {
+    every source in boards[position].setup.sources {
+      not has_no_good_check(boards, source, position + 1, boards.size)
+    }
+  }
+
   for source in boards[position].setup.sources {
     if @of(source) <= position { return source }
   }
@@ -46,15 +120,40 @@ pub fn LastChecks.unchecked_source(self, boards: [Board], position: Size) -> Sou
   none
 }
 
-pub fn LastChecks.note_good(edit self, boards: [Board], position: Size) {
-  for source in boards[position].setup.sources {
-    edit newest = @newest.get_or_insert(source, 0)
+pub fn LastChecks.note_good(
+  edit self,
+  before: ProofOnly<List<Board>>,
+  boards: [Board],
+  position: Size,
+) {
+  proved require @match_history(before) and is_changed_at(before, boards, position, :good)
+  claim @match_history(boards)
+
+  sources = boards[position].setup.sources
+  for checked in sources {
+    invariant every source: Source {
+      was = (old @newest).get(source) else 0
+      (@newest.get(source) else 0)
+        == if sources.has(source) and not _rest.has(source) { max(was, position) } else { was }
+    }
+
+    edit newest = @newest.get_or_insert(checked, 0)
     newest = max(newest, position)
   }
 }
 
 // A board that had been found good is now defective, so its sources fall back on earlier checks.
-pub fn LastChecks.note_overruled(edit self, boards: [Board], usage: Usage, position: Size) {
+pub fn LastChecks.note_overruled(
+  edit self,
+  before: ProofOnly<List<Board>>,
+  boards: [Board],
+  usage: Usage,
+  position: Size,
+) {
+  proved require @match_history(before) and is_changed_at(before, boards, position, :defective)
+  proved require is_recorded(boards, usage)
+  claim @match_history(boards)
+
   lost = boards[position].setup.sources.filter(source => @of(source) == position)
   find_last_checks(edit @newest, boards, usage, lost, position)
 }
@@ -63,10 +162,58 @@ pub fn LastChecks.note_overruled(edit self, boards: [Board], usage: Usage, posit
 // has one, this has its last good check before the first. It clears no board from there on.
 pub type Limits { of_source: Map<Source, Size> }
 
+// A later board from `source` than the one at `at` was found good, and none of these blockers
+// that's from that source was made before the good one.
+pub spec fn clears_past(boards: [Board], blockers: [Size], source: Source, at: Int) -> Bool {
+  any check, board in boards {
+    at < check
+      and board.status is :good
+      and board.setup.sources.has(source)
+      and every blocker in blockers {
+        if blocker < check { not boards[blocker].setup.sources.has(source) }
+      }
+  }
+}
+
+pub spec fn Limits.match_blockers(self, boards: [Board], blockers: [Size]) -> Bool {
+  every source: Source {
+    if @of_source.get(source) is some(limit) {
+      is_limit(boards, blockers, source, limit)
+    } else {
+      every blocker in blockers {
+        blocker < boards.size and not boards[blocker].setup.sources.has(source)
+      }
+    }
+  }
+}
+
+spec fn is_limit(boards: [Board], blockers: [Size], source: Source, limit: Int) -> Bool {
+  any first in blockers {
+    first < boards.size
+      and boards[first].setup.sources.has(source)
+      and is_last_check(boards, source, limit, first)
+      and every blocker in blockers {
+        if blocker < first { not boards[blocker].setup.sources.has(source) }
+      }
+  }
+}
+
 // `blockers` has their positions, in production order.
 pub fn Limits.new(boards: [Board], usage: Usage, blockers: [Size]) -> Limits {
+  proved require is_recorded(boards, usage) and blockers.is_sorted()
+  proved require every blocker in blockers { blocker < boards.size }
+  claim result.match_blockers(boards, blockers)
+
   var of_source = Map<Source, Size>()
-  for blocker in blockers {
+  for done, blocker in blockers {
+    invariant every source: Source {
+      if of_source.get(source) is some(limit) {
+        is_limit(boards, blockers, source, limit)
+      } else {
+        every earlier in blockers[..done] { not boards[earlier].setup.sources.has(source) }
+      }
+    }
+
     newly_blocked = boards[blocker].setup.sources.filter(source => not of_source.has(source))
     find_last_checks(edit of_source, boards, usage, newly_blocked, blocker)
   }
@@ -76,7 +223,27 @@ pub fn Limits.new(boards: [Board], usage: Usage, blockers: [Size]) -> Limits {
 
 // Returns whether a board comes before the limit of each of its sources that has one.
 pub fn Limits.allow(self, boards: [Board], position: Size) -> Bool {
+  proved require position < boards.size
+  claim result == every source in boards[position].setup.sources {
+    if @of_source.get(source) is some(limit) { position < limit }
+  }
+
   boards[position].setup.sources.all(source => {
     if @of_source.get(source) is some(limit) { position < limit } else { true }
   })
+}
+
+// The limits, with the newest checks, say just which sources clear a board.
+pub proof fn limits_show_clearance(limits: Limits, boards: [Board], blockers: [Size], at: Size) {
+  require limits.match_blockers(boards, blockers) and at < boards.size
+  require every blocker in blockers {
+    blocker < boards.size and boards[blocker].status is not :good
+  }
+
+  require every source in boards[at].setup.sources {
+    not has_no_good_check(boards, source, at + 1, boards.size)
+  }
+
+  claim limits.allow(boards, at)
+    == every source in boards[at].setup.sources { clears_past(boards, blockers, source, at) }
 }

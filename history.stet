@@ -21,6 +21,25 @@ pub data Board {
 
 pub fn Board.has_result(self) -> Bool { @status is :good | :defective }
 
+// The board at `position` now has this status, and nothing else has changed.
+pub spec fn is_changed_at(before: [Board], after: [Board], position: Int, status: Status) -> Bool {
+  0 <= position < before.size and after.size == before.size and every at, board in before {
+    identical(after[at], if at == position { Board { ..board, status } } else { board })
+  }
+}
+
+// The history may have grown, but its boards have the same sources, and the same ones are good.
+pub spec fn has_same_good_boards(before: [Board], after: [Board]) -> Bool {
+  before.size <= after.size and every at, board in after {
+    if at < before.size {
+      identical(board.setup, before[at].setup)
+        and (board.status is :good) == (before[at].status is :good)
+    } else {
+      board.status is not :good
+    }
+  }
+}
+
 // The board with this id now has this status, and nothing else has changed.
 pub spec fn has_new_status(before: [Board], after: [Board], id: BoardId, status: Status) -> Bool {
   after.size == before.size and every at, board in before {
@@ -58,6 +77,19 @@ pub spec fn has_no_unchecked_reel_end(boards: [Board]) -> Bool {
   }
 }
 
+// Returns those of `others` that share a source with the board at `position`.
+pub fn related_to(boards: [Board], position: Size, others: [Size]) -> List<Size> {
+  proved require position < boards.size and every at in others { at < boards.size }
+  claim if others.is_sorted() { result.is_sorted() }
+  claim every at: Size {
+    result.has(at)
+      == (others.has(at)
+        and any source in boards[position].setup.sources { boards[at].setup.sources.has(source) })
+  }
+
+  others.filter(at => boards[at].setup.shares_source(boards[position].setup.value))
+}
+
 // Every use of a source in the history is on record.
 pub spec fn is_recorded(boards: [Board], usage: Usage) -> Bool {
   every at, board in boards {
@@ -66,7 +98,7 @@ pub spec fn is_recorded(boards: [Board], usage: Usage) -> Bool {
 }
 
 // No board from `source` in `from..to` has been found good.
-spec fn has_no_good_check(boards: [Board], source: Source, from: Int, to: Int) -> Bool {
+pub spec fn has_no_good_check(boards: [Board], source: Source, from: Int, to: Int) -> Bool {
   every at, board in boards {
     if from <= at < to and board.status is :good { not board.setup.sources.has(source) }
   }

@@ -6,18 +6,20 @@ pub module
 // A panic would end the line program.
 must not panic
 
-import ./checks { LastChecks, Limits }
+import ./checks { LastChecks, Limits, last_checks_stay, limits_show_clearance }
 import ./history {
-  Board, has_new_status, has_no_unchecked_reel_end, is_recorded, is_suspect, needs_last_off_check,
-  trace_suspects, was_fetched,
+  Board, has_new_status, has_no_good_check, has_no_unchecked_reel_end, is_recorded, is_suspect,
+  needs_last_off_check, related_to, trace_suspects, was_fetched,
 }
+import ./positions { is_ascending }
 import ./run {
   Run, all_passed, count_made, count_shows_streak, passes_since_sample, past_passes_stay,
   stretches_grow,
 }
 import ./setup { Setup }
-import ./shortlist { Shortlist }
-import ./stock { Stock }
+import ./shortlist { Shortlist, shortlist_stays }
+import ./standing { has_blockers_of, is_blocker, is_cleared, other_blockers_dont_matter }
+import ./stock { Stock, is_unchecked, stock_stays }
 import ./usage { Usage }
 
 pub type BoardId = history.BoardId
@@ -135,6 +137,16 @@ pub type Sampler {
   claim @bench.size == @boards.count(board => board.status is :on_bench)
   claim @bench.size <= @plan.bench_capacity
 
+  // What's kept for speed is never out of date, and no board that could still ship is lost from it.
+  claim every at: Size {
+    @bench.has(at) == (at < @boards.size and @boards[at].status is :on_bench)
+  }
+  claim @last_checks.match_history(@boards) and @stock.matches(@boards)
+  claim @shortlist.matches(@boards)
+  claim every at, board in @boards {
+    board.status is :defective or @stock.shipped.has(at) or @shortlist.tracks(at)
+  }
+
   // The last board before a reel change never goes unchecked.
   claim has_no_unchecked_reel_end(@boards)
 
@@ -152,6 +164,7 @@ export fn Sampler.new(plan: Plan) -> Sampler fails BadPlan {
   claim succeeds
     == (plan.required_streak >= 1 and plan.sample_interval >= 1 and plan.bench_capacity >= 1)
   claim if succeeds { result.plan == plan and result.boards.is_empty() }
+  claim if succeeds { result.stock.holds.is_empty() }
 
   // A refusal names a number that really is too small.
   claim if fails :required_streak { plan.required_streak < 1 }
@@ -204,6 +217,9 @@ fn Sampler.fetch(edit self, position: Size) -> BoardId {
 
   @boards[position].status = :on_bench
   @bench.add(position)
+  proof stock_stays(@stock, old @boards, @boards)
+  proof last_checks_stay(@last_checks, old @boards, @boards)
+  proof shortlist_stays(@shortlist, old @boards, @boards)
   @boards[position].id
 }
 
@@ -220,6 +236,7 @@ export fn Sampler.report_board(
 
   claim terminates
   claim @plan == old @plan
+  claim identical(@stock, old @stock)
   claim fails == before.any(board => board.id == id)
   claim if fails { fails :duplicate_board }
   claim if succeeds {
@@ -320,7 +337,10 @@ export fn Sampler.report_board(
   })
 
   @usage.add(run.setup.sources, @boards.size)
-  @shortlist.add(@boards.size - 1)
+  proof stock_stays(@stock, before, @boards)
+  proof last_checks_stay(@last_checks, before, @boards)
+  proof shortlist_stays(@shortlist, before, @boards)
+  @shortlist.add(@boards, @boards.size - 1)
 
   // Without this, the proof about the sampling interval takes a long search.
   proof stretches_grow(before, @boards, @boards[before.size])
@@ -341,6 +361,7 @@ export fn Sampler.report_stop(edit self, machine: MachineId) -> StopInstruction 
 
   claim terminates
   claim @plan == old @plan
+  claim identical(@stock, old @stock)
   claim (result is :nothing_to_fetch) == not is_check_needed
   claim (result is :pause) == (is_check_needed and is_bench_full)
   claim if result is :fetch(last) {
@@ -372,6 +393,7 @@ export fn Sampler.report_good(edit self, id: BoardId) fails Refusal {
 
   claim if fails { identical(self, old self) }
   claim if succeeds { has_new_status(old @boards, @boards, id, :good) }
+  claim identical(@stock.holds, old @stock.holds) and identical(@stock.shipped, old @stock.shipped)
   claim every machine, run in @runs {
     (old @runs).get(machine) is some(last)
       and run.start == last.start
@@ -384,9 +406,10 @@ export fn Sampler.report_good(edit self, id: BoardId) fails Refusal {
 
   @bench.swap_remove(position)
   @boards[position].status = :good
-  @last_checks.note_good(@boards, position)
-  @shortlist.note_good(@boards, @last_checks, position)
-  @stock.note_result(position)
+  before: ProofOnly<List<Board>> = proof_only(old @boards)
+  @last_checks.note_good(before, @boards, position)
+  @shortlist.note_good(before, @boards, @last_checks, position)
+  @stock.note_result(before, @boards, position)
   proof past_passes_stay(old @boards, @boards, @boards.size)
   @runs[@boards[position].setup.machine].count_streak(@boards, @plan.required_streak)
 }
@@ -449,6 +472,20 @@ export fn Sampler.report_defect(edit self, id: BoardId) -> List<BoardId> fails R
     }
   }
 
+  // It opens a hold on the listed boards that have no result, and leaves the other holds alone.
+  claim if succeeds {
+    @stock.holds.has(@positions[id]) and every at: Size {
+      @stock.lists(@positions[id], at) == (is_unchecked(@boards, at) and result.has(@boards[at].id))
+    }
+  }
+
+  claim if succeeds {
+    not (old @stock).holds.has(@positions[id])
+      and @stock.has_same_holds_but(old @stock, @positions[id])
+  }
+
+  claim identical(@stock.shipped, old @stock.shipped)
+
   // The defective board never gets away, nor does an unchecked one that its machine made afterward.
   claim if succeeds { result.has(id) }
   claim if succeeds {
@@ -465,9 +502,16 @@ export fn Sampler.report_defect(edit self, id: BoardId) -> List<BoardId> fails R
 
   @bench.swap_remove(position)
   @boards[position].status = :defective
-  if status is :good { @last_checks.note_overruled(@boards, @usage, position) }
-  @shortlist.remove(position)
-  @stock.note_result(position)
+  before: ProofOnly<List<Board>> = proof_only(old @boards)
+  if status is :good {
+    @last_checks.note_overruled(before, @boards, @usage, position)
+  } else {
+    proof last_checks_stay(@last_checks, before, @boards)
+  }
+
+  proof shortlist_stays(@shortlist, before, @boards)
+  @shortlist.remove(@boards, position)
+  @stock.note_result(before, @boards, position)
   proof past_passes_stay(old @boards, @boards, @boards.size)
 
   // A machine that loads one of these reels later will be tightened by that reel change.
@@ -485,8 +529,18 @@ export fn Sampler.report_defect(edit self, id: BoardId) -> List<BoardId> fails R
 // Returns the open holds that a board is under, as their defective boards' ids, in production
 // order. A board that has a result is under none.
 export fn Sampler.holds_on(self, id: BoardId) -> List<BoardId> fails Refusal {
+  claim terminates
+  claim succeeds == @boards.any(board => board.id == id)
+  claim if fails { fails :unknown_board }
+  claim if succeeds {
+    @is_in_order(result) and every defect, board in @boards {
+      result.has(board.id)
+        == (is_unchecked(@boards, @positions[id]) and @stock.lists(defect, @positions[id]))
+    }
+  }
+
   position = @positions.get(id) else fail :unknown_board
-  @stock.holds_on(position).map(at => @boards[at].id)
+  @ids_at(@stock.holds_on(@boards, position))
 }
 
 // Releases the hold that this defective board opened. That isn't a good result, so a later defect
@@ -494,81 +548,218 @@ export fn Sampler.holds_on(self, id: BoardId) -> List<BoardId> fails Refusal {
 //
 // Returns the boards that were under it and are now under no hold, in production order.
 export fn Sampler.release_hold(edit self, id: BoardId) -> List<BoardId> fails ReleaseRefusal {
+  claim terminates
+  claim succeeds == (@positions.get(id) is some(defect) and (old @stock).holds.has(defect))
+  claim if fails {
+    if @boards.any(board => board.id == id) { fails :no_open_hold } else { fails :unknown_board }
+  }
+
+  claim if fails { identical(self, old self) }
+
+  // It closes that hold and no other, and touches nothing that sampling depends on.
+  claim if succeeds {
+    not @stock.holds.has(@positions[id]) and @stock.has_same_holds_but(old @stock, @positions[id])
+  }
+
+  claim identical(@stock.shipped, old @stock.shipped)
+  claim identical(self, Sampler { ..old self, stock: @stock, shortlist: @shortlist })
+
+  claim if succeeds {
+    @is_in_order(result) and every at, board in @boards {
+      result.has(board.id)
+        == (is_unchecked(@boards, at)
+          and (old @stock).lists(@positions[id], at)
+          and not @stock.is_under_hold(@boards, at))
+    }
+  }
+
   position = @positions.get(id) else fail :unknown_board
   freed = @stock.release(@boards, position) else fail :no_open_hold
   for at in freed {
+    invariant @shortlist.matches(@boards)
+    invariant every other: Size {
+      if (old @shortlist).tracks(other) { @shortlist.tracks(other) }
+    }
+
     if not @stock.has_shipped(at) { @shortlist.reconsider(@boards, @last_checks, at) }
   }
 
-  freed.map(at => @boards[at].id)
+  @ids_at(freed)
+}
+
+// These are recorded boards, in production order, and none is named twice.
+spec fn Sampler.is_in_order(self, ids: [BoardId]) -> Bool {
+  (every id in ids { @positions.has(id) }) and every later in 0..ids.size {
+    every earlier in 0..later { @positions[ids[earlier]] < @positions[ids[later]] }
+  }
+}
+
+fn Sampler.ids_at(self, positions: [Size]) -> List<BoardId> {
+  proved require is_ascending(positions) and every at in positions { at < @boards.size }
+  claim @is_in_order(result)
+  claim every at, board in @boards { result.has(board.id) == positions.has(at) }
+
+  positions.map(at => @boards[at].id)
+}
+
+// The first standing that fits the board at `at`. This is read from the history, the open holds and
+// the shipments, and not from what's kept for speed.
+spec fn standing_of(boards: [Board], stock: Stock, at: Size) -> Standing {
+  if at >= boards.size { return :waiting }
+  if boards[at].status is :defective { return :defective }
+  if stock.shipped.has(at) and stock.is_under_hold(boards, at) { return :recall }
+  if stock.shipped.has(at) { return :shipped }
+  if stock.is_under_hold(boards, at) { return :held }
+  if boards[at].status is :on_bench { return :on_bench }
+  if is_cleared(boards, stock, at) { :ready } else { :waiting }
 }
 
 // Returns the boards that are held, are on the bench or need a last-off check, in production order.
 fn Sampler.blockers(self) -> List<Size> {
-  var blockers = @stock.held_boards()
-  for at in @bench { blockers.push(at) }
-  for machine, _ in @runs {
-    if @last_off_to_check(machine) is some(at) { blockers.push(at) }
-  }
+  claim result.is_sorted() and every at in result { at < @boards.size }
+  claim every at: Size { result.has(at) == is_blocker(@boards, @stock, at) }
 
+  var blockers = @stock.held_boards(@boards)
+  blockers.extend(@bench.keys())
+  blockers.extend(@last_off_boards())
   blockers.sort()
   blockers
+}
+
+fn Sampler.last_off_boards(self) -> List<Size> {
+  claim every at: Size {
+    result.has(at)
+      == (at < @boards.size and needs_last_off_check(@boards, @boards[at].setup.machine, at))
+  }
+
+  @runs.keys().filter_map(machine => @last_off_to_check(machine))
 }
 
 // Returns a board's standing, or none if it's ready unless a blocker keeps it waiting. Only that
 // case needs a trace.
 fn Sampler.settled_standing(self, position: Size) -> Standing? {
+  proved require position < @boards.size
+  claim if result is some(standing) {
+    standing == standing_of(@boards, @stock, position)
+  } else {
+    @depends_on_blockers(position)
+  }
+
   status = @boards[position].status
   if status is :defective { return :defective }
-  if @stock.is_recalled(position) { return :recall }
+  if @stock.is_recalled(@boards, position) { return :recall }
   if @stock.has_shipped(position) { return :shipped }
-  if @stock.is_held(position) { return :held }
+  if @stock.is_held(@boards, position) { return :held }
   if status is :on_bench { return :on_bench }
   if status is :good { return :ready }
   if @last_checks.unchecked_source(@boards, position) is not none { return :waiting }
   none
 }
 
-fn Sampler.standing_within(self, limits: Limits, position: Size) -> Standing {
-  if @settled_standing(position) is some(standing) { return standing }
+spec fn Sampler.depends_on_blockers(self, at: Size) -> Bool {
+  at < @boards.size
+    and @boards[at].status is :passed
+    and not @stock.shipped.has(at)
+    and not @stock.is_under_hold(@boards, at)
+    and every source in @boards[at].setup.sources {
+      not has_no_good_check(@boards, source, at + 1, @boards.size)
+    }
+}
+
+fn Sampler.standing_past(self, blockers: [Size], limits: Limits, position: Size) -> Standing {
+  proved require @depends_on_blockers(position) and limits.match_blockers(@boards, blockers)
+  proved require has_blockers_of(@boards, @stock, blockers, position)
+  claim result == standing_of(@boards, @stock, position)
+
+  proof limits_show_clearance(limits, @boards, blockers, position)
+  proof other_blockers_dont_matter(@boards, @stock, blockers, position)
   if limits.allow(@boards, position) { :ready } else { :waiting }
 }
 
 // For one board, only the blockers that share a source with it are traced.
 fn Sampler.standing_at(self, position: Size) -> Standing {
+  proved require position < @boards.size
+  claim result == standing_of(@boards, @stock, position)
+
   if @settled_standing(position) is some(standing) { return standing }
 
-  setup = @boards[position].setup
-  related = @blockers().filter(at => @boards[at].setup.shares_source(setup.value))
-  if Limits.new(@boards, @usage, related).allow(@boards, position) { :ready } else { :waiting }
+  related = related_to(@boards, position, @blockers())
+  @standing_past(related, Limits.new(@boards, @usage, related), position)
 }
 
 // Returns a board's standing as of now. Later reports can change it, even from `ready`.
 export fn Sampler.standing(self, id: BoardId) -> Standing fails Refusal {
+  claim terminates
+  claim succeeds == @boards.any(board => board.id == id)
+  claim if fails {
+    fails :unknown_board
+  } else {
+    result == standing_of(@boards, @stock, @positions[id])
+  }
+
   @standing_at(@positions.get(id) else fail :unknown_board)
+}
+
+// Returns those of these boards that have this standing.
+fn Sampler.select(self, candidates: [Size], standing: Standing) -> List<Size> {
+  proved require is_ascending(candidates) and every at in candidates { at < @boards.size }
+  claim is_ascending(result)
+  claim every at: Size {
+    result.has(at) == (candidates.has(at) and standing_of(@boards, @stock, at) == standing)
+  }
+
+  blockers = @blockers()
+  limits = Limits.new(@boards, @usage, blockers)
+  candidates.filter(
+    at => (@settled_standing(at) else @standing_past(blockers, limits, at)) == standing
+  )
 }
 
 // Returns the boards that have this standing now, in production order. Boards that have shipped
 // don't slow the `ready` and `held` lists, but the others read the whole history.
 export fn Sampler.boards_with(self, standing: Standing) -> List<BoardId> {
-  if standing is :held { return @stock.held_boards().map(at => @boards[at].id) }
-
-  limits = Limits.new(@boards, @usage, @blockers())
-  candidates: List<Size> = if standing is :ready {
-    @shortlist.list()
-  } else {
-    List.filled_by(@boards.size, at => at)
+  claim terminates
+  claim @is_in_order(result)
+  claim every at, board in @boards {
+    result.has(board.id) == (standing_of(@boards, @stock, at) == standing)
   }
 
-  candidates.filter(at => @standing_within(limits, at) == standing).map(at => @boards[at].id)
+  if standing is :held { return @ids_at(@stock.held_boards(@boards)) }
+  if standing is :ready { return @ids_at(@select(@shortlist.list(@boards), :ready)) }
+  @ids_at(@select(List.filled_by(@boards.size, at => at), standing))
 }
 
 // Reports that a board is being shipped, which is accepted only if it's ready. It can still get a
 // result afterward, and a defect can still name it.
 export fn Sampler.report_shipped(edit self, id: BoardId) fails ShipmentRefusal {
+  claim terminates
+  claim succeeds
+    == (@positions.get(id) is some(at) and standing_of(@boards, old @stock, at) == :ready)
+  claim if fails {
+    if not @boards.any(board => board.id == id) {
+      fails :unknown_board
+    } else if @stock.shipped.has(@positions[id]) {
+      fails :already_shipped
+    } else {
+      fails :not_ready
+    }
+  }
+
+  claim if fails { identical(self, old self) }
+
+  // It ships that board and no other, and touches no hold, nor anything that sampling depends on.
+  claim if succeeds {
+    every at: Size {
+      @stock.shipped.has(at) == ((old @stock).shipped.has(at) or at == @positions[id])
+    }
+  }
+
+  claim identical(@stock.holds, old @stock.holds)
+  claim identical(self, Sampler { ..old self, stock: @stock, shortlist: @shortlist })
+
   position = @positions.get(id) else fail :unknown_board
   if @stock.has_shipped(position) { fail :already_shipped }
   if @standing_at(position) is not :ready { fail :not_ready }
-  @stock.ship(position)
-  @shortlist.remove(position)
+  @stock.ship(@boards, position)
+  @shortlist.remove(@boards, position)
 }

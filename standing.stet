@@ -1,0 +1,75 @@
+// What it means for a board to be ready, in the terms of the rules, and why a ready one is safe.
+
+import ./checks { clears_past }
+import ./history { Board, is_suspect, needs_last_off_check }
+import ./setup { Source }
+import ./stock { Stock }
+
+// The board at `at` is held, is on the bench or needs a last-off check.
+pub spec fn is_blocker(boards: [Board], stock: Stock, at: Size) -> Bool {
+  at < boards.size
+    and ((stock.is_under_hold(boards, at) and not stock.shipped.has(at))
+      or boards[at].status is :on_bench
+      or needs_last_off_check(boards, boards[at].setup.machine, at))
+}
+
+// A later board from `source` was found good, and none from it before that one is a blocker.
+pub spec fn clears(boards: [Board], stock: Stock, source: Source, at: Size) -> Bool {
+  any check, board in boards {
+    at < check
+      and board.status is :good
+      and board.setup.sources.has(source)
+      and every earlier: Size {
+        if earlier < check and is_blocker(boards, stock, earlier) {
+          not boards[earlier].setup.sources.has(source)
+        }
+      }
+  }
+}
+
+// The board at `at` was found good, or each of its sources clears it.
+pub spec fn is_cleared(boards: [Board], stock: Stock, at: Size) -> Bool {
+  at < boards.size
+    and (boards[at].status is :good
+      or every source in boards[at].setup.sources { clears(boards, stock, source, at) })
+}
+
+// A defect on a blocker, or on a board that isn't made yet, wouldn't name a board that's cleared.
+// `later` is the history when that defect comes. It may have any new boards and results, so long as
+// no good check has been overruled.
+pub proof fn cleared_board_is_safe(
+  boards: [Board],
+  stock: Stock,
+  at: Size,
+  later: [Board],
+  defect: Size,
+) {
+  require is_cleared(boards, stock, at)
+  require defect >= boards.size or is_blocker(boards, stock, defect)
+  require boards.size <= later.size and every position, board in boards {
+    identical(later[position].setup, board.setup)
+      and if board.status is :good { later[position].status is :good }
+  }
+
+  claim not is_suspect(later, defect, at)
+}
+
+// These are blockers, and include each one that shares a source with the board at `at`.
+pub spec fn has_blockers_of(boards: [Board], stock: Stock, blockers: [Size], at: Size) -> Bool {
+  at < boards.size
+    and (every blocker in blockers { is_blocker(boards, stock, blocker) })
+    and every other: Size {
+      every source in boards[at].setup.sources {
+        if is_blocker(boards, stock, other) and boards[other].setup.sources.has(source) {
+          blockers.has(other)
+        }
+      }
+    }
+}
+
+pub proof fn other_blockers_dont_matter(boards: [Board], stock: Stock, blockers: [Size], at: Size) {
+  require has_blockers_of(boards, stock, blockers, at)
+  claim every source in boards[at].setup.sources {
+    clears_past(boards, blockers, source, at) == clears(boards, stock, source, at)
+  }
+}
