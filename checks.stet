@@ -19,14 +19,7 @@ fn record_check(edit found: Map<Source, Size>, sources: Set<Source>, position: S
     found.get(source) == if sources.has(source) { position } else { (old found).get(source) }
   }
 
-  for checked in sources {
-    invariant every source: Source {
-      is_done = sources.has(source) and not _rest.has(source)
-      found.get(source) == if is_done { position } else { (old found).get(source) }
-    }
-
-    found[checked] = position
-  }
+  for checked in sources { found[checked] = position }
 }
 
 // Records each of these sources' last good check before the position `end`. One that had none gets

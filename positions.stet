@@ -146,7 +146,6 @@ pub fn Positions.list(self) -> List<Size> {
   numbers = @pages.keys().sorted()
   prove is_ascending(numbers)
   for done, number in numbers {
-    invariant is_ascending(members)
     invariant every at in members { is_paged(@pages, at) }
     invariant every at in members { done > 0 and at / page_size <= numbers[done - 1] }
     invariant every at: Size {

@@ -576,11 +576,6 @@ export fn Sampler.release_hold(edit self, id: BoardId) -> List<BoardId> fails Re
   position = @positions.get(id) else fail :unknown_board
   freed = @stock.release(@boards, position) else fail :no_open_hold
   for at in freed {
-    invariant @shortlist.matches(@boards)
-    invariant every other: Size {
-      if (old @shortlist).tracks(other) { @shortlist.tracks(other) }
-    }
-
     if not @stock.has_shipped(at) { @shortlist.reconsider(@boards, @last_checks, at) }
   }
 

@@ -189,14 +189,6 @@ pub fn Shortlist.note_good(
   if @set_aside.is_empty() { return }
   sources = boards[position].setup.sources
   for source in sources {
-    invariant every at: Size {
-      if @candidates.includes(at) { at < boards.size }
-    }
-
-    invariant every at, board in boards {
-      if (old self).tracks(at) and board.status is not :defective { @tracks(at) }
-    }
-
     invariant every other: Source {
       every at: Size {
         if @waits_for(other, at) {
