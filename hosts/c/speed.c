@@ -217,11 +217,18 @@ static uint64_t make_next_sample(Packing *packing) {
   }
 }
 
+// Each result comes back with the next sample on the bench, so that a standing needs a trace.
 static void ship_more(Packing *packing, long count) {
+  uint64_t sample = make_next_sample(packing);
   for (long goal = packing->shipped + count; packing->shipped < goal;) {
-    report_good(&packing->line, make_next_sample(packing));
+    uint64_t next = make_next_sample(packing);
+    report_good(&packing->line, sample);
     ship_ready_boards(packing);
+    sample = next;
   }
+
+  report_good(&packing->line, sample);
+  ship_ready_boards(packing);
 }
 
 static void report_defect(Line *line, uint64_t id) {
@@ -258,30 +265,32 @@ static size_t count_boards_with(Packing *packing, sampler_Standing standing) {
   return count;
 }
 
-// Returns the time to ship a thousand boards, once this many have shipped. It's the fastest of ten.
-static double time_shipping_after(long shipped) {
+static Packing packing_after(long shipped) {
   Packing packing = {.line = start(), .reels = {0, 1}};
   packing.line.next_reel = 2;
   while (packing.shipped < shipped) run_troubled_reel(&packing);
   expect(count_boards_with(&packing, sampler_Standing_waiting) > (size_t)shipped / 100, "many boards wait for ever");
   expect(count_boards_with(&packing, sampler_Standing_recall) > (size_t)shipped / 100, "many boards are on recall");
-
-  double fastest = 0;
-  for (int run = 0; run < 10; run++) {
-    double began = seconds();
-    ship_more(&packing, 1000);
-    double taken = seconds() - began;
-    if (run == 0 || taken < fastest) fastest = taken;
-  }
-
-  sampler_drop_Sampler(&packing.line.sampler);
-  return fastest;
+  return packing;
 }
 
+// The two lines take turns, so that a busy computer slows both, and each is timed by its best turn.
 static void test_shipped_boards_make_no_difference(void) {
-  double early = time_shipping_after(1000), late = time_shipping_after(1000000);
-  printf("Shipping 1,000 boards took %.2f ms after a thousand, and %.2f ms after a million.\n", early * 1000, late * 1000);
-  expect(late < 3 * early, "the packing station's calls don't slow down as boards ship");
+  Packing lines[] = {packing_after(1000), packing_after(1000000)};
+  double fastest[2];
+  for (int turn = 0; turn < 10; turn++) {
+    for (int i = 0; i < 2; i++) {
+      double began = seconds();
+      ship_more(&lines[i], 500);
+      double taken = seconds() - began;
+      if (turn == 0 || taken < fastest[i]) fastest[i] = taken;
+    }
+  }
+
+  printf("Shipping 500 boards took %.2f ms after a thousand, and %.2f ms after a million.\n",
+    fastest[0] * 1000, fastest[1] * 1000);
+  expect(fastest[1] < 3 * fastest[0], "the packing station's calls don't slow down as boards ship");
+  for (int i = 0; i < 2; i++) sampler_drop_Sampler(&lines[i].line.sampler);
 }
 
 int main(void) {
