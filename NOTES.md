@@ -21,7 +21,7 @@
 5. Light sampling never goes longer than the plan's interval without a check, and takes no more
    samples than the interval asks for. A last-off check is on top of the samples, and doesn't put
    off the next one.
-6. A report that's refused changes nothing, and is given the true reason.
+6. A call that's refused changes nothing, and is given the true reason.
 7. A sampler's plan never changes.
 8. No board is recorded with changed reels until its machine's previous board, if it has one, has
    been sent to the bench or has a result.
@@ -76,7 +76,7 @@
 
 ### Standing and shipping
 - A board's standing is the first that fits of defective, recall, shipped, held, on the bench, ready
-  and waiting. So a held board that's on the bench is only listed as held, though it keeps its place.
+  and waiting. So a held board that's on the bench is listed as held, though it keeps its place.
 - A board is ready if it was found good, or each of its sources clears it. A source does that when a
   later board from it was found good, and no board from it made before the good one is held, is on
   the bench or needs a last-off check. Different sources may clear it by different boards.

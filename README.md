@@ -1,6 +1,7 @@
 # Adaptive Inspection Sampler
 A library for a C line program. It picks which circuit boards to inspect, and names the ones to hold
-after a defect. Your program reports boards and results, and keeps the scanners and gates.
+after a defect. It keeps those holds until they're released, and says which boards can ship. Your
+program reports boards, results and shipments, and keeps the scanners and gates.
 
 A machine starts with every board inspected. After `required_streak` good boards in a row, only one
 in `sample_interval` is. A defect or a reel change returns it to full inspection. While
@@ -15,9 +16,11 @@ stet release sampler.stet --lib c -o out
 cc -O2 -iquote out hosts/c/line.c out/sampler_rt.c out/libsampler.a -pthread -o out/line
 out/line
 ```
-[hosts/c/line.c](hosts/c/line.c) is a small line program to start from. Here's part of what it prints:
+[hosts/c/line.c](hosts/c/line.c) is a small line program to start from. Here's part of what it
+prints:
 ```text
  13 min  board  9    was good
+ 13 min  shipped   5 6 7 8 9
  13 min  board 12  pass
  14 min  board 13  pass
  15 min  board 14  inspect
@@ -32,6 +35,14 @@ out/line
  35 min  board 30  pass
  36 min  stopped   fetch 30, the last of the job
  39 min  board 30    was good
+ 39 min  shipped   30
+...
+ 43 min  board 11    was good
+ 43 min  shipped   11
+...
+ 44 min  hold  15  released, which frees 22 23 24 25 27 28 29
+ 44 min  hold  16  released, which frees 10
+ 44 min  shipped   10 22 23 24 25 27 28 29
 ```
 
 ## The calls
@@ -44,18 +55,50 @@ your choosing.
 | `sampler_Sampler_report_board(&s, board, machine, reels)` | `pass`, `inspect`, `pause` or `fetch`. Report boards in production order, each with all the reels on its machine. After `pause`, report the same board again once a result is in, with the reels that it was made with. After `fetch`, take the earlier board that it names to the bench, and report the new one again. |
 | `sampler_Sampler_report_stop(&s, machine)` | `nothing_to_fetch`, `pause` or `fetch`. Call it when a job or a shift ends. After `pause`, call it again once a result is in. After `fetch`, take the board that it names to the bench. |
 | `sampler_Sampler_report_good(&s, board)` | Nothing. Results may come in any order. |
-| `sampler_Sampler_report_defect(&s, board)` | The boards to hold. Free the list with `sampler_drop_U64List`. |
+| `sampler_Sampler_report_defect(&s, board)` | The boards to hold. It opens a hold on them, which is known by this board's id. |
+| `sampler_Sampler_holds_on(&s, board)` | The open holds that the board is under, in their defective boards' production order. |
+| `sampler_Sampler_release_hold(&s, defective_board)` | The boards that were under that hold and are now under none. It's refused with `no_open_hold` if there's none to release. |
+| `sampler_Sampler_standing(&s, board)` | The board's standing, from the table below. |
+| `sampler_Sampler_boards_with(&s, standing)` | The boards that have a standing, such as `sampler_Standing_ready`. |
+| `sampler_Sampler_report_shipped(&s, board)` | Nothing. It's refused with `already_shipped` if the board was, and otherwise with `not_ready` unless it's ready. Let a board go only once this is accepted. |
 | `sampler_Sampler_is_paused(&s)` | Whether the bench is full. |
 | `sampler_Sampler_is_relaxed(&s, machine)` | Whether that machine is being sampled lightly. |
 
-A plan, a board or a result can be refused, so look at the answer's `kind` first. An instruction has
-a `kind` of its own, and a fetch has its board in `fetch`, as in `answer.ok.kind` and
-`answer.ok.fetch`. That board may be one that you're holding. Use a sampler from one thread at a
-time. [NOTES.md](NOTES.md) has the finer rules.
+A plan, or any call that takes a board's id, can be refused, so look at the answer's `kind` first. A
+release and a shipment each have their own type of refusal, as in
+`sampler_ReleaseRefusal_no_open_hold` and `sampler_ShipmentRefusal_not_ready`. An instruction has a
+`kind` of its own, and a fetch has its board in `fetch`, as in `answer.ok.kind` and
+`answer.ok.fetch`. That board may be one that you're holding. Lists are in production order, and you
+free each with `sampler_drop_U64List`. Use a sampler from one thread at a time. [NOTES.md](NOTES.md)
+has the finer rules.
 
+## Holds and shipping
+`pass` doesn't mean that a board can ship. Ship the ones that are `ready`. A board's standing is the
+first of these that fits it now:
+
+| Standing | The board |
+|-|-|
+| `defective` | was reported defective. |
+| `recall` | has shipped, and is under a hold. |
+| `shipped` | has shipped. It can still get a result, and defects still name it. |
+| `held` | is under a hold. |
+| `on_bench` | was inspected or fetched, and has no result. |
+| `ready` | was found good, or is cleared by its machine and each of its reels. |
+| `waiting` | is none of those. |
+
+A machine or a reel *clears* a board when a later board from it was found good, and none from it
+before that good one is held, is on the bench or needs a last-off check. So one held board keeps all
+the later passed boards from its machine and reels waiting, until it's checked or released.
+
+A board is *under* each open hold that lists it, until it has a result. A held board that's found
+defective opens a hold of its own, which has to be released too. A release isn't a good result: the
+boards are judged as any others, and a later defect can hold them again. If their reel has run out
+with no good check after them, they wait until they're checked.
+
+## Time and memory
 A sampler remembers every board, since a defect can be reported for any of them, and saves nothing.
-It has no clock and no randomness, so to recover from a restart, replay your log of reports into a
-new one.
+It has no clock and no randomness, so to recover from a restart, replay your log of reports and
+releases into a new one.
 
 With 100 reels on each machine, a board takes about 5 µs to report. A million boards take 60 MB,
 plus about 4.5 KB for each reel change. That's under 80 MB with a change every 300 boards, and
@@ -63,7 +106,13 @@ plus about 4.5 KB for each reel change. That's under 80 MB with a change every 3
 
 A defect's time depends on the stretch that it has to trace, and not on the rest of the history. A
 million boards in, one on new reels took under 1 ms. One on the oldest boards held 200,000 of them,
-and took half a second.
+and took half a second. An open hold keeps about a bit for each board in the stretch that it covers.
+
+The ready and held lists, a standing and a shipment stay about as quick as boards ship. With four
+machines of 100 reels, a shipment takes about 15 µs. They do slow down as more boards are held at
+once, by about 1 µs for each, so a standing took 0.15 s with 200,000 held. The ready list also reads
+the boards that wait behind those. The other five lists read the whole history, which took up to
+1.6 s with a million boards and none shipped.
 
 ## What's proved
 For any sequence of reports:
@@ -88,30 +137,49 @@ For any sequence of reports:
 - No more boards are sent to the bench than it has room for, fetched ones included. A new board is
   paused exactly when it's full, and a stop exactly when it's full and there's a board to fetch.
   Held boards that you take there yourself aren't counted.
-- A pause, a stop with nothing to fetch or a refused report changes nothing, so a last-off check
-  that meets a full bench is still due afterward.
-- A report is only refused for a repeated board, an unknown board or a repeated result. (A defect
-  after a good result is accepted.) The refusal says which of those it was. A plan is refused just
-  when a number is less than 1, and the refusal names one.
-- Every report returns, and no call panics. Running out of memory still ends the process, unless you
-  use `sampler_TRY`.
+- A board's standing, and each list of boards by standing, is exactly as the table above says. A
+  shipment is accepted exactly when the board is ready, and ships no other.
+- A defect on a board that's held, is on the bench, needs a last-off check or isn't made yet doesn't
+  name a board that's ready. That stays so whatever is reported first, unless a good result is
+  overruled. A defect on any other board, such as a customer's return, can name it.
+- A defect opens a hold on just the boards in its list that have no result. Only its release closes
+  it, and nothing changes its list. So a board that was named is held, or on recall, until it has a
+  result or every hold on it has been released.
+- `holds_on` gives exactly the holds that a board is under, and a release exactly the boards that it
+  leaves under none. Those lists and the ones by standing are in production order, with no repeats.
+- A release or a shipment changes nothing that an instruction, a defect's list, `is_paused` or
+  `is_relaxed` depends on, nor whether a board or a result is refused.
+- A release is refused just when the id has no open hold, and `holds_on` or `standing` just when the
+  board is unknown. Those refusals and a shipment's give the true reason, an unknown board first.
+- A pause, a stop with nothing to fetch or a refusal changes nothing, so a last-off check that meets
+  a full bench is still due afterward.
+- A board or a result is only refused for a repeated board, an unknown board or a repeated result.
+  (A defect after a good result is accepted.) The refusal says which of those it was. A plan is
+  refused just when a number is less than 1, and the refusal names one.
+- Every report, release, standing and list returns, and no call panics. Running out of memory still
+  ends the process, unless you use `sampler_TRY`.
 
 The proofs are about the Stet source, and take the compiler and its standard library on trust. They
-assume that your program keeps to the header's rules for handles and memory. They're about what you
-report, so they can't tell if a board is out of order or a result is wrong, and they set no limit on
-time or memory. No rule is left to a check at run time.
+assume that your program keeps to the header's rules for handles and memory, and passes
+`boards_with` one of the seven standings. They're about what you report, so they can't tell if a
+board is out of order or a result is wrong, and they set no limit on time or memory. No rule is left
+to a check at run time.
 
 The header from `stet release` lists each claim as proved. One from `stet build` lists them all as
 not proved, since that command doesn't run the prover.
 
 ## What's only tested
-- That the claims mean what the rules do. Every instruction, hold, refusal and `is_relaxed` is
-  compared with a slow model on random shifts.
+- That the claims mean what the rules do. Every instruction, hold, release, standing, refusal and
+  `is_relaxed` is compared with a slow model on random shifts.
 - The C interface and the example, including running out of memory inside `sampler_TRY`.
 - That no defective board gets away, in a simulation of a million. Its reels move between machines,
   feed several at once and run out with bad ends, and its machines stop. Defects are also reported
   late, for boards that passed or were found good. Each hold is compared with the factory's own
   record.
+- That no board from a bad reel end ships, and no shipped board is named, in shifts of 1,400 boards
+  that ship whatever is ready and check the held ones.
+- That shipped boards don't slow the packing station. It's timed after a thousand and after a
+  million, with recalls left open and released boards that never become ready.
 - That the C calls free all that they take. Each C program runs with an allocator that counts, which
   also shows that a pause or a refusal keeps no memory, and that the simulation fits in 80 MB.
 - That boards with no bearing on a defect don't slow its trace. Random shifts are timed among short
