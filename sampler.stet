@@ -115,9 +115,10 @@ pub type Sampler {
   positions: Map<BoardId, Size> = Map(),
   usage: Usage = Usage.new(),
   runs: Map<MachineId, Run> = Map(),
-  // The positions of the boards that are on the bench.
+  // The positions of the boards that are on the bench, held or not.
   bench: Set<Size> = Set(),
   last_checks: LastChecks = LastChecks.new(),
+  // Sampling never reads this or the shortlist, and they're all that a release or a shipment edits.
   stock: Stock = Stock.new(),
   shortlist: Shortlist = Shortlist.new(),
 }
@@ -651,6 +652,8 @@ fn Sampler.settled_standing(self, position: Size) -> Standing? {
   none
 }
 
+// The board at `at` passed, hasn't shipped, isn't held, and has a later good check from each
+// source.
 spec fn Sampler.depends_on_blockers(self, at: Size) -> Bool {
   at < @boards.size
     and @boards[at].status is :passed
@@ -661,6 +664,7 @@ spec fn Sampler.depends_on_blockers(self, at: Size) -> Bool {
     }
 }
 
+// Returns the standing of a board that `settled_standing` left open.
 fn Sampler.standing_past(self, blockers: [Size], limits: Limits, position: Size) -> Standing {
   proved require @depends_on_blockers(position) and limits.match_blockers(@boards, blockers)
   proved require has_blockers_of(@boards, @stock, blockers, position)

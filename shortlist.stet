@@ -127,6 +127,7 @@ pub fn Shortlist.reconsider(edit self, boards: [Board], checks: LastChecks, posi
   }
 }
 
+// Reconsiders the boards that were set aside under one source.
 fn Shortlist.wake(edit self, boards: [Board], checks: LastChecks, source: Source) {
   proved require checks.match_history(boards)
   proved require every at: Size {

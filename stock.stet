@@ -139,6 +139,7 @@ pub fn Stock.ship(edit self, boards: [Board], position: Size) {
   @shipped.add(position)
 }
 
+// Opens a defect's hold, on those of its suspects that have no result.
 pub fn Stock.open_hold(edit self, boards: [Board], defect: Size, suspects: [Size]) {
   proved require @matches(boards) and defect < boards.size and boards[defect].status is :defective
   proved require not @holds.has(defect) and every at in suspects { at < boards.size }
