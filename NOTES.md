@@ -1,16 +1,14 @@
 # Notes
 
 ## Open questions
-1. Should a board on recall keep later boards from its sources waiting, as a held one does? The
-   ticket's "held" is taken to mean that standing alone, so it doesn't. If a board on recall turns
-   out to be defective, it can name boards that shipped in the meantime.
-2. Should a release make a board ready if its reel has run out with no later good check? The ticket
-   says that a release isn't a good result, so that board waits until it's checked itself.
+1. Should a streak carry on across a lost board? The ticket doesn't say, and rule 1 asks for good
+   boards in a row, which a lost one isn't. So the count starts again after it. That can cost up to
+   `required_streak - 1` more checks than skipping it would, and only at full inspection.
 
 ## Rules that must always hold
 1. No board passes unchecked until its machine has made the required number of good boards in a
-   row, counted in production order. A result that's still out isn't a good one. The machine
-   relaxes as soon as that streak is complete.
+   row, counted in production order. A result that's still out isn't a good one, nor is a loss. The
+   machine relaxes as soon as that streak is complete.
 2. After a defect or a reel change, every board is inspected until a new streak is complete.
 3. A defect holds every board from the same machine or reel since that source's last good check,
    apart from boards that were themselves found good. It holds no others, and lists them in
@@ -18,9 +16,9 @@
 4. The bench is never sent more than it has room for, fetched boards included. A full bench pauses
    the line, and no check is skipped because of it. It delays a last-off check, and never cancels
    it.
-5. Light sampling never goes longer than the plan's interval without a check, and takes no more
-   samples than the interval asks for. A last-off check is on top of the samples, and doesn't put
-   off the next one.
+5. Light sampling never goes longer than the plan's interval without sending a board to the bench,
+   and takes no more samples than the interval asks for, apart from the one after a loss. A last-off
+   check is on top of the samples, and doesn't put off the next one.
 6. A call that's refused changes nothing, and is given the true reason.
 7. A sampler's plan never changes.
 8. No board is recorded with changed reels until its machine's previous board, if it has one, has
@@ -33,6 +31,9 @@
     every hold on it has been released.
 12. Releasing and shipping change no answer about sampling: no instruction, no defect's list, no
     refusal of a board or a result, and neither `is_paused` nor `is_relaxed`.
+13. A lost board never ships, and clears no other board.
+14. A loss opens no hold, and a relaxed machine stays relaxed.
+15. Once a board is lost, nothing goes on waiting for its check.
 
 ## Other rules
 ### Streaks and samples
@@ -41,6 +42,9 @@
 - A streak begins with the machine's first board after a reel change, or after a defect was
   reported. While one of its results is out, the machine stays at full inspection, however many
   later boards are good.
+- A lost board breaks a streak that isn't complete. The count starts again with the machine's board
+  after it, even if that was made before the loss was reported, so a loss can relax a machine. It
+  still waits for any result that's out from before the lost board.
 - Any difference in a machine's set of reels is a reel change, even going back to earlier ones.
   Their order doesn't matter, nor does a repeat, and a board may have none.
 - A reel change tightens inspection, but holds nothing.
@@ -74,14 +78,29 @@
 - A release returns the boards that were under that hold and are now under none, shipped or not. It
   isn't a good result: they're judged as any others, and a later defect can hold them again.
 
+### Lost boards
+- A loss is accepted for a board that was inspected or fetched and has no result, held or not. It's
+  refused as unknown, else as already checked if the board has a result, else as not on the bench.
+- A loss is that board's result, and is neither good nor a defect. It frees the board's place on the
+  bench, and takes it out from under every hold. Defects still name it.
+- The next board recorded from its machine is inspected, whatever its reels, and the count toward
+  the next sample starts again from that one. One board stands in for all of the machine's losses
+  since its last board. Nothing is fetched in a lost board's place.
+- A good result for a lost board is refused as already checked. A defect is accepted, and the board
+  is then defective like any other. That defect can name boards that shipped after the loss.
+
 ### Standing and shipping
-- A board's standing is the first that fits of defective, recall, shipped, held, on the bench, ready
-  and waiting. So a held board that's on the bench is listed as held, though it keeps its place.
+- A board's standing is the first that fits of defective, lost, recall, shipped, held, on the bench,
+  ready and waiting. So a held board that's on the bench is listed as held, though it keeps its
+  place.
 - A board is ready if it was found good, or each of its sources clears it. A source does that when a
   later board from it was found good, and no board from it made before the good one is held, is on
   the bench or needs a last-off check. Different sources may clear it by different boards.
 - So a held board keeps every later unchecked board from its sources waiting, however many good
   checks follow. A ready board that hasn't shipped can go back to waiting, or be held.
+- A board on recall keeps no other waiting, nor does a lost one.
+- A board whose reel ran out with no later good check waits until it's checked itself, as when it
+  was released or the reel's last board was lost.
 - A shipment is refused as already shipped if it was, even if the board is now defective or on
   recall, and otherwise as not ready unless it's ready. A shipped board can still get a result.
 - A call that takes a recorded board's id refuses an unknown one before anything else.
@@ -95,7 +114,7 @@
 - Held boards are checked away from the bench, unless they're fetched. So the result for a board
   that was passed and never fetched frees no place.
 - A result never times out, and only a result frees a place on the bench. If a board is lost there,
-  report it as defective.
+  report the loss.
 
 ### Boards
 - A board has one machine, and its id can be used only once. A line with machines in series has to
