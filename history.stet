@@ -6,8 +6,8 @@ import ./usage { Usage, longest_break }
 pub type BoardId = u64
 
 // `passed` went by without a check, and `on_bench` is waiting for its result. A passed board that's
-// fetched is then `on_bench`.
-pub type Status = passed | on_bench | good | defective
+// fetched is then `on_bench`. `lost` is a result that's neither good nor a defect.
+pub type Status = passed | on_bench | good | defective | lost
 
 pub data Board {
   id: BoardId,
@@ -19,7 +19,10 @@ pub data Board {
   was_sampled: ProofOnly<Bool>,
 }
 
-pub fn Board.has_result(self) -> Bool { @status is :good | :defective }
+pub fn Board.has_result(self) -> Bool { @status is :good | :defective | :lost }
+
+// Returns whether the board can never be ready, whatever is reported later.
+pub fn Board.is_written_off(self) -> Bool { @status is :defective | :lost }
 
 // The board at `position` now has this status, and nothing else has changed.
 pub spec fn is_changed_at(before: [Board], after: [Board], position: Int, status: Status) -> Bool {

@@ -62,7 +62,7 @@ pub type StopInstruction =
   // Take this board, the last that it made, to the bench.
   | fetch(BoardId)
 
-// Where a board stands. It has the first of these that fits it now.
+// Where a board stands. It has the first of these that fits it now, unless it's lost.
 pub type Standing =
   // It was reported defective.
   | defective
@@ -80,6 +80,9 @@ pub type Standing =
   | ready
   // It passed, and isn't cleared yet.
   | waiting
+  // It was reported lost, and hasn't been reported defective since. This comes last so that the
+  // others keep their numbers in C.
+  | lost
 
 // Why a report was refused. The sampler is left as it was.
 pub type Refusal =
@@ -89,6 +92,15 @@ pub type Refusal =
   | unknown_board
   // The board already has a result.
   | already_checked
+
+// Why a loss was refused. The sampler is left as it was.
+pub type LossRefusal =
+  // No board with this id was recorded.
+  | unknown_board
+  // The board already has a result.
+  | already_checked
+  // The board passed, and wasn't fetched.
+  | not_on_bench
 
 // Why a release was refused. The sampler is left as it was.
 pub type ReleaseRefusal =
@@ -145,7 +157,7 @@ pub type Sampler {
   claim @last_checks.match_history(@boards) and @stock.matches(@boards)
   claim @shortlist.matches(@boards)
   claim every at, board in @boards {
-    board.status is :defective or @stock.shipped.has(at) or @shortlist.tracks(at)
+    board.is_written_off() or @stock.shipped.has(at) or @shortlist.tracks(at)
   }
 
   // The last board before a reel change never goes unchecked.
@@ -402,8 +414,7 @@ export fn Sampler.report_good(edit self, id: BoardId) fails Refusal {
   }
 
   position = @positions.get(id) else fail :unknown_board
-  status = @boards[position].status
-  if status is :good | :defective { fail :already_checked }
+  if @boards[position].has_result() { fail :already_checked }
 
   @bench.swap_remove(position)
   @boards[position].status = :good
@@ -417,7 +428,7 @@ export fn Sampler.report_good(edit self, id: BoardId) fails Refusal {
 
 // Reports that a board is defective, which returns its machine to full inspection, along with any
 // other that has one of its reels loaded. A defect overrules an earlier good result, since a later
-// test can find what the bench missed.
+// test can find what the bench missed. It also overrules a loss, in case the board turns up.
 //
 // Returns the boards to hold, in production order: this one, and every other from its machine or
 // one of its reels since that source's last good check, unless it was itself found good. It
@@ -527,6 +538,20 @@ export fn Sampler.report_defect(edit self, id: BoardId) -> List<BoardId> fails R
   suspects.map(at => @boards[at].id)
 }
 
+// Reports that a board which was inspected or fetched is lost, and won't be judged. That's its
+// result, and is neither good nor a defect. It frees the board's place on the bench.
+export fn Sampler.report_lost(edit self, id: BoardId) fails LossRefusal {
+  position = @positions.get(id) else fail :unknown_board
+  if @boards[position].has_result() { fail :already_checked }
+  if @boards[position].status is :passed { fail :not_on_bench }
+
+  @bench.swap_remove(position)
+  @boards[position].status = :lost
+  before: ProofOnly<List<Board>> = proof_only(old @boards)
+  @shortlist.remove(@boards, position)
+  @stock.note_result(before, @boards, position)
+}
+
 // Returns the open holds that a board is under, as their defective boards' ids, in production
 // order. A board that has a result is under none.
 export fn Sampler.holds_on(self, id: BoardId) -> List<BoardId> fails Refusal {
@@ -603,6 +628,7 @@ fn Sampler.ids_at(self, positions: [Size]) -> List<BoardId> {
 spec fn standing_of(boards: [Board], stock: Stock, at: Size) -> Standing {
   if at >= boards.size { return :waiting }
   if boards[at].status is :defective { return :defective }
+  if boards[at].status is :lost { return :lost }
   if stock.shipped.has(at) and stock.is_under_hold(boards, at) { return :recall }
   if stock.shipped.has(at) { return :shipped }
   if stock.is_under_hold(boards, at) { return :held }
@@ -643,6 +669,7 @@ fn Sampler.settled_standing(self, position: Size) -> Standing? {
 
   status = @boards[position].status
   if status is :defective { return :defective }
+  if status is :lost { return :lost }
   if @stock.is_recalled(@boards, position) { return :recall }
   if @stock.has_shipped(position) { return :shipped }
   if @stock.is_held(@boards, position) { return :held }

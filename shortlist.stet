@@ -6,7 +6,7 @@ import ./positions { Positions, is_ascending }
 import ./setup { Source }
 
 pub type Shortlist {
-  // A board is here from when it's made until it ships, is found defective or is set aside.
+  // A board is here from when it's made until it ships, is written off or is set aside.
   candidates: Positions = Positions.new(),
   // A released board may wait for ever, as when its reel ended in a defect, and such boards would
   // pile up. So it's set aside, under a source that has had no good check since it.
@@ -100,7 +100,7 @@ pub fn Shortlist.remove(edit self, boards: [Board], position: Size) {
 pub fn Shortlist.reconsider(edit self, boards: [Board], checks: LastChecks, position: Size) {
   proved require position < boards.size and checks.match_history(boards)
   claim if (old self).matches(boards) { @matches(boards) }
-  claim boards[position].status is :defective or @tracks(position)
+  claim boards[position].is_written_off() or @tracks(position)
   claim every at: Size {
     if (old self).tracks(at) { @tracks(at) }
   }
@@ -117,8 +117,8 @@ pub fn Shortlist.reconsider(edit self, boards: [Board], checks: LastChecks, posi
     }
   }
 
+  if boards[position].is_written_off() { return }
   status = boards[position].status
-  if status is :defective { return }
   if status is not :good and checks.unchecked_source(boards, position) is some(source) {
     @candidates.remove(position)
     @set_aside.get_or_insert(source, Set()).add(position)
@@ -139,7 +139,7 @@ fn Shortlist.wake(edit self, boards: [Board], checks: LastChecks, source: Source
   }
 
   claim every at, board in boards {
-    if (old self).tracks(at) and board.status is not :defective { @tracks(at) }
+    if (old self).tracks(at) and not board.is_written_off() { @tracks(at) }
   }
 
   claim every other: Source {
@@ -157,7 +157,7 @@ fn Shortlist.wake(edit self, boards: [Board], checks: LastChecks, source: Source
     }
 
     invariant every at, board in boards {
-      if (old self).tracks(at) and board.status is not :defective { @tracks(at) or _rest.has(at) }
+      if (old self).tracks(at) and not board.is_written_off() { @tracks(at) or _rest.has(at) }
     }
 
     invariant every other: Source {
@@ -184,7 +184,7 @@ pub fn Shortlist.note_good(
   proved require checks.match_history(boards)
   claim @matches(boards)
   claim every at, board in boards {
-    if (old self).tracks(at) and board.status is not :defective { @tracks(at) }
+    if (old self).tracks(at) and not board.is_written_off() { @tracks(at) }
   }
 
   if @set_aside.is_empty() { return }

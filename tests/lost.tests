@@ -1,0 +1,79 @@
+// Boards that are lost at the bench.
+
+import sampler { Plan, Sampler }
+
+const reels: List<u64> = [10, 20]
+
+fn Sampler.pass_boards(edit self, first: u64, last: u64) {
+  for id in first..=last { expect @report_board(id, 1, reels) == :pass }
+}
+
+fn Sampler.inspect_boards(edit self, first: u64, last: u64) {
+  for id in first..=last { expect @report_board(id, 1, reels) == :inspect }
+}
+
+fn Sampler.inspect_good(edit self, id: u64, machine: u64 = 1, with_reels: [u64] = reels) {
+  expect @report_board(id, machine, with_reels) == :inspect
+  @report_good(id)
+}
+
+// Boards 1 and 2 were found good, 7 is on the bench, and the rest up to 9 have passed.
+fn line_with_sample_out() -> Sampler {
+  var line = Sampler.new(Plan { required_streak: 2, sample_interval: 5, bench_capacity: 2 })
+  line.inspect_good(1)
+  line.inspect_good(2)
+  line.pass_boards(3, 6)
+  line.inspect_boards(7, 7)
+  line.pass_boards(8, 9)
+  line
+}
+
+test "only a board on the bench can be lost, and it then can't be found good or ship" {
+  var line = line_with_sample_out()
+  expect line.report_lost(99) fails :unknown_board
+  expect line.report_lost(1) fails :already_checked
+  expect line.report_lost(3) fails :not_on_bench
+  line.pass_boards(10, 10)
+  line.report_lost(7)
+  expect line.report_lost(7) fails :already_checked
+  expect line.report_good(7) fails :already_checked
+  expect line.report_shipped(7) fails :not_ready
+}
+
+test "a reel whose last board is lost leaves its unchecked boards waiting" {
+  var line = line_with_sample_out()
+  line.report_good(7)
+  expect line.report_board(10, 1, [10, 21]) == :fetch(9)
+  line.report_lost(9)
+  line.inspect_good(10, with_reels: [10, 21])
+  expect line.standing(8) == :waiting
+  expect line.boards_with(:ready) == [1, 2, 3, 4, 5, 6, 7, 10]
+
+  line.report_good(8)
+  expect line.boards_with(:ready) == [1, 2, 3, 4, 5, 6, 7, 8, 10]
+}
+
+test "a lost board is under no hold, though defects still name it" {
+  var line = line_with_sample_out()
+  expect line.report_defect(3) == [3, 4, 5, 6, 7, 8, 9]
+  expect line.report_lost(4) fails :not_on_bench
+  line.report_lost(7)
+  expect line.holds_on(7) == []
+  expect line.boards_with(:held) == [4, 5, 6, 8, 9]
+  expect line.release_hold(3) == [4, 5, 6, 8, 9]
+  expect line.report_defect(5) == [3, 4, 5, 6, 7, 8, 9]
+  expect line.standing(7) == :lost
+  expect line.boards_with(:held) == [4, 6, 8, 9]
+}
+
+test "a lost board that turns up defective is like any other" {
+  var line = line_with_sample_out()
+  line.report_lost(7)
+  expect line.release_hold(7) fails :no_open_hold
+  expect line.report_defect(7) == [3, 4, 5, 6, 7, 8, 9]
+  expect line.boards_with(:defective) == [7]
+  expect line.boards_with(:lost) == []
+  expect line.boards_with(:held) == [3, 4, 5, 6, 8, 9]
+  expect not line.is_relaxed(1)
+  expect line.report_lost(7) fails :already_checked
+}
