@@ -12,6 +12,8 @@ pub data Run {
   // The position in the history of the first board that the streak hasn't looked past.
   counted_to: Size,
   passed_in_a_row: Size = 0,
+  // Whether the machine's next board has to be inspected in place of a lost one.
+  owes_check: Bool = false,
   // The position of the machine's last board. After a defect, that's before the run's start.
   last_board: Size,
 }

@@ -282,13 +282,14 @@ export fn Sampler.report_board(
       and @boards[before.size].was_sampled == (result is :inspect)
   }
 
-  // A board passes exactly when its machine has a full streak with these same reels, and no sample
-  // is due.
+  // A board passes exactly when its machine has a full streak with these same reels, owes no check
+  // for a lost board, and has no sample due.
   claim if succeeds and result is :pass | :inspect {
     (result is :pass)
       == ((old @runs).get(machine) is some(run)
         and run.has_clean_streak(before, @plan.required_streak)
         and run.setup.is_made_of(machine, reels)
+        and not run.owes_check
         and passes_since_sample(before, machine, run.start, before.size) + 1
           < @plan.sample_interval)
   }
@@ -338,7 +339,10 @@ export fn Sampler.report_board(
 
   edit run = @runs[machine]
   run.last_board = @boards.size
-  passes = run.is_relaxed(@plan.required_streak) and run.passed_in_a_row < @plan.sample_interval - 1
+  passes = run.is_relaxed(@plan.required_streak)
+    and not run.owes_check
+    and run.passed_in_a_row < @plan.sample_interval - 1
+  run.owes_check = false
   run.passed_in_a_row = if passes { run.passed_in_a_row + 1 } else { 0 }
 
   @positions[id] = @boards.size
@@ -539,7 +543,8 @@ export fn Sampler.report_defect(edit self, id: BoardId) -> List<BoardId> fails R
 }
 
 // Reports that a board which was inspected or fetched is lost, and won't be judged. That's its
-// result, and is neither good nor a defect. It frees the board's place on the bench.
+// result, and is neither good nor a defect. It frees the board's place on the bench, and the next
+// board recorded from its machine is inspected instead.
 export fn Sampler.report_lost(edit self, id: BoardId) fails LossRefusal {
   position = @positions.get(id) else fail :unknown_board
   if @boards[position].has_result() { fail :already_checked }
@@ -550,6 +555,9 @@ export fn Sampler.report_lost(edit self, id: BoardId) fails LossRefusal {
   before: ProofOnly<List<Board>> = proof_only(old @boards)
   @shortlist.remove(@boards, position)
   @stock.note_result(before, @boards, position)
+
+  edit run = @runs[@boards[position].setup.machine]
+  run.owes_check = true
 }
 
 // Returns the open holds that a board is under, as their defective boards' ids, in production

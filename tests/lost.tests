@@ -28,6 +28,64 @@ fn line_with_sample_out() -> Sampler {
   line
 }
 
+test "the next board is inspected in place of a lost one, and the count starts again from it" {
+  var line = line_with_sample_out()
+  line.report_lost(7)
+  expect line.boards_with(:lost) == [7]
+  expect line.boards_with(:held) == [] and line.boards_with(:on_bench) == []
+  expect line.is_relaxed(1)
+  expect line.boards_with(:waiting) == [3, 4, 5, 6, 8, 9]
+
+  line.inspect_boards(10, 10)
+  line.pass_boards(11, 14)
+  line.inspect_boards(15, 15)
+  line.report_good(10)
+  expect line.boards_with(:ready) == [1, 2, 3, 4, 5, 6, 8, 9, 10]
+}
+
+test "a loss makes room on a full bench, and keeps no board waiting" {
+  var line = line_with_sample_out()
+  line.pass_boards(10, 11)
+  line.inspect_boards(12, 12)
+  expect line.report_board(13, 1, reels) == :pause
+  line.report_lost(7)
+  expect not line.is_paused()
+  line.inspect_boards(13, 13)
+  line.report_good(12)
+  expect line.boards_with(:ready) == [1, 2, 3, 4, 5, 6, 8, 9, 10, 11, 12]
+}
+
+test "nothing is fetched in place of a lost last board" {
+  var line = line_with_sample_out()
+  line.report_good(7)
+  expect line.report_stop(1) == :fetch(9)
+  line.report_lost(9)
+  expect line.report_stop(1) == :nothing_to_fetch
+  expect line.standing(8) == :waiting
+  line.inspect_good(10)
+  expect line.standing(8) == :ready
+}
+
+test "the check that's owed outlasts another machine's boards, a pause and a last-off check" {
+  var line = line_with_sample_out()
+  line.report_lost(7)
+  expect line.report_board(101, 2, reels) == :inspect
+  expect line.report_stop(1) == :fetch(9)
+  expect line.report_board(10, 1, reels) == :pause
+  line.report_good(9)
+  line.inspect_good(10)
+  line.pass_boards(11, 14)
+}
+
+test "one board is inspected in place of two that were lost before it" {
+  var line = line_with_sample_out()
+  expect line.report_stop(1) == :fetch(9)
+  line.report_lost(7)
+  line.report_lost(9)
+  line.inspect_boards(10, 10)
+  line.pass_boards(11, 14)
+}
+
 test "only a board on the bench can be lost, and it then can't be found good or ship" {
   var line = line_with_sample_out()
   expect line.report_lost(99) fails :unknown_board
