@@ -7,7 +7,7 @@ pub data Run {
   setup: Frozen<Setup>,
   // The position in the history at which the run began.
   start: Size,
-  // How many good boards the machine has made in a row, from the start of the run.
+  // How many good boards the machine has made in a row, since the run began or a board was lost.
   streak: Size = 0,
   // The position in the history of the first board that the streak hasn't looked past.
   counted_to: Size,
@@ -135,7 +135,7 @@ pub fn Run.new(take setup: Frozen<Setup>, start: Size, last_board: Size) -> Run 
 pub fn Run.is_relaxed(self, required_streak: Int) -> Bool { @streak >= required_streak }
 
 // Extends the streak in production order, as far as the results allow. It stops at a board whose
-// result is still out, however many later ones are good.
+// result is still out, however many later ones are good, and starts again after one that's lost.
 pub fn Run.count_streak(edit self, boards: [Board], required_streak: Int) {
   proved require @matches(boards)
   claim @matches(boards)
@@ -150,8 +150,8 @@ pub fn Run.count_streak(edit self, boards: [Board], required_streak: Int) {
   while @streak < required_streak and @counted_to < boards.size {
     board = boards[@counted_to]
     if board.setup.machine == @setup.machine {
-      if board.status is not :good { return }
-      @streak += 1
+      if not board.has_result() { return }
+      @streak = if board.status is :good { @streak + 1 } else { 0 }
     }
 
     @counted_to += 1

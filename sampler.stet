@@ -558,6 +558,7 @@ export fn Sampler.report_lost(edit self, id: BoardId) fails LossRefusal {
 
   edit run = @runs[@boards[position].setup.machine]
   run.owes_check = true
+  run.count_streak(@boards, @plan.required_streak)
 }
 
 // Returns the open holds that a board is under, as their defective boards' ids, in production

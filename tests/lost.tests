@@ -135,3 +135,51 @@ test "a lost board that turns up defective is like any other" {
   expect not line.is_relaxed(1)
   expect line.report_lost(7) fails :already_checked
 }
+
+// Boards 1 to 5 are on the bench, and the machine needs two good ones in a row.
+fn line_with_streak_out() -> Sampler {
+  var line = Sampler.new(Plan { required_streak: 2, sample_interval: 5, bench_capacity: 9 })
+  line.inspect_boards(1, 5)
+  line
+}
+
+test "a lost board breaks a streak, which starts again after it" {
+  var line = line_with_streak_out()
+  line.report_good(1)
+  line.report_lost(2)
+  line.report_good(3)
+  expect not line.is_relaxed(1)
+  line.report_good(4)
+  expect line.is_relaxed(1)
+}
+
+test "a loss relaxes a machine whose streak was only waiting for that board" {
+  var line = line_with_streak_out()
+  line.report_good(2)
+  line.report_good(3)
+  expect not line.is_relaxed(1)
+  line.report_lost(1)
+  expect line.is_relaxed(1)
+  line.inspect_boards(6, 6)
+  line.pass_boards(7, 10)
+}
+
+test "a streak still waits for a result that's out from before a lost board" {
+  var line = line_with_streak_out()
+  line.report_lost(2)
+  line.report_good(3)
+  line.report_good(4)
+  expect not line.is_relaxed(1)
+  if each(true, false) { line.report_good(1) } else { line.report_lost(1) }
+  expect line.is_relaxed(1)
+}
+
+test "a loss doesn't break a streak that's complete before it, whichever is reported first" {
+  var line = line_with_streak_out()
+  line.report_good(2)
+  is_loss_first = each(true, false)
+  if is_loss_first { line.report_lost(3) }
+  line.report_good(1)
+  if not is_loss_first { line.report_lost(3) }
+  expect line.is_relaxed(1)
+}
