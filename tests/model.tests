@@ -16,8 +16,9 @@ data Made {
   was_fetched: Bool = false,
   is_good: Bool = false,
   has_shipped: Bool = false,
-  // How many boards had been made when this one was reported defective.
+  // How many boards had been made when this one was reported defective, or lost.
   defect_reported_at: Int? = none,
+  loss_reported_at: Int? = none,
 }
 
 // A defect, and the ids in its list.
@@ -25,7 +26,11 @@ data Hold { defect: Int, listed: List<u64> }
 
 type Model { plan: Plan, boards: List<Made> = [], open_holds: List<Hold> = [] }
 
-fn Made.has_result(self) -> Bool { @is_good or @defect_reported_at is not none }
+fn Made.is_lost(self) -> Bool {
+  @loss_reported_at is not none and @defect_reported_at is none
+}
+
+fn Made.has_result(self) -> Bool { @is_good or @is_lost() or @defect_reported_at is not none }
 
 fn Made.is_on_bench(self) -> Bool { (@was_sampled or @was_fetched) and not @has_result() }
 
@@ -47,9 +52,24 @@ fn Model.boards_since_upset(self, machine: u64, reels: [u64]) -> List<Made> {
   @boards[start..].filter(board => board.machine == machine)
 }
 
+// Enough of those boards in a row are good, and none before them is still without a result.
 fn Model.has_streak(self, machine: u64, reels: [u64]) -> Bool {
-  streak = @boards_since_upset(machine, reels).first_items(@plan.required_streak)
-  streak.count(board => board.is_good) == @plan.required_streak
+  recent = @boards_since_upset(machine, reels)
+  for first, board in recent {
+    streak = recent[first..].first_items(@plan.required_streak)
+    if streak.count(other => other.is_good) == @plan.required_streak { return true }
+    if not board.has_result() { return false }
+  }
+
+  false
+}
+
+// One of the machine's boards has been reported lost since it last made one.
+fn Model.has_new_loss(self, machine: u64) -> Bool {
+  last = @boards.find_last_where(board => board.machine == machine) else return false
+  @boards.any(board => {
+    board.machine == machine and board.loss_reported_at is some(reported) and reported > last
+  })
 }
 
 fn Model.is_relaxed(self, machine: u64) -> Bool {
@@ -95,7 +115,7 @@ fn Model.instruction(self, machine: u64, reels: [u64]) -> Instruction {
     return :fetch(id_of(at))
   }
 
-  if not @has_streak(machine, reels) { return :inspect }
+  if not @has_streak(machine, reels) or @has_new_loss(machine) { return :inspect }
 
   recent = @boards_since_upset(machine, reels)
   is_due = not recent.last_items(@plan.sample_interval - 1).any(board => board.was_sampled)
@@ -170,6 +190,7 @@ fn Model.doubts(self) -> List<Bool> {
 fn Model.standing(self, at: Int, is_in_doubt: [Bool]) -> Standing {
   board = @boards[at]
   if board.defect_reported_at is not none { return :defective }
+  if board.is_lost() { return :lost }
   if board.has_shipped {
     return if @holds_on(at).is_empty() { :shipped } else { :recall }
   }
@@ -255,13 +276,30 @@ fn Pair.check(edit self, at: Int, is_good: Bool) {
     listed = @model.holds(at)
     expect @line.report_defect(id) == listed
     @model.open_holds.push(Hold { defect: at, listed })
-  } else if @model.boards[at].is_good {
+  } else if @model.boards[at].has_result() {
     expect @line.report_good(id) fails :already_checked
   } else {
     @model.boards[at].is_good = true
     @line.report_good(id)
   }
 
+  @compare_relaxed()
+}
+
+fn Pair.lose(edit self, at: Int) {
+  id = id_of(at)
+  if at >= @model.boards.size {
+    expect @line.report_lost(id) fails :unknown_board
+  } else if @model.boards[at].has_result() {
+    expect @line.report_lost(id) fails :already_checked
+  } else if not @model.boards[at].is_on_bench() {
+    expect @line.report_lost(id) fails :not_on_bench
+  } else {
+    @model.boards[at].loss_reported_at = @model.boards.size
+    @line.report_lost(id)
+  }
+
+  expect @line.is_paused() == @model.is_bench_full()
   @compare_relaxed()
 }
 
@@ -305,6 +343,7 @@ type Step =
   | stop(Id)
   | good(Age)
   | defect(Age)
+  | lose(Age)
   | repeat(Age)
   | release(Age)
   | ship(Age)
@@ -324,6 +363,7 @@ test "any short sequence of reports agrees with the model" (
       :stop(machine) => pair.stop(machine)
       :good(age) => pair.check(max(pair.model.boards.size - age, 0), true)
       :defect(age) => pair.check(max(pair.model.boards.size - age, 0), false)
+      :lose(age) => pair.lose(max(pair.model.boards.size - age, 0))
       :repeat(age) => pair.repeat(max(pair.model.boards.size - age, 0))
       :ship(age) => pair.ship(max(pair.model.boards.size - age, 0))
       :release(age) => pair.release(max(pair.model.boards.size - age, 0))
@@ -343,7 +383,12 @@ test "a long, mostly quiet shift agrees with the model" {
   }
 
   var pair = Pair.new(plan), loaded = List.filled(machines, List<u64>()), passes = 0
+  has_losses = each(false, true)
   for _ in 0..1000 {
+    if has_losses and rng.below(15) == 0 and rng.choice(pair.model.bench()) is some(at) {
+      pair.lose(at)
+    }
+
     machine = rng.below(machines)
     match rng.below(100) {
       0..=2 => loaded[machine] = List.filled_by(rng.below(4), _ => u64(rng.below(8)))
@@ -359,6 +404,7 @@ test "a long, mostly quiet shift agrees with the model" {
 
   expect passes > 20
   expect pair.model.boards.any(board => board.was_fetched)
+  expect pair.model.boards.any(board => board.is_lost()) == has_losses
 }
 
 // A shift that's short enough to compare every board after every step, and whose holds are mostly
@@ -372,7 +418,13 @@ test "a shift with holds, releases and shipments agrees with the model" {
   }
 
   var pair = Pair.new(plan), loaded = List.filled(machines, List<u64>())
+  has_losses = each(false, true)
   for _ in 0..200 {
+    if has_losses and rng.below(8) == 0 {
+      pair.lose(rng.choice(pair.model.bench()) else rng.below(pair.model.boards.size + 1))
+      pair.compare_boards()
+    }
+
     machine = rng.below(machines)
     any_board = rng.below(pair.model.boards.size + 1)
     match rng.below(125) {
