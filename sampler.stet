@@ -9,7 +9,7 @@ must not panic
 import ./checks { LastChecks, Limits, last_checks_stay, limits_show_clearance }
 import ./history {
   Board, has_new_status, has_no_good_check, has_no_unchecked_reel_end, is_recorded, is_suspect,
-  needs_last_off_check, related_to, trace_suspects, was_fetched,
+  needs_last_off_check, passed_before, related_to, trace_suspects, was_fetched,
 }
 import ./positions { is_ascending }
 import ./run {
@@ -555,6 +555,11 @@ export fn Sampler.report_lost(edit self, id: BoardId) fails LossRefusal {
   before: ProofOnly<List<Board>> = proof_only(old @boards)
   @shortlist.remove(@boards, position)
   @stock.note_result(before, @boards, position)
+
+  // If this was the last check of a reel, the boards that it would have cleared can't be ready.
+  for at in passed_before(@boards, @usage, position) {
+    @shortlist.reconsider(@boards, @last_checks, at)
+  }
 
   edit run = @runs[@boards[position].setup.machine]
   run.owes_check = true

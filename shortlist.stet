@@ -8,7 +8,7 @@ import ./setup { Source }
 pub type Shortlist {
   // A board is here from when it's made until it ships, is written off or is set aside.
   candidates: Positions = Positions.new(),
-  // A released board may wait for ever, as when its reel ended in a defect, and such boards would
+  // A board may wait for ever, as when its reel ended in a defect or a loss, and such boards would
   // pile up. So it's set aside, under a source that has had no good check since it.
   set_aside: Map<Source, Set<Size>> = Map(),
 }

@@ -183,3 +183,14 @@ test "a loss doesn't break a streak that's complete before it, whichever is repo
   if not is_loss_first { line.report_lost(3) }
   expect line.is_relaxed(1)
 }
+
+test "boards that a lost one would have cleared are listed as ready after a later good check" {
+  var line = line_with_sample_out()
+  expect line.report_stop(1) == :fetch(9)
+  line.report_lost(9)
+  line.report_lost(7)
+  line.inspect_good(10, with_reels: [10, 21])
+  expect line.boards_with(:ready) == [1, 2, 10]
+  line.inspect_good(11, 3, [20])
+  expect line.boards_with(:ready) == [1, 2, 3, 4, 5, 6, 8, 10, 11]
+}

@@ -274,9 +274,23 @@ static Packing packing_after(long shipped) {
   return packing;
 }
 
+// Each reel's last board is lost at the bench, so the ones just before it never become ready.
+static Packing packing_after_losses(long shipped) {
+  Packing packing = {.line = start(), .reels = {0, 1}};
+  packing.line.next_reel = 2;
+  while (packing.shipped < shipped) {
+    ship_more(&packing, 200);
+    uint64_t last = make_next_sample(&packing);
+    expect(sampler_Sampler_report_lost(&packing.line.sampler, last).kind == sampler_NothingOrLossRefusal_ok, "a loss is accepted");
+    packing.reels[1] = packing.line.next_reel++;
+  }
+  expect(count_boards_with(&packing, sampler_Standing_waiting) > (size_t)shipped / 100, "many boards wait for ever");
+  return packing;
+}
+
 // The two lines take turns, so that a busy computer slows both, and each is timed by its best turn.
-static void test_shipped_boards_make_no_difference(void) {
-  Packing lines[] = {packing_after(1000), packing_after(1000000)};
+static void test_shipped_boards_make_no_difference(Packing (*after_shipping)(long)) {
+  Packing lines[] = {after_shipping(1000), after_shipping(1000000)};
   double fastest[2];
   for (int turn = 0; turn < 10; turn++) {
     for (int i = 0; i < 2; i++) {
@@ -296,5 +310,6 @@ static void test_shipped_boards_make_no_difference(void) {
 int main(void) {
   for (uint64_t seed = 1; seed <= 5; seed++) test_unrelated_boards_make_no_difference(seed);
   test_bad_changeover();
-  test_shipped_boards_make_no_difference();
+  test_shipped_boards_make_no_difference(packing_after);
+  test_shipped_boards_make_no_difference(packing_after_losses);
 }
