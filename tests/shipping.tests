@@ -218,14 +218,23 @@ test "a board waits on a reel that moved to another machine, across a long break
 }
 
 // A line whose bad boards are known, and which ships all that's ready after each result.
-type Shift { line: Sampler, bench: List<u64> = [], shipped: Set<u64> = Set() }
+type Shift {
+  line: Sampler,
+  bench: List<u64> = [],
+  shipped: Set<u64> = Set(),
+  // The boards that are dropped if they reach the bench.
+  doomed: Set<u64> = Set(),
+}
 
 // A shift has 1,400 boards, with a reel change every 50. One reel in five has its last four bad.
 fn is_bad(id: u64) -> Bool { id / 50 % 5 == 2 and id % 50 >= 46 }
 
 fn Shift.check(edit self, id: u64) {
+  is_lost = @bench.has(id) and @doomed.has(id)
   @bench.retain(other => other != id)
-  if is_bad(id) {
+  if is_lost {
+    @line.report_lost(id)
+  } else if is_bad(id) {
     expect not @line.report_defect(id).any(named => @shipped.has(named))
   } else {
     @line.report_good(id)
@@ -269,4 +278,28 @@ test "no board from a bad reel end ships, no shipped board is named, and every s
   if shift.line.report_stop(1) is :fetch(last) { shift.check(last) }
   for held in shift.line.boards_with(:held) { shift.check(held) }
   for id in ids(0, 1399) { expect shift.shipped.has(id) == not is_bad(id) }
+}
+
+test "when checks are lost too, no bad or lost board ships, and every other one does" {
+  plan = Plan { required_streak: each(1, 2, 7), sample_interval: 5, bench_capacity: each(1, 3) }
+  one_in = u64(each(3, 11, 101))
+  doomed = Set.of(ids(0, 1399).filter(id => id % one_in == 0))
+  var shift = Shift { line: Sampler.new(plan), doomed }
+  for id in ids(0, 1399) { shift.make(id, is_newest_first: true) }
+  while shift.bench.first() is some(id) { shift.check(copy id) }
+  if shift.line.report_stop(1) is :fetch(last) { shift.check(last) }
+  for held in shift.line.boards_with(:held) { shift.check(held) }
+
+  // A board is left waiting only if a later one from its reel was lost.
+  lost = shift.line.boards_with(:lost)
+  expect not lost.is_empty()
+  for id in shift.line.boards_with(:waiting) {
+    expect lost.any(other => other > id and other / 50 == id / 50)
+    shift.check(id)
+  }
+
+  for held in shift.line.boards_with(:held) { shift.check(held) }
+  for id in ids(0, 1399) {
+    expect shift.shipped.has(id) == not (is_bad(id) or lost.has(id))
+  }
 }

@@ -156,6 +156,35 @@ static void test_shipping_and_release(void) {
   sampler_drop_Sampler(&line);
 }
 
+// A line program may have stored these numbers before there was a lost standing.
+_Static_assert(sampler_Standing_defective == 0 && sampler_Standing_waiting == 6, "the standings keep their numbers");
+
+static bool is_loss_refused(sampler_Sampler *line, uint64_t id, sampler_LossRefusal reason) {
+  sampler_NothingOrLossRefusal answer = sampler_Sampler_report_lost(line, id);
+  return answer.kind == sampler_NothingOrLossRefusal_failed && answer.failed == reason;
+}
+
+static void test_loss(void) {
+  sampler_Sampler line = start(1);
+  for (uint64_t id = 1; id <= 5; id++) {
+    board(&line, id);
+    if (id <= 2) good(&line, id);
+  }
+  EXPECT(board(&line, 6) == sampler_Instruction_pause);
+
+  size_t before = bytes_in_use();
+  EXPECT(is_loss_refused(&line, 6, sampler_LossRefusal_unknown_board));
+  EXPECT(is_loss_refused(&line, 2, sampler_LossRefusal_already_checked));
+  EXPECT(is_loss_refused(&line, 3, sampler_LossRefusal_not_on_bench));
+  EXPECT(bytes_in_use() == before);
+
+  EXPECT(sampler_Sampler_report_lost(&line, 5).kind == sampler_NothingOrLossRefusal_ok);
+  EXPECT(is_range(sampler_Sampler_boards_with(&line, sampler_Standing_lost), 5, 1));
+  EXPECT(sampler_Sampler_is_relaxed(&line, MACHINE));
+  EXPECT(board(&line, 6) == sampler_Instruction_inspect);
+  sampler_drop_Sampler(&line);
+}
+
 static void test_refusals(void) {
   sampler_Sampler line = start(1);
   EXPECT(board(&line, UINT64_MAX) == sampler_Instruction_inspect);
@@ -237,6 +266,7 @@ int main(void) {
   run(test_stop);
   run(test_hold);
   run(test_shipping_and_release);
+  run(test_loss);
   run(test_refusals);
   run(test_pauses_and_refusals_keep_no_memory);
   run(test_hold_outlives_sampler);
