@@ -9,6 +9,8 @@ pub data Run {
   start: Size,
   // How many good boards the machine has made in a row, since the run began or a board was lost.
   streak: Size = 0,
+  // The position in the history from which the streak is counted.
+  counted_from: ProofOnly<Size>,
   // The position in the history of the first board that the streak hasn't looked past.
   counted_to: Size,
   passed_in_a_row: Size = 0,
@@ -22,16 +24,28 @@ pub spec fn count_made(boards: [Board], machine: MachineId) -> Int {
   boards.count(board => board.setup.machine == machine)
 }
 
+// Each of the machine's boards in `from..to` was found good.
+spec fn all_good(boards: [Board], machine: MachineId, from: Int, to: Int) -> Bool {
+  every at, board in boards {
+    if from <= at < to and board.setup.machine == machine { board.status is :good }
+  }
+}
+
 // Since the run began, its machine has kept the same reels, and no board that shares a source with
-// it has been found defective. Its first `streak` boards, in production order, were all found good.
+// it has been found defective. The boards that it has counted were good or lost, and the streak is
+// those since the last lost one.
 pub spec fn Run.matches(self, boards: [Board]) -> Bool {
-  @start <= @counted_to <= boards.size
-    and @streak == count_made(boards[@start..@counted_to], @setup.machine)
+  @start <= @counted_from <= @counted_to <= boards.size
+    and @streak == count_made(boards[@counted_from..@counted_to], @setup.machine)
+    and all_good(boards, @setup.machine, @counted_from, @counted_to)
+    and (@counted_from == @start
+      or (boards[@counted_from - 1].setup.machine == @setup.machine
+        and boards[@counted_from - 1].status is :lost))
     and every at in @start..boards.size {
       board = boards[at]
       is_own = board.setup.machine == @setup.machine
       (if is_own { board.setup.sources == @setup.sources })
-        and (if is_own and at < @counted_to { board.status is :good })
+        and (if is_own and at < @counted_to { board.status is :good | :lost })
         and (if board.status is :defective { not @setup.shares_source(board.setup.value) })
     }
 }
@@ -42,23 +56,39 @@ pub spec fn Run.knows_last_board(self, boards: [Board]) -> Bool {
     and boards[@last_board].setup.sources == @setup.sources
 }
 
-// The run has at least this many boards, and its first ones, in production order, were all found
-// good. This is read from the history, and not from the run's counts.
+// The run has this many good boards in a row, in production order, and any before them were good or
+// lost. This is read from the history, and not from the run's counts.
 pub spec fn Run.has_clean_streak(self, boards: [Board], length: Int) -> Bool {
-  any end in @start..=boards.size {
-    count_made(boards[@start..end], @setup.machine) >= length and every at in @start..end {
-      if boards[at].setup.machine == @setup.machine { boards[at].status is :good }
+  any from in @start..=boards.size {
+    any end in from..=boards.size {
+      count_made(boards[from..end], @setup.machine) >= length
+        and all_good(boards, @setup.machine, from, end)
+        and every at in @start..from {
+          if boards[at].setup.machine == @setup.machine { boards[at].status is :good | :lost }
+        }
+    }
+  }
+}
+
+// No streak was complete before the count last started again.
+pub spec fn Run.missed_no_streak(self, boards: [Board], required_streak: Int) -> Bool {
+  @counted_from <= boards.size and every from in @start..@counted_from {
+    every end in from..@counted_from {
+      if all_good(boards, @setup.machine, from, end) {
+        count_made(boards[from..end], @setup.machine) < required_streak
+      }
     }
   }
 }
 
 // The count isn't behind the results. Either the streak is complete, or the machine's next board,
-// if it has made one, isn't known to be good.
+// if it has made one, has no result. So it never waits for a board that's lost.
 pub spec fn Run.is_up_to_date(self, boards: [Board], required_streak: Int) -> Bool {
   @streak >= required_streak or every at in @counted_to..boards.size {
-    if boards[at].setup.machine == @setup.machine and boards[at].status is :good {
+    if boards[at].setup.machine == @setup.machine and boards[at].status is :good | :lost {
       any earlier in @counted_to..at {
-        boards[earlier].setup.machine == @setup.machine and boards[earlier].status is not :good
+        boards[earlier].setup.machine == @setup.machine
+          and boards[earlier].status is :passed | :on_bench
       }
     }
   }
@@ -67,6 +97,7 @@ pub spec fn Run.is_up_to_date(self, boards: [Board], required_streak: Int) -> Bo
 // A count that's right and up to date reaches the required streak just when the history has one.
 pub proof fn count_shows_streak(run: Run, boards: [Board], required_streak: Int) {
   require run.matches(boards) and run.is_up_to_date(boards, required_streak)
+  require required_streak >= 1 and run.missed_no_streak(boards, required_streak)
   claim (run.streak >= required_streak) == run.has_clean_streak(boards, required_streak)
 }
 
@@ -129,7 +160,7 @@ pub proof fn stretches_grow(before: [Board], after: [Board], added: Board) {
 
 // Begins at full inspection, with the board that will have the position `start`.
 pub fn Run.new(take setup: Frozen<Setup>, start: Size, last_board: Size) -> Run {
-  Run { setup, start, counted_to: start, last_board }
+  Run { setup, start, counted_from: proof_only(start), counted_to: start, last_board }
 }
 
 pub fn Run.is_relaxed(self, required_streak: Int) -> Bool { @streak >= required_streak }
@@ -137,21 +168,33 @@ pub fn Run.is_relaxed(self, required_streak: Int) -> Bool { @streak >= required_
 // Extends the streak in production order, as far as the results allow. It stops at a board whose
 // result is still out, however many later ones are good, and starts again after one that's lost.
 pub fn Run.count_streak(edit self, boards: [Board], required_streak: Int) {
-  proved require @matches(boards)
-  claim @matches(boards)
-  claim identical(self, Run { ..old self, streak: @streak, counted_to: @counted_to })
+  proved require @matches(boards) and @missed_no_streak(boards, required_streak)
+  claim @matches(boards) and @missed_no_streak(boards, required_streak)
+  claim identical(self, Run {
+    ..old self,
+    streak: @streak,
+    counted_from: @counted_from,
+    counted_to: @counted_to,
+  })
 
-  // It only stops at a full streak, at the newest board, or at one of its own that isn't good.
+  claim if old @streak >= required_streak { @streak == old @streak }
+
+  // It only stops at a full streak, at the newest board, or at one of its own that has no result.
   claim @streak >= required_streak
     or @counted_to == boards.size
     or (boards[@counted_to].setup.machine == @setup.machine
-      and boards[@counted_to].status is not :good)
+      and boards[@counted_to].status is :passed | :on_bench)
 
   while @streak < required_streak and @counted_to < boards.size {
     board = boards[@counted_to]
     if board.setup.machine == @setup.machine {
       if not board.has_result() { return }
-      @streak = if board.status is :good { @streak + 1 } else { 0 }
+      if board.status is :good {
+        @streak += 1
+      } else {
+        @streak = 0
+        @counted_from = proof_only(@counted_to + 1)
+      }
     }
 
     @counted_to += 1

@@ -160,6 +160,14 @@ pub type Sampler {
     board.is_written_off() or @stock.shipped.has(at) or @shortlist.tracks(at)
   }
 
+  // A lost board never ships. One that has shipped isn't on the bench, and can't be fetched there.
+  claim every at, board in @boards {
+    if @stock.shipped.has(at) {
+      board.status is not :lost | :on_bench
+        and not needs_last_off_check(@boards, board.setup.machine, at)
+    }
+  }
+
   // The last board before a reel change never goes unchecked.
   claim has_no_unchecked_reel_end(@boards)
 
@@ -167,6 +175,7 @@ pub type Sampler {
   claim every board in @boards { @runs.has(board.setup.machine) }
   claim every machine, run in @runs { run.setup.machine == machine and run.matches(@boards) }
   claim every _, run in @runs { run.is_up_to_date(@boards, @plan.required_streak) }
+  claim every _, run in @runs { run.missed_no_streak(@boards, @plan.required_streak) }
   claim every _, run in @runs { run.knows_last_board(@boards) }
   claim every _, run in @runs { run.counts_passes(@boards) }
   claim every machine, run in @runs {
@@ -223,7 +232,7 @@ fn Sampler.last_off_to_check(self, machine: MachineId) -> Size? {
 // machine's count of passes carries on.
 fn Sampler.fetch(edit self, position: Size) -> BoardId {
   proved require position < @boards.size and @boards[position].status is :passed
-  proved require @bench.size < @plan.bench_capacity
+  proved require not @stock.shipped.has(position) and @bench.size < @plan.bench_capacity
   claim result == (old @boards)[position].id
   claim has_new_status(old @boards, @boards, result, :on_bench)
   claim identical(self, Sampler { ..old self, boards: @boards, bench: @bench })
@@ -303,10 +312,12 @@ export fn Sampler.report_board(
     }
   }
 
-  // A reel change begins a new run, and no other machine's run is touched.
+  // A reel change begins a new run, no check is owed any more, and no other machine's run is
+  // touched.
   claim if succeeds and result is :pass | :inspect {
     @runs.get(machine) is some(run)
       and run.setup.is_made_of(machine, reels)
+      and not run.owes_check
       and if (old @runs).get(machine) is some(last) and last.setup.sources == run.setup.sources {
         run.start == last.start
       } else {
@@ -415,6 +426,7 @@ export fn Sampler.report_good(edit self, id: BoardId) fails Refusal {
     (old @runs).get(machine) is some(last)
       and run.start == last.start
       and identical(run.setup, last.setup)
+      and run.owes_check == last.owes_check
   }
 
   position = @positions.get(id) else fail :unknown_board
@@ -546,6 +558,43 @@ export fn Sampler.report_defect(edit self, id: BoardId) -> List<BoardId> fails R
 // result, and is neither good nor a defect. It frees the board's place on the bench, and the next
 // board recorded from its machine is inspected instead.
 export fn Sampler.report_lost(edit self, id: BoardId) fails LossRefusal {
+  claim terminates
+  claim @plan == old @plan
+  claim succeeds == (old @boards).any(board => board.id == id and board.status is :on_bench)
+  claim if fails {
+    if not @boards.any(board => board.id == id) {
+      fails :unknown_board
+    } else if @boards[@positions[id]].status is :good | :defective | :lost {
+      fails :already_checked
+    } else {
+      fails :not_on_bench
+    }
+  }
+
+  claim if fails { identical(self, old self) }
+  claim if succeeds { has_new_status(old @boards, @boards, id, :lost) }
+
+  // Its machine now owes a check, no other's changes, and no new run begins.
+  claim if succeeds {
+    every machine, run in @runs {
+      (old @runs).get(machine) is some(last)
+        and run.start == last.start
+        and identical(run.setup, last.setup)
+        and run.owes_check == (last.owes_check or machine == @boards[@positions[id]].setup.machine)
+    }
+  }
+
+  // It opens no hold, and a relaxed machine stays relaxed.
+  claim identical(@stock.holds, old @stock.holds) and identical(@stock.shipped, old @stock.shipped)
+  claim every machine: MachineId {
+    if (old self).is_relaxed(machine) { @is_relaxed(machine) }
+  }
+
+  // Neither the line nor another board goes on waiting for its check.
+  claim if succeeds {
+    not @is_paused() and not is_blocker(@boards, @stock, @positions[id])
+  }
+
   position = @positions.get(id) else fail :unknown_board
   if @boards[position].has_result() { fail :already_checked }
   if @boards[position].status is :passed { fail :not_on_bench }
@@ -553,8 +602,11 @@ export fn Sampler.report_lost(edit self, id: BoardId) fails LossRefusal {
   @bench.swap_remove(position)
   @boards[position].status = :lost
   before: ProofOnly<List<Board>> = proof_only(old @boards)
+  proof last_checks_stay(@last_checks, before, @boards)
+  proof shortlist_stays(@shortlist, before, @boards)
   @shortlist.remove(@boards, position)
   @stock.note_result(before, @boards, position)
+  proof past_passes_stay(old @boards, @boards, @boards.size)
 
   // If this was the last check of a reel, the boards that it would have cleared can't be ready.
   for at in passed_before(@boards, @usage, position) {
