@@ -56,6 +56,7 @@ your choosing.
 | `sampler_Sampler_report_stop(&s, machine)` | `nothing_to_fetch`, `pause` or `fetch`. Call it when a job or a shift ends. After `pause`, call it again once a result is in. After `fetch`, take the board that it names to the bench. |
 | `sampler_Sampler_report_good(&s, board)` | Nothing. Results may come in any order. |
 | `sampler_Sampler_report_defect(&s, board)` | The boards to hold. It opens a hold on them, which is known by this board's id. |
+| `sampler_Sampler_report_lost(&s, board)` | Nothing. Call it when a board that was inspected or fetched is lost before it's judged. See [Lost boards](#lost-boards). |
 | `sampler_Sampler_holds_on(&s, board)` | The open holds that the board is under, in their defective boards' production order. |
 | `sampler_Sampler_release_hold(&s, defective_board)` | The boards that were under that hold and are now under none. It's refused with `no_open_hold` if there's none to release. |
 | `sampler_Sampler_standing(&s, board)` | The board's standing, from the table below. |
@@ -65,12 +66,12 @@ your choosing.
 | `sampler_Sampler_is_relaxed(&s, machine)` | Whether that machine is being sampled lightly. |
 
 A plan, or any call that takes a board's id, can be refused, so look at the answer's `kind` first. A
-release and a shipment each have their own type of refusal, as in
-`sampler_ReleaseRefusal_no_open_hold` and `sampler_ShipmentRefusal_not_ready`. An instruction has a
-`kind` of its own, and a fetch has its board in `fetch`, as in `answer.ok.kind` and
-`answer.ok.fetch`. That board may be one that you're holding. Lists are in production order, and you
-free each with `sampler_drop_U64List`. Use a sampler from one thread at a time. [NOTES.md](NOTES.md)
-has the finer rules.
+loss, a release and a shipment each have their own type of refusal, as in
+`sampler_LossRefusal_not_on_bench`, `sampler_ReleaseRefusal_no_open_hold` and
+`sampler_ShipmentRefusal_not_ready`. An instruction has a `kind` of its own, and a fetch has its
+board in `fetch`, as in `answer.ok.kind` and `answer.ok.fetch`. That board may be one that you're
+holding. Lists are in production order, and you free each with `sampler_drop_U64List`. Use a sampler
+from one thread at a time. [NOTES.md](NOTES.md) has the finer rules.
 
 ## Holds and shipping
 `pass` doesn't mean that a board can ship. Ship the ones that are `ready`. A board's standing is the
@@ -79,6 +80,7 @@ first of these that fits it now:
 | Standing | The board |
 |-|-|
 | `defective` | was reported defective. |
+| `lost` | was reported lost. |
 | `recall` | has shipped, and is under a hold. |
 | `shipped` | has shipped. It can still get a result, and defects still name it. |
 | `held` | is under a hold. |
@@ -95,6 +97,28 @@ defective opens a hold of its own, which has to be released too. A release isn't
 boards are judged as any others, and a later defect can hold them again. If their reel has run out
 with no good check after them, they wait until they're checked.
 
+## Lost boards
+If a board is dropped or mislaid before the inspector has judged it, report it lost:
+```c
+sampler_NothingOrLossRefusal answer = sampler_Sampler_report_lost(&s, board);
+if (answer.kind != sampler_NothingOrLossRefusal_ok) refused(answer.failed);
+```
+That's for a board that was inspected or fetched and has no result, held or not. It's refused with
+`unknown_board`, else with `already_checked` if the board has a result, and else with `not_on_bench`
+if it passed and wasn't fetched.
+
+A loss is the board's result, and is neither good nor a defect:
+- Its place on the bench is freed, it's under no hold, and it keeps no other board waiting. It never
+  ships and clears no other board, and defects still name it.
+- No hold is opened, and a relaxed machine stays relaxed. At full inspection, the count of good
+  boards in a row starts again after the lost one.
+- The next board recorded from its machine is inspected in its place, and the count toward the next
+  sample starts again from that one.
+- Nothing is fetched in its place. So if it was the last off a reel, the boards that it would have
+  cleared wait until they're checked, or a later board from that reel is found good.
+- If it turns up, a good result is refused with `already_checked`. A defect is accepted, and the
+  board is then defective like any other. That defect can name boards that shipped in the meantime.
+
 ## Time and memory
 A sampler remembers every board, since a defect can be reported for any of them, and saves nothing.
 It has no clock and no randomness, so to recover from a restart, replay your log of reports and
@@ -108,22 +132,27 @@ A defect's time depends on the stretch that it has to trace, and not on the rest
 million boards in, one on new reels took under 1 ms. One on the oldest boards held 200,000 of them,
 and took half a second. An open hold keeps about a bit for each board in the stretch that it covers.
 
+A loss takes a few microseconds. It reads back over the boards that its machine passed just before.
+
 The ready and held lists, a standing and a shipment stay about as quick as boards ship. With four
 machines of 100 reels, a shipment takes about 15 µs. They do slow down as more boards are held at
-once, by about 1 µs for each, so a standing took 0.15 s with 200,000 held. The ready list also reads
-the boards that wait behind those. The other five lists read the whole history, which took up to
-1.6 s with a million boards and none shipped.
+once, by about 1 µs for each, so a standing took 0.15 s with 200,000 held. The ready list also
+reads the boards that wait behind those. The other six lists read the whole history, which took up
+to 1.6 s with a million boards and none shipped.
 
 ## What's proved
 For any sequence of reports:
 - A sampler keeps the plan that it was made with.
-- A machine is relaxed exactly when its first `required_streak` boards, in production order, have
-  all been found good. They're counted from its last reel change, or from when the last defect was
-  reported against it or any of its reels, whichever is later. That's what `is_relaxed` returns, and
-  a board passes only if its machine is relaxed and has the same reels as before.
-- A machine never has `sample_interval` boards in a row pass without a check. Nor does a relaxed
-  machine inspect too many: with the same reels, it passes exactly `sample_interval - 1` boards
-  after each one that it was told to inspect. A fetch doesn't change that count.
+- A machine is relaxed exactly when `required_streak` of its boards in a row, in production order,
+  have been found good, and any before them were good or lost. They're counted from its last reel
+  change, or from when the last defect was reported against it or any of its reels, whichever is
+  later. That's what `is_relaxed` returns, and a board passes only if its machine is relaxed and has
+  the same reels as before.
+- A machine never has `sample_interval` boards in a row pass without one being sent to the bench or
+  getting a result. Nor does a relaxed machine inspect too many: with the same reels, it passes
+  exactly `sample_interval - 1` boards after each one that it was told to inspect. A fetch doesn't
+  change that count. A loss cuts it short, since the next board recorded from that machine is
+  inspected.
 - No board is recorded with changed reels until its machine's previous board has been sent to the
   bench or has a result.
 - With room on the bench, a reel change or a stop fetches a board exactly when that's the machine's
@@ -139,9 +168,13 @@ For any sequence of reports:
   Held boards that you take there yourself aren't counted.
 - A board's standing, and each list of boards by standing, is exactly as the table above says. A
   shipment is accepted exactly when the board is ready, and ships no other.
+- A lost board never ships, wasn't shipped before, and clears no other board. A loss changes no
+  other board's result, opens no hold and fetches nothing, and a relaxed machine stays relaxed.
+- Once a board is lost, its place on the bench is free, and no other board's standing or machine's
+  streak waits for its check.
 - A defect on a board that's held, is on the bench, needs a last-off check or isn't made yet doesn't
   name a board that's ready. That stays so whatever is reported first, unless a good result is
-  overruled. A defect on any other board, such as a customer's return, can name it.
+  overruled. A defect on any other board, such as a lost one or a customer's return, can name it.
 - A defect opens a hold on just the boards in its list that have no result. Only its release closes
   it, and nothing changes its list. So a board that was named is held, or on recall, until it has a
   result or every hold on it has been released.
@@ -153,15 +186,16 @@ For any sequence of reports:
   board is unknown. Those refusals and a shipment's give the true reason, an unknown board first.
 - A pause, a stop with nothing to fetch or a refusal changes nothing, so a last-off check that meets
   a full bench is still due afterward.
-- A board or a result is only refused for a repeated board, an unknown board or a repeated result.
-  (A defect after a good result is accepted.) The refusal says which of those it was. A plan is
-  refused just when a number is less than 1, and the refusal names one.
+- A board or a result is only refused for a repeated board, an unknown board, a repeated result or a
+  loss of a board that isn't on the bench. (A defect after a good result or a loss is accepted.) The
+  refusal says which of those it was. A plan is refused just when a number is less than 1, and the
+  refusal names one.
 - Every report, release, standing and list returns, and no call panics. Running out of memory still
   ends the process, unless you use `sampler_TRY`.
 
 The proofs are about the Stet source, and take the compiler and its standard library on trust. They
 assume that your program keeps to the header's rules for handles and memory, and passes
-`boards_with` one of the seven standings. They're about what you report, so they can't tell if a
+`boards_with` one of the eight standings. They're about what you report, so they can't tell if a
 board is out of order or a result is wrong, and they set no limit on time or memory. No rule is left
 to a check at run time.
 
@@ -177,9 +211,10 @@ not proved, since that command doesn't run the prover.
   late, for boards that passed or were found good. Each hold is compared with the factory's own
   record.
 - That no board from a bad reel end ships, and no shipped board is named, in shifts of 1,400 boards
-  that ship whatever is ready and check the held ones.
+  that ship whatever is ready and check the held ones. That's also tried with checks being lost.
 - That shipped boards don't slow the packing station. It's timed after a thousand and after a
-  million, with recalls left open and released boards that never become ready.
+  million, with recalls left open, and with boards that never become ready after a release or a
+  loss.
 - That the C calls free all that they take. Each C program runs with an allocator that counts, which
   also shows that a pause or a refusal keeps no memory, and that the simulation fits in 80 MB.
 - That boards with no bearing on a defect don't slow its trace. Random shifts are timed among short
@@ -187,5 +222,5 @@ not proved, since that command doesn't run the prover.
 
 A reel that's bad through to its last board is found by the last-off check, and the defect holds the
 boards back to the last good check. That needs the next board or a stop to be reported, and the
-bench to see the defect. Sampling still can't find a fault that begins and ends between two checks,
-such as a bad stretch that's over before the reel's last board.
+bench to see the defect and not lose the board. Sampling still can't find a fault that begins and
+ends between two checks, such as a bad stretch that's over before the reel's last board.
