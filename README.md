@@ -143,11 +143,11 @@ to 1.6 s with a million boards and none shipped.
 ## What's proved
 For any sequence of reports:
 - A sampler keeps the plan that it was made with.
-- A machine is relaxed exactly when `required_streak` of its boards in a row, in production order,
-  have been found good, and any before them were good or lost. They're counted from its last reel
-  change, or from when the last defect was reported against it or any of its reels, whichever is
-  later. That's what `is_relaxed` returns, and a board passes only if its machine is relaxed and has
-  the same reels as before.
+- A board passes only if its machine is relaxed and has the same reels as before.
+- A machine is relaxed, and `is_relaxed` says so, exactly when `required_streak` of its boards in a
+  row have been found good, with no earlier result still out. Boards count in production order. Only
+  those recorded since its last reel change count, and since the last report of a defect against it
+  or one of its reels.
 - A machine never has `sample_interval` boards in a row pass without one being sent to the bench or
   getting a result. Nor does a relaxed machine inspect too many: with the same reels, it passes
   exactly `sample_interval - 1` boards after each one that it was told to inspect. A fetch doesn't
@@ -159,9 +159,10 @@ For any sequence of reports:
   last, was passed, has no result and hasn't been fetched. Nothing else fetches, so no board is
   fetched twice. A fetch puts that board on the bench, records no new one, and neither tightens nor
   relaxes any machine.
-- A defect holds exactly the boards that share its machine or a reel, were made since that source's
-  last good check before it, and haven't themselves been found good. That includes the defective
-  one, but not a board that got `pause` or `fetch` and hasn't been recorded yet. The list is in
+- A defect names exactly the boards from its machine or one of its reels that were made since that
+  source's last good check before it, apart from those found good. The list runs to the newest
+  board, even past later good checks, and includes the defective one and any that have shipped. A
+  board that got `pause` or `fetch` isn't in it unless it has since been recorded. The list is in
   production order, and names no board twice.
 - No more boards are sent to the bench than it has room for, fetched ones included. A new board is
   paused exactly when it's full, and a stop exactly when it's full and there's a board to fetch.
@@ -171,10 +172,9 @@ For any sequence of reports:
 - A lost board never ships, wasn't shipped before, and clears no other board. A loss changes no
   other board's result, opens no hold and fetches nothing, and a relaxed machine stays relaxed.
 - Once a board is lost, its place on the bench is free, and no other board's standing or machine's
-  streak waits for its check.
-- A defect on a board that's held, is on the bench, needs a last-off check or isn't made yet doesn't
-  name a board that's ready. That stays so whatever is reported first, unless a good result is
-  overruled. A defect on any other board, such as a lost one or a customer's return, can name it.
+  streak waits for its check. The boards that it would have cleared still need another good check.
+- Once a board is ready, it won't be named by a defect on any board that was then held, on the
+  bench, in need of a last-off check or not yet made, unless a good result is overruled.
 - A defect opens a hold on just the boards in its list that have no result. Only its release closes
   it, and nothing changes its list. So a board that was named is held, or on recall, until it has a
   result or every hold on it has been released.
@@ -191,7 +191,14 @@ For any sequence of reports:
   refusal says which of those it was. A plan is refused just when a number is less than 1, and the
   refusal names one.
 - Every report, release, standing and list returns, and no call panics. Running out of memory still
-  ends the process, unless you use `sampler_TRY`.
+  ends the process. Inside `sampler_TRY` your program carries on, but can lose the sampler.
+
+**A board that has shipped can still be recalled,** as when a customer returns another, or a lost
+one turns up defective. It can also happen in ordinary running:
+- A board is left waiting after a loss or a release, and is found defective when you check it. That
+  names the passed boards that its machine has made since, so check it soon.
+- Two machines share a reel. One's boards ship while an earlier board from the other is waiting, and
+  that board is later held and found defective.
 
 The proofs are about the Stet source, and take the compiler and its standard library on trust. They
 assume that your program keeps to the header's rules for handles and memory, and passes
@@ -211,7 +218,8 @@ not proved, since that command doesn't run the prover.
   late, for boards that passed or were found good. Each hold is compared with the factory's own
   record.
 - That no board from a bad reel end ships, and no shipped board is named, in shifts of 1,400 boards
-  that ship whatever is ready and check the held ones. That's also tried with checks being lost.
+  on one machine that ship whatever is ready and check the held ones. That's also tried with checks
+  being lost, but there the held boards keep later ones from shipping until the shift ends.
 - That shipped boards don't slow the packing station. It's timed after a thousand and after a
   million, with recalls left open, and with boards that never become ready after a release or a
   loss.
