@@ -50,3 +50,55 @@ of 2, and machine 1 with reels 10 and 20. Boards 1 and 2 are good, 3 to 6 pass, 
    250,000 boards and shipped none, and a late defect held 200,000. Shipping 1,003 ready boards from
    machine 2, which shared no reel, then took 54 s. And with one hold of 4 boards left open for
    200,000 boards, each ready list took 0.1 s, though it was empty. README.md names both costs.
+
+## 2027-01-07, at 50c4339
+**No bug found in the library.** One figure in README.md is too low, as item 1 below shows. The four
+questions above are still open.
+
+### What I tried
+I looked where the last review didn't, again from C callers that aren't committed.
+- Older programs. The C programs from before holds (6cb3e7f) and before losses (65cf5e5) compile and
+  pass unchanged. On 2,000 random shifts, each of those libraries gave the same answers as today's.
+  Today's took at most about 40% longer than the one from before holds.
+- 5,000 shifts of 1,500 boards whose faults were known, on up to four machines. They had shared
+  reels, bad reel ends, machine faults, stops, results out of order and up to 3 checks in 10 lost,
+  and no releases. None of 328,000 bad boards shipped. Every good one that wasn't lost did, once the
+  held and waiting boards were checked.
+- Callers built as C99, as C++, statically, as a shared object, and with the address, undefined
+  behavior and thread sanitizers. Eight samplers at once on 96 KB stacks, and one that was moved in
+  memory and forked in mid-shift, all gave the same answers.
+- Failing each allocation of a short shift in turn, inside `sampler_TRY`. Each was reported, and
+  none leaked. A standing that isn't one of the eight ends the process, which README.md's
+  assumptions allow.
+- Uneven work: a slow machine beside a fast one, a long queue at the bench, 500 late defects, whole
+  changeovers, and ordinary running after a huge hold or queue had gone. That last was as quick as
+  before.
+
+### For the owner to decide
+Items 2 and 3 start as the last review's cases do.
+
+1. **Should README.md's memory figure allow for a whole changeover?** With 100 reels on a machine,
+   it gives "about 4.5 KB for each reel change", so a million boards take "under 80 MB with a change
+   every 300 boards, and 280 MB with one every 20". That's so when a change brings one new reel: I
+   measured 74 MB and 286 MB. When all 100 are new, as for a new product, a change takes about
+   27 KB, and those runs took **147 MB and 1,422 MB**. With a heap limit of 100 MB and a changeover
+   every 300 boards, `sampler_TRY` ran out at board 524,289, which loses the sampler.
+2. **How does an operator find what has filled the bench?** Boards 10 and 11 pass, and 12 is
+   inspected. A defect on 3 holds 4 to 12. The line is paused, but the `on_bench` list is empty, as
+   the ticket for holds asks. No call says that 7 and 12 are the ones whose results would restart
+   it, so the line program has to keep its own list, and rebuild it after a restart.
+3. **Should anything show that a stop was never reported?** Board 7 is good, and machine 1 goes idle
+   with no `report_stop`. Machine 2 has only reel 20, and makes 1,002 boards whose checks are all
+   good. Its 800 passed boards wait, with nothing held or on the bench, and no list shows that board
+   9 is the cause. They're all ready once the stop is reported and 9 is found good. That follows the
+   rules, and a stop that got `pause` and wasn't repeated would leave the same state.
+4. **Should README.md name three more costs?** Each was with 100 reels on a machine, and only shows
+   at unusual settings.
+   - Checking waiting boards oldest first takes time by the square of their number. With an interval
+     of 10,000 and a reel's last check lost, its 9,999 boards took 29 s, and 0.02 s newest first.
+     With an interval of 1,000 they took 0.24 s.
+   - Boards on the bench slow a shipment, as held ones do. It took 8 µs with 5 there, and 336 µs
+     with 1,000.
+   - A slow machine slows the ready list for an unrelated fast one. With an interval of 50, and one
+     board from it to the other's 500, the lists for 200,000 boards took 5.7 s, against 0.2 s
+     without it. No result's lists and shipments took over 2 ms.
