@@ -217,6 +217,37 @@ test "a board waits on a reel that moved to another machine, across a long break
   expect line.standing(8) == :ready
 }
 
+// Machine 2 shares reel 20, and has made 101 to 107 between machine 1's boards 9 and 10. Every
+// check so far was good, and 12 is on the bench.
+fn line_with_shared_reel() -> Sampler {
+  var line = line_with_sample_out()
+  line.report_good(7)
+  line.inspect_good(101, 2, [20])
+  line.inspect_good(102, 2, [20])
+  line.pass_boards(103, 106, 2, [20])
+  line.inspect_good(107, 2, [20])
+  line.pass_boards(10, 11)
+  expect line.report_board(12, 1, reels) == :inspect
+  line
+}
+
+test "boards from a shared reel wait until the other machine's earlier ones are out of doubt" {
+  var line = line_with_shared_reel()
+  expect line.boards_with(:ready) == ids(1, 7) + [101, 102, 107]
+  expect line.report_shipped(103) fails :not_ready
+  line.report_good(12)
+  expect line.boards_with(:ready) == ids(1, 9) + ids(101, 107) + ids(10, 12)
+}
+
+test "a fault in one machine recalls nothing from another that shares its reel" {
+  var line = line_with_shared_reel()
+  for id in line.boards_with(:ready) { line.report_shipped(id) }
+  expect line.report_defect(12) == ids(8, 12)
+  expect line.report_defect(9) == [8, 9] + ids(103, 106) + ids(10, 12)
+  expect line.boards_with(:recall) == []
+  expect line.boards_with(:held) == [8] + ids(103, 106) + [10, 11]
+}
+
 // A line whose bad boards are known, and which ships all that's ready after each result.
 type Shift {
   line: Sampler,
