@@ -248,6 +248,51 @@ test "a fault in one machine recalls nothing from another that shares its reel" 
   expect line.boards_with(:held) == [8] + ids(103, 106) + [10, 11]
 }
 
+const new_reels: List<u64> = [10, 21]
+
+// Reel 20 has run out, and its last board, 9, has been fetched. Board 7 was found good.
+fn line_at_reel_change() -> Sampler {
+  var line = line_with_sample_out()
+  line.report_good(7)
+  expect line.report_board(10, 1, new_reels) == :fetch(9)
+  line
+}
+
+// Makes boards 10 to 16 with the new reels. Their checks are good.
+fn Sampler.run_new_reel(edit self) {
+  @inspect_good(10, 1, new_reels)
+  @inspect_good(11, 1, new_reels)
+  @pass_boards(12, 15, 1, new_reels)
+  @inspect_good(16, 1, new_reels)
+}
+
+// Reel 20's last board was lost, and the machine has gone on to make 10 to 21.
+fn line_past_lost_reel_end() -> Sampler {
+  var line = line_at_reel_change()
+  line.report_lost(9)
+  line.run_new_reel()
+  line.pass_boards(17, 20, 1, new_reels)
+  line.inspect_good(21, 1, new_reels)
+  line
+}
+
+test "a board that a lost reel end leaves in doubt keeps later ones waiting until it's checked" {
+  var line = line_past_lost_reel_end()
+  expect line.boards_with(:waiting) == [8] + ids(12, 15) + ids(17, 20)
+  line.report_good(8)
+  expect line.boards_with(:ready) == ids(1, 8) + ids(10, 21)
+}
+
+test "a released board from a spent reel keeps later ones waiting until it's checked" {
+  var line = line_at_reel_change()
+  expect line.report_defect(9) == [8, 9]
+  line.run_new_reel()
+  expect line.release_hold(9) == [8]
+  expect line.boards_with(:waiting) == [8] + ids(12, 15)
+  line.report_good(8)
+  expect line.boards_with(:ready) == ids(1, 8) + ids(10, 16)
+}
+
 // A line whose bad boards are known, and which ships all that's ready after each result.
 type Shift {
   line: Sampler,
