@@ -18,7 +18,9 @@ import ./run {
 }
 import ./setup { Setup }
 import ./shortlist { Shortlist, shortlist_stays }
-import ./standing { has_blockers_of, is_blocker, is_cleared, other_blockers_dont_matter }
+import ./standing {
+  has_blockers_of, is_blocker, is_cleared, is_in_doubt, other_blockers_dont_matter,
+}
 import ./stock { Stock, is_unchecked, stock_stays }
 import ./usage { Usage }
 
@@ -838,6 +840,13 @@ export fn Sampler.report_shipped(edit self, id: BoardId) fails ShipmentRefusal {
   }
 
   claim if fails { identical(self, old self) }
+
+  // Checking a board that's in doubt can't recall this one.
+  claim if succeeds {
+    every other: Size {
+      if is_in_doubt(@boards, old @stock, other) { not is_suspect(@boards, other, @positions[id]) }
+    }
+  }
 
   // It ships that board and no other, and touches no hold, nor anything that sampling depends on.
   claim if succeeds {

@@ -1,9 +1,22 @@
 // What it means for a board to be ready, in the terms of the rules, and why a ready one is safe.
 
 import ./checks { clears_past }
-import ./history { Board, is_suspect, needs_last_off_check }
+import ./history { Board, has_no_good_check, is_suspect, needs_last_off_check }
 import ./setup { Source }
 import ./stock { Stock }
+
+// The board at `at` hasn't shipped and has no result. It's held, is on the bench, or has a source
+// with no later board found good.
+pub spec fn is_in_doubt(boards: [Board], stock: Stock, at: Size) -> Bool {
+  at < boards.size
+    and not stock.shipped.has(at)
+    and boards[at].status is :passed | :on_bench
+    and (stock.is_under_hold(boards, at)
+      or boards[at].status is :on_bench
+      or any source in boards[at].setup.sources {
+        has_no_good_check(boards, source, at + 1, boards.size)
+      })
+}
 
 // The board at `at` is held, is on the bench or needs a last-off check.
 pub spec fn is_blocker(boards: [Board], stock: Stock, at: Size) -> Bool {
@@ -34,7 +47,7 @@ pub spec fn is_cleared(boards: [Board], stock: Stock, at: Size) -> Bool {
       or every source in boards[at].setup.sources { clears(boards, stock, source, at) })
 }
 
-// A defect on a blocker, or on a board that isn't made yet, wouldn't name a board that's cleared.
+// A defect on a board that's in doubt, or that isn't made yet, wouldn't name one that's cleared.
 // `later` is the history when that defect comes. It may have any new boards and results, so long as
 // no good check has been overruled.
 pub proof fn cleared_board_is_safe(
@@ -45,7 +58,7 @@ pub proof fn cleared_board_is_safe(
   defect: Size,
 ) {
   require is_cleared(boards, stock, at)
-  require defect >= boards.size or is_blocker(boards, stock, defect)
+  require defect >= boards.size or is_in_doubt(boards, stock, defect)
   require boards.size <= later.size and every position, board in boards {
     identical(later[position].setup, board.setup)
       and if board.status is :good { later[position].status is :good }

@@ -181,6 +181,17 @@ fn Model.is_held(self, at: Int) -> Bool {
   not @boards[at].has_shipped and not @holds_on(at).is_empty()
 }
 
+fn Model.is_in_doubt(self, at: Int) -> Bool {
+  board = @boards[at]
+  if board.has_shipped or board.has_result() { return false }
+
+  later = @boards[at + 1..]
+  @is_held(at)
+    or board.is_on_bench()
+    or not later.any(other => other.is_good and other.machine == board.machine)
+    or board.reels.any(reel => not later.any(other => other.is_good and other.reels.has(reel)))
+}
+
 fn Model.doubts(self) -> List<Bool> {
   List.filled_by(@boards.size, at => {
     @is_held(at) or @boards[at].is_on_bench() or @last_off_to_check(@boards[at].machine) == at
@@ -225,6 +236,12 @@ fn Pair.compare_boards(self) {
 
   for standing in Standing.all {
     expect @line.boards_with(standing) == @model.ids_where(at => standings[at] == standing)
+  }
+
+  // Whatever the rule for clearing is, a defect on a board in doubt mustn't name a ready one.
+  ready = Set.of(@line.boards_with(:ready))
+  for at in 0..@model.boards.size {
+    if @model.is_in_doubt(at) { expect not @model.holds(at).any(id => ready.has(id)) }
   }
 
   expect @line.holds_on(id_of(@model.boards.size)) fails :unknown_board
