@@ -25,8 +25,8 @@
    been sent to the bench or has a result.
 9. No board is fetched twice, and none but one that needs a last-off check. A machine needs one when
    its last board was passed, has no result and hasn't been fetched, whether or not it's held.
-10. Only a ready board ships, and no board is ready while a defect on another that's held, on the
-    bench, in need of a last-off check or not yet made would name it.
+10. Only a ready board ships, and no board is ready while a defect on another that's in doubt or not
+    yet made would name it.
 11. A board that a defect named stays held, or on recall if it has shipped, until it has a result or
     every hold on it has been released.
 12. Releasing and shipping change no answer about sampling: no instruction, no defect's list, no
@@ -93,14 +93,17 @@
 - A board's standing is the first that fits of defective, lost, recall, shipped, held, on the bench,
   ready and waiting. So a held board that's on the bench is listed as held, though it keeps its
   place.
+- A board is in doubt when it hasn't shipped, has no result, and is held, is on the bench, or has a
+  source with no later board found good. That includes any that needs a last-off check.
 - A board is ready if it was found good, or each of its sources clears it. A source does that when a
-  later board from it was found good, and no board from it made before the good one is held, is on
-  the bench or needs a last-off check. Different sources may clear it by different boards.
-- So a held board keeps every later unchecked board from its sources waiting, however many good
+  later board from it was found good, and no board from it made before the good one is in doubt.
+  Different sources may clear it by different boards.
+- So a board in doubt keeps every later unchecked board from its sources waiting, however many good
   checks follow. A ready board that hasn't shipped can go back to waiting, or be held.
-- A board on recall keeps no other waiting, nor does a lost one.
-- A board whose reel ran out with no later good check waits until it's checked itself, as when it
-  was released or the reel's last board was lost.
+- A board on recall keeps no other waiting, nor does a lost one, or one that only waits behind
+  another.
+- A board whose reel ran out with no later good check, as when it was released or the reel's last
+  board was lost, stays in doubt until it has a result or a later one from that reel is found good.
 - A shipment is refused as already shipped if it was, even if the board is now defective or on
   recall, and otherwise as not ready unless it's ready. A shipped board can still get a result.
 - A call that takes a recorded board's id refuses an unknown one before anything else.

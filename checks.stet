@@ -94,6 +94,10 @@ pub fn LastChecks.new() -> LastChecks {
 
 fn LastChecks.of(self, source: Source) -> Size { @newest.get(source) else 0 }
 
+pub fn LastChecks.has_any_after(self, source: Source, position: Size) -> Bool {
+  @of(source) > position
+}
+
 // Returns a source of this board that has had no good check since it, if there is one.
 pub fn LastChecks.unchecked_source(self, boards: [Board], position: Size) -> Source? {
   proved require position < boards.size and @match_history(boards)
@@ -107,7 +111,7 @@ pub fn LastChecks.unchecked_source(self, boards: [Board], position: Size) -> Sou
   }
 
   for source in boards[position].setup.sources {
-    if @of(source) <= position { return source }
+    if not @has_any_after(source, position) { return source }
   }
 
   none
@@ -151,8 +155,8 @@ pub fn LastChecks.note_overruled(
   find_last_checks(edit @newest, boards, usage, lost, position)
 }
 
-// A blocker is a board that's held, is on the bench or needs a last-off check. For each source that
-// has one, this has its last good check before the first. It clears no board from there on.
+// A blocker is a board in doubt. For each source that has one, this has its last good check before
+// the first. It clears no board from there on.
 pub type Limits { of_source: Map<Source, Size> }
 
 // A later board from `source` than the one at `at` was found good, and none of these blockers

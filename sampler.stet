@@ -7,6 +7,7 @@ pub module
 must not panic
 
 import ./checks { LastChecks, Limits, last_checks_stay, limits_show_clearance }
+import ./clearance { Clearance }
 import ./history {
   Board, has_new_status, has_no_good_check, has_no_unchecked_reel_end, is_recorded, is_suspect,
   needs_last_off_check, passed_before, related_to, trace_suspects, was_fetched,
@@ -18,9 +19,7 @@ import ./run {
 }
 import ./setup { Setup }
 import ./shortlist { Shortlist, shortlist_stays }
-import ./standing {
-  has_blockers_of, is_blocker, is_cleared, is_in_doubt, other_blockers_dont_matter,
-}
+import ./standing { has_blockers_of, is_cleared, is_in_doubt, other_blockers_dont_matter }
 import ./stock { Stock, is_unchecked, stock_stays }
 import ./usage { Usage }
 
@@ -77,8 +76,7 @@ pub type Standing =
   // It was inspected or fetched, and has no result.
   | on_bench
   // It was found good, or each of its sources clears it. A source does that when a later board from
-  // it was found good, and none from it before that one is held, is on the bench or needs a
-  // last-off check.
+  // it was found good, and none from it before that one is in doubt.
   | ready
   // It passed, and isn't cleared yet.
   | waiting
@@ -132,8 +130,9 @@ pub type Sampler {
   // The positions of the boards that are on the bench, held or not.
   bench: Set<Size> = Set(),
   last_checks: LastChecks = LastChecks.new(),
-  // Sampling never reads this or the shortlist, and they're all that a release or a shipment edits.
+  // Sampling never reads the rest, which are all that a release or a shipment edits.
   stock: Stock = Stock.new(),
+  clearance: Clearance = Clearance.new(),
   shortlist: Shortlist = Shortlist.new(),
 }
   claim @plan.required_streak >= 1 and @plan.sample_interval >= 1 and @plan.bench_capacity >= 1
@@ -157,6 +156,7 @@ pub type Sampler {
     @bench.has(at) == (at < @boards.size and @boards[at].status is :on_bench)
   }
   claim @last_checks.match_history(@boards) and @stock.matches(@boards)
+  claim @clearance.matches(@boards, @stock)
   claim @shortlist.matches(@boards)
   claim every at, board in @boards {
     board.is_written_off() or @stock.shipped.has(at) or @shortlist.tracks(at)
@@ -370,6 +370,7 @@ export fn Sampler.report_board(
   proof stock_stays(@stock, before, @boards)
   proof last_checks_stay(@last_checks, before, @boards)
   proof shortlist_stays(@shortlist, before, @boards)
+  @clearance.note_board(@boards.size - 1)
   @shortlist.add(@boards, @boards.size - 1)
 
   // Without this, the proof about the sampling interval takes a long search.
@@ -434,12 +435,14 @@ export fn Sampler.report_good(edit self, id: BoardId) fails Refusal {
   position = @positions.get(id) else fail :unknown_board
   if @boards[position].has_result() { fail :already_checked }
 
+  affected = @clearance.awaiting_check(@boards, @usage, @last_checks, position) + [position]
   @bench.swap_remove(position)
   @boards[position].status = :good
   before: ProofOnly<List<Board>> = proof_only(old @boards)
   @last_checks.note_good(before, @boards, position)
   @shortlist.note_good(before, @boards, @last_checks, position)
   @stock.note_result(before, @boards, position)
+  @clearance.update(@boards, @stock, @last_checks, affected)
   proof past_passes_stay(old @boards, @boards, @boards.size)
   @runs[@boards[position].setup.machine].count_streak(@boards, @plan.required_streak)
 }
@@ -553,6 +556,8 @@ export fn Sampler.report_defect(edit self, id: BoardId) -> List<BoardId> fails R
 
   suspects = trace_suspects(@boards, @usage, position)
   @stock.open_hold(@boards, position, suspects)
+  new_doubts = suspects.filter(at => @stock.is_held(@boards, at) and not @clearance.has_doubt(at))
+  @clearance.update(@boards, @stock, @last_checks, new_doubts + [position])
   suspects.map(at => @boards[at].id)
 }
 
@@ -594,7 +599,7 @@ export fn Sampler.report_lost(edit self, id: BoardId) fails LossRefusal {
 
   // Neither the line nor another board goes on waiting for its check.
   claim if succeeds {
-    not @is_paused() and not is_blocker(@boards, @stock, @positions[id])
+    not @is_paused() and not is_in_doubt(@boards, @stock, @positions[id])
   }
 
   position = @positions.get(id) else fail :unknown_board
@@ -608,6 +613,7 @@ export fn Sampler.report_lost(edit self, id: BoardId) fails LossRefusal {
   proof shortlist_stays(@shortlist, before, @boards)
   @shortlist.remove(@boards, position)
   @stock.note_result(before, @boards, position)
+  @clearance.update(@boards, @stock, @last_checks, [position])
   proof past_passes_stay(old @boards, @boards, @boards.size)
 
   // If this was the last check of a reel, the boards that it would have cleared can't be ready.
@@ -656,7 +662,12 @@ export fn Sampler.release_hold(edit self, id: BoardId) -> List<BoardId> fails Re
   }
 
   claim identical(@stock.shipped, old @stock.shipped)
-  claim identical(self, Sampler { ..old self, stock: @stock, shortlist: @shortlist })
+  claim identical(self, Sampler {
+    ..old self,
+    stock: @stock,
+    clearance: @clearance,
+    shortlist: @shortlist,
+  })
 
   claim if succeeds {
     @is_in_order(result) and every at, board in @boards {
@@ -669,6 +680,7 @@ export fn Sampler.release_hold(edit self, id: BoardId) -> List<BoardId> fails Re
 
   position = @positions.get(id) else fail :unknown_board
   freed = @stock.release(@boards, position) else fail :no_open_hold
+  @clearance.update(@boards, @stock, @last_checks, freed)
   for at in freed {
     if not @stock.has_shipped(at) { @shortlist.reconsider(@boards, @last_checks, at) }
   }
@@ -702,27 +714,6 @@ spec fn standing_of(boards: [Board], stock: Stock, at: Size) -> Standing {
   if stock.is_under_hold(boards, at) { return :held }
   if boards[at].status is :on_bench { return :on_bench }
   if is_cleared(boards, stock, at) { :ready } else { :waiting }
-}
-
-// Returns the boards that are held, are on the bench or need a last-off check, in production order.
-fn Sampler.blockers(self) -> List<Size> {
-  claim result.is_sorted() and every at in result { at < @boards.size }
-  claim every at: Size { result.has(at) == is_blocker(@boards, @stock, at) }
-
-  var blockers = @stock.held_boards(@boards)
-  blockers.extend(@bench.keys())
-  blockers.extend(@last_off_boards())
-  blockers.sort()
-  blockers
-}
-
-fn Sampler.last_off_boards(self) -> List<Size> {
-  claim every at: Size {
-    result.has(at)
-      == (at < @boards.size and needs_last_off_check(@boards, @boards[at].setup.machine, at))
-  }
-
-  @runs.keys().filter_map(machine => @last_off_to_check(machine))
 }
 
 // Returns a board's standing, or none if it's ready unless a blocker keeps it waiting. Only that
@@ -777,7 +768,7 @@ fn Sampler.standing_at(self, position: Size) -> Standing {
 
   if @settled_standing(position) is some(standing) { return standing }
 
-  related = related_to(@boards, position, @blockers())
+  related = related_to(@boards, position, @clearance.list_doubts(@boards, @stock))
   @standing_past(related, Limits.new(@boards, @usage, related), position)
 }
 
@@ -802,7 +793,7 @@ fn Sampler.select(self, candidates: [Size], standing: Standing) -> List<Size> {
     result.has(at) == (candidates.has(at) and standing_of(@boards, @stock, at) == standing)
   }
 
-  blockers = @blockers()
+  blockers = @clearance.list_doubts(@boards, @stock)
   limits = Limits.new(@boards, @usage, blockers)
   candidates.filter(
     at => (@settled_standing(at) else @standing_past(blockers, limits, at)) == standing

@@ -18,22 +18,14 @@ pub spec fn is_in_doubt(boards: [Board], stock: Stock, at: Size) -> Bool {
       })
 }
 
-// The board at `at` is held, is on the bench or needs a last-off check.
-pub spec fn is_blocker(boards: [Board], stock: Stock, at: Size) -> Bool {
-  at < boards.size
-    and ((stock.is_under_hold(boards, at) and not stock.shipped.has(at))
-      or boards[at].status is :on_bench
-      or needs_last_off_check(boards, boards[at].setup.machine, at))
-}
-
-// A later board from `source` was found good, and none from it before that one is a blocker.
+// A later board from `source` was found good, and none from it before that one is in doubt.
 pub spec fn clears(boards: [Board], stock: Stock, source: Source, at: Size) -> Bool {
   any check, board in boards {
     at < check
       and board.status is :good
       and board.setup.sources.has(source)
       and every earlier: Size {
-        if earlier < check and is_blocker(boards, stock, earlier) {
+        if earlier < check and is_in_doubt(boards, stock, earlier) {
           not boards[earlier].setup.sources.has(source)
         }
       }
@@ -70,10 +62,10 @@ pub proof fn cleared_board_is_safe(
 // These are blockers, and include each one that shares a source with the board at `at`.
 pub spec fn has_blockers_of(boards: [Board], stock: Stock, blockers: [Size], at: Size) -> Bool {
   at < boards.size
-    and (every blocker in blockers { is_blocker(boards, stock, blocker) })
+    and (every blocker in blockers { is_in_doubt(boards, stock, blocker) })
     and every other: Size {
       every source in boards[at].setup.sources {
-        if is_blocker(boards, stock, other) and boards[other].setup.sources.has(source) {
+        if is_in_doubt(boards, stock, other) and boards[other].setup.sources.has(source) {
           blockers.has(other)
         }
       }

@@ -161,7 +161,6 @@ fn Model.ids_where(self, is_wanted: fn(Int) -> Bool) -> List<u64> {
   ids
 }
 
-// `is_in_doubt` says which boards are held, are on the bench or need a last-off check.
 fn Model.source_clears(
   self,
   at: Int,
@@ -192,11 +191,7 @@ fn Model.is_in_doubt(self, at: Int) -> Bool {
     or board.reels.any(reel => not later.any(other => other.is_good and other.reels.has(reel)))
 }
 
-fn Model.doubts(self) -> List<Bool> {
-  List.filled_by(@boards.size, at => {
-    @is_held(at) or @boards[at].is_on_bench() or @last_off_to_check(@boards[at].machine) == at
-  })
-}
+fn Model.doubts(self) -> List<Bool> { List.filled_by(@boards.size, at => @is_in_doubt(at)) }
 
 fn Model.standing(self, at: Int, is_in_doubt: [Bool]) -> Standing {
   board = @boards[at]

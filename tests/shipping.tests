@@ -356,25 +356,38 @@ test "no board from a bad reel end ships, no shipped board is named, and every s
   for id in ids(0, 1399) { expect shift.shipped.has(id) == not is_bad(id) }
 }
 
+// A defect on one held board can hold others, so this carries on until there are none.
+fn Shift.check_all_held(edit self) {
+  while not @line.boards_with(:held).is_empty() {
+    for held in @line.boards_with(:held) { @check(held) }
+  }
+}
+
 test "when checks are lost too, no bad or lost board ships, and every other one does" {
   plan = Plan { required_streak: each(1, 2, 7), sample_interval: 5, bench_capacity: each(1, 3) }
   one_in = u64(each(3, 11, 101))
   doomed = Set.of(ids(0, 1399).filter(id => id % one_in == 0))
   var shift = Shift { line: Sampler.new(plan), doomed }
-  for id in ids(0, 1399) { shift.make(id, is_newest_first: true) }
-  while shift.bench.first() is some(id) { shift.check(copy id) }
-  if shift.line.report_stop(1) is :fetch(last) { shift.check(last) }
-  for held in shift.line.boards_with(:held) { shift.check(held) }
-
-  // A board is left waiting only if a later one from its reel was lost.
-  lost = shift.line.boards_with(:lost)
-  expect not lost.is_empty()
-  for id in shift.line.boards_with(:waiting) {
-    expect lost.any(other => other > id and other / 50 == id / 50)
-    shift.check(id)
+  checks_held_early = each(false, true)
+  for id in ids(0, 1399) {
+    shift.make(id, is_newest_first: true)
+    if checks_held_early and id % 100 == 20 { shift.check_all_held() }
   }
 
-  for held in shift.line.boards_with(:held) { shift.check(held) }
+  while shift.bench.first() is some(id) { shift.check(copy id) }
+  if shift.line.report_stop(1) is :fetch(last) { shift.check(last) }
+  shift.check_all_held()
+
+  // A board is left waiting only if a later one from its reel was lost, or it's behind such a
+  // board.
+  lost = shift.line.boards_with(:lost)
+  expect not lost.is_empty()
+  while shift.line.boards_with(:waiting).first() is some(id) {
+    expect lost.any(other => other > id and other / 50 == id / 50)
+    shift.check(id)
+    shift.check_all_held()
+  }
+
   for id in ids(0, 1399) {
     expect shift.shipped.has(id) == not (is_bad(id) or lost.has(id))
   }

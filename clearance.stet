@@ -1,0 +1,87 @@
+// Which boards are in doubt. It's kept up to date at each report, so that no answer has to be
+// worked out from the whole history.
+
+import ./checks { LastChecks }
+import ./history { Board, has_no_good_check, is_recorded }
+import ./positions { Positions, is_ascending }
+import ./setup { Source }
+import ./standing { is_in_doubt }
+import ./stock { Stock }
+import ./usage { Usage, longest_break }
+
+pub type Clearance { doubts: Positions = Positions.new() }
+
+pub spec fn Clearance.matches(self, boards: [Board], stock: Stock) -> Bool {
+  opaque
+  every at: Size { @doubts.includes(at) == is_in_doubt(boards, stock, at) }
+}
+
+pub fn Clearance.new() -> Clearance {
+  claim every stock: Stock { result.matches([], stock) }
+
+  Clearance {}
+}
+
+pub fn Clearance.has_doubt(self, position: Size) -> Bool { @doubts.has(position) }
+
+// Returns the boards in doubt, in production order.
+pub fn Clearance.list_doubts(self, boards: [Board], stock: Stock) -> List<Size> {
+  proved require @matches(boards, stock)
+  claim is_ascending(result)
+  claim every at: Size { result.has(at) == is_in_doubt(boards, stock, at) }
+
+  @doubts.list()
+}
+
+// Returns the earlier boards in doubt that lack a good check from a source of the one at
+// `position`. Like a defect's trace, it skips the history in which none of those was in use.
+pub fn Clearance.awaiting_check(
+  self,
+  boards: [Board],
+  usage: Usage,
+  checks: LastChecks,
+  position: Size,
+) -> List<Size> {
+  var followed =
+    boards[position].setup.sources.filter(source => not checks.has_any_after(source, position))
+  var awaiting = List<Size>(), at = position
+  while at > 0 and not followed.is_empty() {
+    at -= 1
+    board = boards[at]
+    if board.status is :good {
+      followed.retain(source => not board.setup.sources.has(source))
+    } else if @doubts.has(at) and followed.has_any(board.setup.sources) {
+      awaiting.push(at)
+    }
+
+    if at % longest_break == 0 { at = usage.skip_back(followed, at) }
+  }
+
+  awaiting
+}
+
+// A new board is in doubt, since no good check comes after it.
+pub fn Clearance.note_board(edit self, position: Size) { @doubts.add(position) }
+
+// Catches up with a result or a release, given the boards that it affected.
+pub fn Clearance.update(
+  edit self,
+  boards: [Board],
+  stock: Stock,
+  checks: LastChecks,
+  affected: [Size],
+) {
+  for at in affected {
+    if is_doubtful(boards, stock, checks, at) { @doubts.add(at) } else { @doubts.remove(at) }
+  }
+}
+
+fn is_doubtful(boards: [Board], stock: Stock, checks: LastChecks, position: Size) -> Bool {
+  proved require position < boards.size and stock.matches(boards) and checks.match_history(boards)
+  claim result == is_in_doubt(boards, stock, position)
+
+  if stock.has_shipped(position) or boards[position].has_result() { return false }
+  stock.is_held(boards, position)
+    or boards[position].status is :on_bench
+    or checks.unchecked_source(boards, position) is not none
+}
