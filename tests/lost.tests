@@ -194,3 +194,16 @@ test "boards that a lost one would have cleared are listed as ready after a late
   line.inspect_good(11, 3, [20])
   expect line.boards_with(:ready) == [1, 2, 3, 4, 5, 6, 8, 10, 11]
 }
+
+test "a held board that's mislaid doesn't become ready when its hold is released" {
+  var line = line_with_sample_out()
+  expect line.report_defect(7) == [3, 4, 5, 6, 7, 8, 9]
+  line.report_lost(4)
+  expect line.boards_with(:held) == [3, 5, 6, 8, 9]
+  line.inspect_good(10)
+  line.inspect_good(11)
+  expect line.release_hold(7) == [3, 5, 6, 8, 9]
+  expect line.boards_with(:ready) == [1, 2, 3, 5, 6, 8, 9, 10, 11]
+  expect line.standing(4) == :lost
+  expect line.report_shipped(4) fails :not_ready
+}
