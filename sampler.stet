@@ -567,7 +567,12 @@ export fn Sampler.report_defect(edit self, id: BoardId) -> List<BoardId> fails R
 export fn Sampler.report_lost(edit self, id: BoardId) fails LossRefusal {
   claim terminates
   claim @plan == old @plan
-  claim succeeds == (old @boards).any(board => board.id == id and board.status is :on_bench)
+
+  // Wherever a board goes missing, it can be written off unless it has a result or has shipped.
+  claim succeeds
+    == (@positions.get(id) is some(at)
+      and is_unchecked(old @boards, at)
+      and not @stock.shipped.has(at))
   claim if fails {
     if not @boards.any(board => board.id == id) {
       fails :unknown_board

@@ -304,7 +304,7 @@ fn Pair.lose(edit self, at: Int) {
     expect @line.report_lost(id) fails :unknown_board
   } else if @model.boards[at].has_result() {
     expect @line.report_lost(id) fails :already_checked
-  } else if not @model.boards[at].is_on_bench() {
+  } else if @model.boards[at].has_shipped {
     expect @line.report_lost(id) fails :not_on_bench
   } else {
     @model.boards[at].loss_reported_at = @model.boards.size
@@ -401,6 +401,10 @@ test "a long, mostly quiet shift agrees with the model" {
       pair.lose(at)
     }
 
+    if has_losses and rng.below(30) == 0 {
+      pair.lose(max(pair.model.boards.size - rng.below(20), 0))
+    }
+
     machine = rng.below(machines)
     match rng.below(100) {
       0..=2 => loaded[machine] = List.filled_by(rng.below(4), _ => u64(rng.below(8)))
@@ -434,6 +438,11 @@ test "a shift with holds, releases and shipments agrees with the model" {
   for _ in 0..200 {
     if has_losses and rng.below(8) == 0 {
       pair.lose(rng.choice(pair.model.bench()) else rng.below(pair.model.boards.size + 1))
+      pair.compare_boards()
+    }
+
+    if has_losses and rng.below(8) == 0 {
+      pair.lose(rng.below(pair.model.boards.size + 1))
       pair.compare_boards()
     }
 
