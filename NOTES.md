@@ -1,9 +1,7 @@
 # Notes
 
 ## Open questions
-1. Should a streak carry on across a lost board? The ticket doesn't say, and rule 1 asks for good
-   boards in a row, which a lost one isn't. So the count starts again after it. That can cost up to
-   `required_streak - 1` more checks than skipping it would, and only at full inspection.
+None.
 
 ## Rules that must always hold
 1. No board passes unchecked until its machine has made the required number of good boards in a
@@ -30,8 +28,9 @@
 11. A board that a defect named stays held, or on recall if it has shipped, until it has a result or
     every hold on it has been released.
 12. Releasing and shipping change no answer about sampling: no instruction, no defect's list, no
-    refusal of a board or a result, and neither `is_paused` nor `is_relaxed`.
-13. A lost board never ships, and clears no other board.
+    refusal of a board or a result, and neither `is_paused` nor `is_relaxed`. The one exception is
+    that a shipped board's loss is refused.
+13. A lost board never ships and clears no other board, wherever it was lost.
 14. A loss opens no hold, and a relaxed machine stays relaxed.
 15. Once a board is lost, nothing goes on waiting for its check.
 
@@ -79,10 +78,10 @@
   isn't a good result: they're judged as any others, and a later defect can hold them again.
 
 ### Lost boards
-- A loss is accepted for a board that was inspected or fetched and has no result, held or not. It's
-  refused as unknown, else as already checked if the board has a result, else as not on the bench.
+- A loss is accepted for any board that has no result and hasn't shipped. It's refused as unknown,
+  else as already checked if the board has a result, else as not on the bench if it has shipped.
 - A loss is that board's result, and is neither good nor a defect. It frees the board's place on the
-  bench, and takes it out from under every hold. Defects still name it.
+  bench if it had one, and takes it out from under every hold. Defects still name it.
 - The next board recorded from its machine is inspected, whatever its reels, and the count toward
   the next sample starts again from that one. One board stands in for all of the machine's losses
   since its last board. Nothing is fetched in a lost board's place.

@@ -99,7 +99,7 @@ pub type LossRefusal =
   | unknown_board
   // The board already has a result.
   | already_checked
-  // The board passed, and wasn't fetched.
+  // The board has shipped.
   | not_on_bench
 
 // Why a release was refused. The sampler is left as it was.
@@ -561,8 +561,8 @@ export fn Sampler.report_defect(edit self, id: BoardId) -> List<BoardId> fails R
   suspects.map(at => @boards[at].id)
 }
 
-// Reports that a board which was inspected or fetched is lost, and won't be judged. That's its
-// result, and is neither good nor a defect. It frees the board's place on the bench, and the next
+// Reports that a board which hasn't shipped is lost, and won't be judged. That's its result, and is
+// neither good nor a defect. It frees the board's place on the bench, if it had one, and the next
 // board recorded from its machine is inspected instead.
 export fn Sampler.report_lost(edit self, id: BoardId) fails LossRefusal {
   claim terminates
@@ -609,7 +609,7 @@ export fn Sampler.report_lost(edit self, id: BoardId) fails LossRefusal {
 
   position = @positions.get(id) else fail :unknown_board
   if @boards[position].has_result() { fail :already_checked }
-  if @boards[position].status is :passed { fail :not_on_bench }
+  if @stock.has_shipped(position) { fail :not_on_bench }
 
   @bench.swap_remove(position)
   @boards[position].status = :lost

@@ -1,4 +1,4 @@
-// Boards that are lost at the bench.
+// Boards that are lost, at the bench or away from it.
 
 import sampler { Plan, Sampler }
 
@@ -86,11 +86,10 @@ test "one board is inspected in place of two that were lost before it" {
   line.pass_boards(11, 14)
 }
 
-test "only a board on the bench can be lost, and it then can't be found good or ship" {
+test "only a board with no result can be lost, and it then can't be found good or ship" {
   var line = line_with_sample_out()
   expect line.report_lost(99) fails :unknown_board
   expect line.report_lost(1) fails :already_checked
-  expect line.report_lost(3) fails :not_on_bench
   line.pass_boards(10, 10)
   line.report_lost(7)
   expect line.report_lost(7) fails :already_checked
@@ -114,7 +113,6 @@ test "a reel whose last board is lost leaves its unchecked boards waiting" {
 test "a lost board is under no hold, though defects still name it" {
   var line = line_with_sample_out()
   expect line.report_defect(3) == [3, 4, 5, 6, 7, 8, 9]
-  expect line.report_lost(4) fails :not_on_bench
   line.report_lost(7)
   expect line.holds_on(7) == []
   expect line.boards_with(:held) == [4, 5, 6, 8, 9]
@@ -206,4 +204,31 @@ test "a held board that's mislaid doesn't become ready when its hold is released
   expect line.boards_with(:ready) == [1, 2, 3, 5, 6, 8, 9, 10, 11]
   expect line.standing(4) == :lost
   expect line.report_shipped(4) fails :not_ready
+}
+
+test "a loss away from the bench frees no place there, and a shipped board can't be lost" {
+  var line = line_with_sample_out()
+  line.pass_boards(10, 11)
+  line.inspect_boards(12, 12)
+  line.report_lost(3)
+  expect line.is_paused()
+  line.report_good(7)
+  line.report_shipped(4)
+  expect line.report_lost(4) fails :not_on_bench
+  line.report_lost(5)
+  expect line.report_lost(3) fails :already_checked
+  expect line.boards_with(:lost) == [3, 5]
+  expect line.boards_with(:ready) == [1, 2, 6, 7]
+
+  line.report_shipped(7)
+  expect line.report_lost(7) fails :already_checked
+}
+
+test "a last board that's lost before it's fetched needs no last-off check" {
+  var line = line_with_sample_out()
+  line.report_good(7)
+  line.report_lost(9)
+  expect line.report_stop(1) == :nothing_to_fetch
+  line.inspect_good(10)
+  expect line.standing(8) == :ready
 }

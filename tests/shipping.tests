@@ -283,6 +283,15 @@ test "a board that a lost reel end leaves in doubt keeps later ones waiting unti
   expect line.boards_with(:ready) == ids(1, 8) + ids(10, 21)
 }
 
+test "writing off a board that's in doubt frees those that waited behind it" {
+  var line = line_past_lost_reel_end()
+  line.report_lost(8)
+  expect line.boards_with(:lost) == [8, 9]
+  expect line.boards_with(:ready) == ids(1, 7) + ids(10, 21)
+  expect line.is_relaxed(1)
+  expect line.report_board(22, 1, new_reels) == :inspect
+}
+
 test "a released board from a spent reel keeps later ones waiting until it's checked" {
   var line = line_at_reel_change()
   expect line.report_defect(9) == [8, 9]

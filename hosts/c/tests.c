@@ -175,13 +175,20 @@ static void test_loss(void) {
   size_t before = bytes_in_use();
   EXPECT(is_loss_refused(&line, 6, sampler_LossRefusal_unknown_board));
   EXPECT(is_loss_refused(&line, 2, sampler_LossRefusal_already_checked));
-  EXPECT(is_loss_refused(&line, 3, sampler_LossRefusal_not_on_bench));
   EXPECT(bytes_in_use() == before);
 
   EXPECT(sampler_Sampler_report_lost(&line, 5).kind == sampler_NothingOrLossRefusal_ok);
   EXPECT(is_range(sampler_Sampler_boards_with(&line, sampler_Standing_lost), 5, 1));
   EXPECT(sampler_Sampler_is_relaxed(&line, MACHINE));
   EXPECT(board(&line, 6) == sampler_Instruction_inspect);
+
+  good(&line, 6);
+  EXPECT(sampler_Sampler_report_shipped(&line, 3).kind == sampler_NothingOrShipmentRefusal_ok);
+  before = bytes_in_use();
+  EXPECT(is_loss_refused(&line, 3, sampler_LossRefusal_not_on_bench));
+  EXPECT(bytes_in_use() == before);
+  EXPECT(sampler_Sampler_report_lost(&line, 4).kind == sampler_NothingOrLossRefusal_ok);
+  EXPECT(is_range(sampler_Sampler_boards_with(&line, sampler_Standing_lost), 4, 2));
   sampler_drop_Sampler(&line);
 }
 
