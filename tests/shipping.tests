@@ -248,6 +248,21 @@ test "a fault in one machine recalls nothing from another that shares its reel" 
   expect line.boards_with(:held) == [8] + ids(103, 106) + [10, 11]
 }
 
+test "the boards in doubt show what an idle machine is keeping others waiting for" {
+  var line = line_with_sample_out()
+  line.report_good(7)
+  for id in ids(101, 1102) {
+    if line.report_board(id, 2, [20]) == :inspect { line.report_good(id) }
+  }
+
+  expect line.boards_with(:waiting).size == 2 + 800
+  expect line.boards_with(:held) == [] and line.boards_with(:on_bench) == []
+  expect line.boards_in_doubt() == [8, 9]
+  expect line.report_stop(1) == :fetch(9)
+  line.report_good(9)
+  expect line.boards_in_doubt() == [] and line.boards_with(:waiting) == []
+}
+
 const new_reels: List<u64> = [10, 21]
 
 // Reel 20 has run out, and its last board, 9, has been fetched. Board 7 was found good.
