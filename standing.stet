@@ -59,6 +59,13 @@ pub proof fn cleared_board_is_safe(
   claim not is_suspect(later, defect, at)
 }
 
+// While no board is in doubt, none is waiting.
+pub proof fn only_doubt_keeps_boards_waiting(boards: [Board], stock: Stock, at: Size) {
+  require every other: Size { not is_in_doubt(boards, stock, other) }
+  require at < boards.size and not stock.shipped.has(at)
+  claim boards[at].status is :defective | :lost or is_cleared(boards, stock, at)
+}
+
 // These are blockers, and include each one that shares a source with the board at `at`.
 pub spec fn has_blockers_of(boards: [Board], stock: Stock, blockers: [Size], at: Size) -> Bool {
   at < boards.size

@@ -233,10 +233,14 @@ fn Pair.compare_boards(self) {
     expect @line.boards_with(standing) == @model.ids_where(at => standings[at] == standing)
   }
 
+  in_doubt = @line.boards_in_doubt()
+  expect in_doubt == @model.ids_where(at => is_in_doubt[at])
+  if in_doubt.is_empty() { expect @line.boards_with(:waiting) == [] }
+
   // Whatever the rule for clearing is, a defect on a board in doubt mustn't name a ready one.
   ready = Set.of(@line.boards_with(:ready))
   for at in 0..@model.boards.size {
-    if @model.is_in_doubt(at) { expect not @model.holds(at).any(id => ready.has(id)) }
+    if is_in_doubt[at] { expect not @model.holds(at).any(id => ready.has(id)) }
   }
 
   expect @line.holds_on(id_of(@model.boards.size)) fails :unknown_board
