@@ -33,6 +33,7 @@ None.
 13. A lost board never ships and clears no other board, wherever it was lost.
 14. A loss opens no hold, and a relaxed machine stays relaxed.
 15. Once a board is lost, nothing goes on waiting for its check.
+16. The list of boards in doubt has exactly those, and no board is waiting while it's empty.
 
 ## Other rules
 ### Streaks and samples

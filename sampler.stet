@@ -819,6 +819,22 @@ export fn Sampler.boards_with(self, standing: Standing) -> List<BoardId> {
   @ids_at(@select(List.filled_by(@boards.size, at => at), standing))
 }
 
+// Returns the boards in doubt, in production order. Each hasn't shipped, has no result, and is
+// held, is on the bench, or has a source with no later board found good. These are what boards wait
+// for, so chase the oldest. Boards that have shipped don't slow it.
+export fn Sampler.boards_in_doubt(self) -> List<BoardId> {
+  claim terminates
+  claim @is_in_order(result)
+  claim every at, board in @boards { result.has(board.id) == is_in_doubt(@boards, @stock, at) }
+
+  // No board is waiting while it's empty.
+  claim if result.is_empty() {
+    every at in 0..@boards.size { standing_of(@boards, @stock, at) != :waiting }
+  }
+
+  @ids_at(@clearance.list_doubts(@boards, @stock))
+}
+
 // Reports that a board is being shipped, which is accepted only if it's ready. It can still get a
 // result afterward, and a defect can still name it.
 export fn Sampler.report_shipped(edit self, id: BoardId) fails ShipmentRefusal {

@@ -229,6 +229,8 @@ test "a last board that's lost before it's fetched needs no last-off check" {
   line.report_good(7)
   line.report_lost(9)
   expect line.report_stop(1) == :nothing_to_fetch
+  expect line.boards_in_doubt() == [8]
   line.inspect_good(10)
   expect line.standing(8) == :ready
+  expect line.boards_in_doubt() == []
 }

@@ -226,6 +226,7 @@ fn line_with_shared_reel() -> Sampler {
   line.inspect_good(102, 2, [20])
   line.pass_boards(103, 106, 2, [20])
   line.inspect_good(107, 2, [20])
+  expect line.boards_in_doubt() == [8, 9]
   line.pass_boards(10, 11)
   expect line.report_board(12, 1, reels) == :inspect
   line
@@ -233,10 +234,12 @@ fn line_with_shared_reel() -> Sampler {
 
 test "boards from a shared reel wait until the other machine's earlier ones are out of doubt" {
   var line = line_with_shared_reel()
+  expect line.boards_in_doubt() == ids(8, 12)
   expect line.boards_with(:ready) == ids(1, 7) + [101, 102, 107]
   expect line.report_shipped(103) fails :not_ready
   line.report_good(12)
   expect line.boards_with(:ready) == ids(1, 9) + ids(101, 107) + ids(10, 12)
+  expect line.boards_in_doubt() == []
 }
 
 test "a fault in one machine recalls nothing from another that shares its reel" {
@@ -246,6 +249,7 @@ test "a fault in one machine recalls nothing from another that shares its reel" 
   expect line.report_defect(9) == [8, 9] + ids(103, 106) + ids(10, 12)
   expect line.boards_with(:recall) == []
   expect line.boards_with(:held) == [8] + ids(103, 106) + [10, 11]
+  expect line.boards_in_doubt() == line.boards_with(:held)
 }
 
 test "the boards in doubt show what an idle machine is keeping others waiting for" {
@@ -293,9 +297,11 @@ fn line_past_lost_reel_end() -> Sampler {
 
 test "a board that a lost reel end leaves in doubt keeps later ones waiting until it's checked" {
   var line = line_past_lost_reel_end()
+  expect line.boards_in_doubt() == [8]
   expect line.boards_with(:waiting) == [8] + ids(12, 15) + ids(17, 20)
   line.report_good(8)
   expect line.boards_with(:ready) == ids(1, 8) + ids(10, 21)
+  expect line.boards_in_doubt() == []
 }
 
 test "writing off a board that's in doubt frees those that waited behind it" {
@@ -312,9 +318,11 @@ test "a released board from a spent reel keeps later ones waiting until it's che
   expect line.report_defect(9) == [8, 9]
   line.run_new_reel()
   expect line.release_hold(9) == [8]
+  expect line.boards_in_doubt() == [8]
   expect line.boards_with(:waiting) == [8] + ids(12, 15)
   line.report_good(8)
   expect line.boards_with(:ready) == ids(1, 8) + ids(10, 16)
+  expect line.boards_in_doubt() == []
 }
 
 // A line whose bad boards are known, and which ships all that's ready after each result.

@@ -179,6 +179,7 @@ static void test_loss(void) {
 
   EXPECT(sampler_Sampler_report_lost(&line, 5).kind == sampler_NothingOrLossRefusal_ok);
   EXPECT(is_range(sampler_Sampler_boards_with(&line, sampler_Standing_lost), 5, 1));
+  EXPECT(is_range(sampler_Sampler_boards_in_doubt(&line), 3, 2));
   EXPECT(sampler_Sampler_is_relaxed(&line, MACHINE));
   EXPECT(board(&line, 6) == sampler_Instruction_inspect);
 
@@ -189,6 +190,7 @@ static void test_loss(void) {
   EXPECT(bytes_in_use() == before);
   EXPECT(sampler_Sampler_report_lost(&line, 4).kind == sampler_NothingOrLossRefusal_ok);
   EXPECT(is_range(sampler_Sampler_boards_with(&line, sampler_Standing_lost), 4, 2));
+  EXPECT(is_range(sampler_Sampler_boards_in_doubt(&line), 0, 0));
   sampler_drop_Sampler(&line);
 }
 
