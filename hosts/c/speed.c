@@ -190,6 +190,12 @@ static void test_unrelated_boards_make_no_difference(uint64_t seed) {
 // long, and any cost of the history stands out.
 typedef struct { Line line; uint64_t reels[2]; long shipped; } Packing;
 
+static void ship(Line *line, uint64_t id) {
+  sampler_StandingOrRefusal standing = sampler_Sampler_standing(&line->sampler, id);
+  expect(standing.kind == sampler_StandingOrRefusal_ok && standing.ok == sampler_Standing_ready, "the board is ready");
+  expect(sampler_Sampler_report_shipped(&line->sampler, id).kind == sampler_NothingOrShipmentRefusal_ok, "it ships");
+}
+
 static void ship_ready_boards(Packing *packing) {
   sampler_Sampler *sampler = &packing->line.sampler;
   sampler_U64List held = sampler_Sampler_boards_with(sampler, sampler_Standing_held);
@@ -197,11 +203,7 @@ static void ship_ready_boards(Packing *packing) {
   sampler_drop_U64List(&held);
 
   sampler_U64List ready = sampler_Sampler_boards_with(sampler, sampler_Standing_ready);
-  for (size_t i = 0; i < ready.size; i++) {
-    sampler_StandingOrRefusal standing = sampler_Sampler_standing(sampler, ready.data[i]);
-    expect(standing.kind == sampler_StandingOrRefusal_ok && standing.ok == sampler_Standing_ready, "a listed board is ready");
-    expect(sampler_Sampler_report_shipped(sampler, ready.data[i]).kind == sampler_NothingOrShipmentRefusal_ok, "it ships");
-  }
+  for (size_t i = 0; i < ready.size; i++) ship(&packing->line, ready.data[i]);
   packing->shipped += ready.size;
   sampler_drop_U64List(&ready);
 }
@@ -307,7 +309,38 @@ static void test_shipped_boards_make_no_difference(Packing (*after_shipping)(lon
   for (int i = 0; i < 2; i++) sampler_drop_Sampler(&lines[i].line.sampler);
 }
 
+// Asks for the standings of the boards in `first..end`, and ships them. Returns the time for each.
+static double ship_range(Line *line, uint64_t first, uint64_t end) {
+  double began = seconds();
+  for (uint64_t id = first; id < end; id++) ship(line, id);
+  return (seconds() - began) / (end - first);
+}
+
+// Makes about this many boards, and holds those that passed by a late defect on the first.
+static void hold_new_boards(Line *line, const Machine *machine, long count) {
+  uint64_t first = line->next_board;
+  make_good_boards(line, machine, count);
+  report_defect(line, first);
+}
+
+// Machine 1 makes boards that are ready. Half ship before a later hold, and half during it.
+static void test_large_hold(uint64_t held_machine, long held, long shipped) {
+  Line line = start();
+  Machine machines[] = {{.id = 1}, {.id = 2}};
+  for (int i = 0; i < 2; i++) change_over(&line, &machines[i]);
+  make_good_boards(&line, &machines[0], 2 * shipped);
+  double before = ship_range(&line, 0, shipped);
+  hold_new_boards(&line, &machines[held_machine - 1], held * 5 / 4);
+  double during = ship_range(&line, shipped, 2 * shipped);
+
+  printf("A shipment took %.1f us, and %.1f us with %ld boards held.\n", before * 1e6, during * 1e6, held);
+  expect(during < 20 * before, "a large hold doesn't stall shipping");
+  sampler_drop_Sampler(&line.sampler);
+}
+
 int main(void) {
+  test_large_hold(1, 3000, 3000);
+  test_large_hold(2, 200000, 1000);
   for (uint64_t seed = 1; seed <= 5; seed++) test_unrelated_boards_make_no_difference(seed);
   test_bad_changeover();
   test_shipped_boards_make_no_difference(packing_after);
