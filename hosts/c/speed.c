@@ -239,6 +239,10 @@ static void report_defect(Line *line, uint64_t id) {
   sampler_drop_U64List(&hold.ok);
 }
 
+static void report_lost(Line *line, uint64_t id) {
+  expect(sampler_Sampler_report_lost(&line->sampler, id).kind == sampler_NothingOrLossRefusal_ok, "a loss is accepted");
+}
+
 static void release_hold(Line *line, uint64_t id) {
   sampler_U64ListOrReleaseRefusal freed = sampler_Sampler_release_hold(&line->sampler, id);
   expect(freed.kind == sampler_U64ListOrReleaseRefusal_ok, "a hold is released");
@@ -282,8 +286,7 @@ static Packing packing_after_losses(long shipped) {
   packing.line.next_reel = 2;
   while (packing.shipped < shipped) {
     ship_more(&packing, 200);
-    uint64_t last = make_next_sample(&packing);
-    expect(sampler_Sampler_report_lost(&packing.line.sampler, last).kind == sampler_NothingOrLossRefusal_ok, "a loss is accepted");
+    report_lost(&packing.line, make_next_sample(&packing));
     packing.reels[1] = packing.line.next_reel++;
   }
   expect(count_boards_with(&packing, sampler_Standing_waiting) > (size_t)shipped / 100, "many boards wait for ever");
@@ -338,7 +341,52 @@ static void test_large_hold(uint64_t held_machine, long held, long shipped) {
   sampler_drop_Sampler(&line.sampler);
 }
 
+// Makes boards that pile up on the bench or, if their checks are good, behind any that's in doubt.
+// Reels are changed every so often.
+static void pile_up_boards(Line *line, Machine *machine, uint64_t *random) {
+  enum { FOUND_GOOD, LOST, LEFT_ON_BENCH, FATES } fate = random_below(random, FATES);
+  long boards_per_change = 10L << random_below(random, 10);
+  for (int made = 0; made < 4000; made++) {
+    if (random_below(random, boards_per_change) == 0) machine->reels[random_below(random, REELS)] = line->next_reel++;
+    sampler_Instruction instruction = report_board(line, line->next_board, machine);
+    uint64_t id = instruction.kind == sampler_Instruction_fetch ? instruction.fetch : line->next_board++;
+    if (instruction.kind == sampler_Instruction_pass) continue;
+    if (fate == FOUND_GOOD) report_good(line, id);
+    if (fate == LOST) report_lost(line, id);
+  }
+}
+
+// Boards that are held, released, on the bench or waiting pile up after some ready ones, on their
+// machine or on others that share any number of its reels.
+static void test_later_boards_dont_slow_shipping(uint64_t seed) {
+  uint64_t random = seed * UINT64_C(0x9e3779b97f4a7c15);
+  Line line = start();
+  Machine machines[MACHINES];
+  for (int i = 0; i < MACHINES; i++) {
+    machines[i].id = i;
+    change_over(&line, &machines[i]);
+    for (long slot = REELS >> random_below(&random, 10); slot-- > 0;) machines[i].reels[slot] = machines[0].reels[slot];
+  }
+
+  make_good_boards(&line, &machines[0], 2000);
+  double before = ship_range(&line, 0, 1000);
+  for (int pile = 0; pile < 4; pile++) {
+    Machine *machine = &machines[random_below(&random, MACHINES)];
+    uint64_t first = line.next_board;
+    pile_up_boards(&line, machine, &random);
+    long trouble = random_below(&random, 3);
+    if (trouble >= 1) report_defect(&line, first);
+    if (trouble == 2) release_hold(&line, first);
+  }
+
+  double after = ship_range(&line, 1000, 2000);
+  printf("A shipment took %.1f us, and %.1f us with boards piled up.\n", before * 1e6, after * 1e6);
+  expect(after < 20 * before, "a shipment's time doesn't depend on how many other boards haven't shipped");
+  sampler_drop_Sampler(&line.sampler);
+}
+
 int main(void) {
+  for (uint64_t seed = 1; seed <= 20; seed++) test_later_boards_dont_slow_shipping(seed);
   test_large_hold(1, 3000, 3000);
   test_large_hold(2, 200000, 1000);
   for (uint64_t seed = 1; seed <= 5; seed++) test_unrelated_boards_make_no_difference(seed);
