@@ -25,7 +25,7 @@ fn record_check(edit found: Map<Source, Size>, sources: Set<Source>, position: S
 // Records each of these sources' last good check before the position `end`. One that had none gets
 // 0, since no board comes before that. Like a defect's trace, it skips the history in which none of
 // them was in use.
-fn find_last_checks(
+pub fn find_last_checks(
   edit found: Map<Source, Size>,
   boards: [Board],
   usage: Usage,
@@ -153,94 +153,4 @@ pub fn LastChecks.note_overruled(
 
   lost = boards[position].setup.sources.filter(source => @of(source) == position)
   find_last_checks(edit @newest, boards, usage, lost, position)
-}
-
-// A blocker is a board in doubt. For each source that has one, this has its last good check before
-// the first. It clears no board from there on.
-pub type Limits { of_source: Map<Source, Size> }
-
-// A later board from `source` than the one at `at` was found good, and none of these blockers
-// that's from that source was made before the good one.
-pub spec fn clears_past(boards: [Board], blockers: [Size], source: Source, at: Int) -> Bool {
-  any check, board in boards {
-    at < check
-      and board.status is :good
-      and board.setup.sources.has(source)
-      and every blocker in blockers {
-        if blocker < check { not boards[blocker].setup.sources.has(source) }
-      }
-  }
-}
-
-pub spec fn Limits.match_blockers(self, boards: [Board], blockers: [Size]) -> Bool {
-  every source: Source {
-    if @of_source.get(source) is some(limit) {
-      is_limit(boards, blockers, source, limit)
-    } else {
-      every blocker in blockers {
-        blocker < boards.size and not boards[blocker].setup.sources.has(source)
-      }
-    }
-  }
-}
-
-spec fn is_limit(boards: [Board], blockers: [Size], source: Source, limit: Int) -> Bool {
-  any first in blockers {
-    first < boards.size
-      and boards[first].setup.sources.has(source)
-      and is_last_check(boards, source, limit, first)
-      and every blocker in blockers {
-        if blocker < first { not boards[blocker].setup.sources.has(source) }
-      }
-  }
-}
-
-// `blockers` has their positions, in production order.
-pub fn Limits.new(boards: [Board], usage: Usage, blockers: [Size]) -> Limits {
-  proved require is_recorded(boards, usage) and blockers.is_sorted()
-  proved require every blocker in blockers { blocker < boards.size }
-  claim result.match_blockers(boards, blockers)
-
-  var of_source = Map<Source, Size>()
-  for done, blocker in blockers {
-    invariant every source: Source {
-      if of_source.get(source) is some(limit) {
-        is_limit(boards, blockers, source, limit)
-      } else {
-        every earlier in blockers[..done] { not boards[earlier].setup.sources.has(source) }
-      }
-    }
-
-    newly_blocked = boards[blocker].setup.sources.filter(source => not of_source.has(source))
-    find_last_checks(edit of_source, boards, usage, newly_blocked, blocker)
-  }
-
-  Limits { of_source }
-}
-
-// Returns whether a board comes before the limit of each of its sources that has one.
-pub fn Limits.allow(self, boards: [Board], position: Size) -> Bool {
-  proved require position < boards.size
-  claim result == every source in boards[position].setup.sources {
-    if @of_source.get(source) is some(limit) { position < limit }
-  }
-
-  boards[position].setup.sources.all(source => {
-    if @of_source.get(source) is some(limit) { position < limit } else { true }
-  })
-}
-
-// The limits, with the newest checks, say just which sources clear a board.
-pub proof fn limits_show_clearance(limits: Limits, boards: [Board], blockers: [Size], at: Size) {
-  require limits.match_blockers(boards, blockers) and at < boards.size
-  require every blocker in blockers {
-    blocker < boards.size and boards[blocker].status is not :good
-  }
-
-  require every source in boards[at].setup.sources {
-    not has_no_good_check(boards, source, at + 1, boards.size)
-  }
-
-  claim limits.allow(boards, at)
-    == every source in boards[at].setup.sources { clears_past(boards, blockers, source, at) }
 }

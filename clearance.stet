@@ -1,15 +1,15 @@
-// Which boards are in doubt. It's kept up to date at each report, so that no answer has to be
-// worked out from the whole history.
+// Which boards are in doubt, and which they keep waiting. It's kept up to date at each report, so
+// that no answer has to be worked out from the whole history.
 
 import ./checks { LastChecks }
 import ./history { Board, has_no_good_check, is_recorded }
+import ./limits { Limits }
 import ./positions { Positions, is_ascending }
-import ./setup { Source }
 import ./standing { is_in_doubt }
 import ./stock { Stock }
 import ./usage { Usage, longest_break }
 
-pub type Clearance { doubts: Positions = Positions.new() }
+pub type Clearance { doubts: Positions = Positions.new(), limits: Limits = Limits.new() }
 
 pub spec fn Clearance.matches(self, boards: [Board], stock: Stock) -> Bool {
   opaque
@@ -23,6 +23,13 @@ pub fn Clearance.new() -> Clearance {
 }
 
 pub fn Clearance.has_doubt(self, position: Size) -> Bool { @doubts.has(position) }
+
+// Returns whether a board that passed is in doubt, or is behind one that is.
+pub fn Clearance.keeps_waiting(self, boards: [Board], position: Size) -> Bool {
+  proved require position < boards.size
+
+  @doubts.has(position) or @limits.blocking_source(boards, position) is not none
+}
 
 // Returns the boards in doubt, in production order.
 pub fn Clearance.list_doubts(self, boards: [Board], stock: Stock) -> List<Size> {
@@ -68,12 +75,15 @@ pub fn Clearance.update(
   edit self,
   boards: [Board],
   stock: Stock,
+  usage: Usage,
   checks: LastChecks,
   affected: [Size],
 ) {
   for at in affected {
     if is_doubtful(boards, stock, checks, at) { @doubts.add(at) } else { @doubts.remove(at) }
   }
+
+  @limits.update(boards, usage, checks, @doubts, affected)
 }
 
 fn is_doubtful(boards: [Board], stock: Stock, checks: LastChecks, position: Size) -> Bool {

@@ -80,19 +80,6 @@ pub spec fn has_no_unchecked_reel_end(boards: [Board]) -> Bool {
   }
 }
 
-// Returns those of `others` that share a source with the board at `position`.
-pub fn related_to(boards: [Board], position: Size, others: [Size]) -> List<Size> {
-  proved require position < boards.size and every at in others { at < boards.size }
-  claim if others.is_sorted() { result.is_sorted() }
-  claim every at: Size {
-    result.has(at)
-      == (others.has(at)
-        and any source in boards[position].setup.sources { boards[at].setup.sources.has(source) })
-  }
-
-  others.filter(at => boards[at].setup.shares_source(boards[position].setup.value))
-}
-
 // Returns the boards that passed in a row on a machine, just before its board at `position`.
 pub fn passed_before(boards: [Board], usage: Usage, position: Size) -> List<Size> {
   proved require position < boards.size

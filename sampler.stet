@@ -6,11 +6,11 @@ pub module
 // A panic would end the line program.
 must not panic
 
-import ./checks { LastChecks, Limits, last_checks_stay, limits_show_clearance }
+import ./checks { LastChecks, last_checks_stay }
 import ./clearance { Clearance }
 import ./history {
   Board, has_new_status, has_no_good_check, has_no_unchecked_reel_end, is_recorded, is_suspect,
-  needs_last_off_check, passed_before, related_to, trace_suspects, was_fetched,
+  needs_last_off_check, passed_before, trace_suspects, was_fetched,
 }
 import ./positions { is_ascending }
 import ./run {
@@ -19,7 +19,7 @@ import ./run {
 }
 import ./setup { Setup }
 import ./shortlist { Shortlist, shortlist_stays }
-import ./standing { has_blockers_of, is_cleared, is_in_doubt, other_blockers_dont_matter }
+import ./standing { is_cleared, is_in_doubt }
 import ./stock { Stock, is_unchecked, stock_stays }
 import ./usage { Usage }
 
@@ -442,7 +442,7 @@ export fn Sampler.report_good(edit self, id: BoardId) fails Refusal {
   @last_checks.note_good(before, @boards, position)
   @shortlist.note_good(before, @boards, @last_checks, position)
   @stock.note_result(before, @boards, position)
-  @clearance.update(@boards, @stock, @last_checks, affected)
+  @clearance.update(@boards, @stock, @usage, @last_checks, affected)
   proof past_passes_stay(old @boards, @boards, @boards.size)
   @runs[@boards[position].setup.machine].count_streak(@boards, @plan.required_streak)
 }
@@ -557,7 +557,7 @@ export fn Sampler.report_defect(edit self, id: BoardId) -> List<BoardId> fails R
   suspects = trace_suspects(@boards, @usage, position)
   @stock.open_hold(@boards, position, suspects)
   new_doubts = suspects.filter(at => @stock.is_held(@boards, at) and not @clearance.has_doubt(at))
-  @clearance.update(@boards, @stock, @last_checks, new_doubts + [position])
+  @clearance.update(@boards, @stock, @usage, @last_checks, new_doubts + [position])
   suspects.map(at => @boards[at].id)
 }
 
@@ -618,7 +618,7 @@ export fn Sampler.report_lost(edit self, id: BoardId) fails LossRefusal {
   proof shortlist_stays(@shortlist, before, @boards)
   @shortlist.remove(@boards, position)
   @stock.note_result(before, @boards, position)
-  @clearance.update(@boards, @stock, @last_checks, [position])
+  @clearance.update(@boards, @stock, @usage, @last_checks, [position])
   proof past_passes_stay(old @boards, @boards, @boards.size)
 
   // If this was the last check of a reel, the boards that it would have cleared can't be ready.
@@ -685,7 +685,7 @@ export fn Sampler.release_hold(edit self, id: BoardId) -> List<BoardId> fails Re
 
   position = @positions.get(id) else fail :unknown_board
   freed = @stock.release(@boards, position) else fail :no_open_hold
-  @clearance.update(@boards, @stock, @last_checks, freed)
+  @clearance.update(@boards, @stock, @usage, @last_checks, freed)
   for at in freed {
     if not @stock.has_shipped(at) { @shortlist.reconsider(@boards, @last_checks, at) }
   }
@@ -721,15 +721,9 @@ spec fn standing_of(boards: [Board], stock: Stock, at: Size) -> Standing {
   if is_cleared(boards, stock, at) { :ready } else { :waiting }
 }
 
-// Returns a board's standing, or none if it's ready unless a blocker keeps it waiting. Only that
-// case needs a trace.
-fn Sampler.settled_standing(self, position: Size) -> Standing? {
+fn Sampler.standing_at(self, position: Size) -> Standing {
   proved require position < @boards.size
-  claim if result is some(standing) {
-    standing == standing_of(@boards, @stock, position)
-  } else {
-    @depends_on_blockers(position)
-  }
+  claim result == standing_of(@boards, @stock, position)
 
   status = @boards[position].status
   if status is :defective { return :defective }
@@ -739,42 +733,7 @@ fn Sampler.settled_standing(self, position: Size) -> Standing? {
   if @stock.is_held(@boards, position) { return :held }
   if status is :on_bench { return :on_bench }
   if status is :good { return :ready }
-  if @last_checks.unchecked_source(@boards, position) is not none { return :waiting }
-  none
-}
-
-// The board at `at` passed, hasn't shipped, isn't held, and has a later good check from each
-// source.
-spec fn Sampler.depends_on_blockers(self, at: Size) -> Bool {
-  at < @boards.size
-    and @boards[at].status is :passed
-    and not @stock.shipped.has(at)
-    and not @stock.is_under_hold(@boards, at)
-    and every source in @boards[at].setup.sources {
-      not has_no_good_check(@boards, source, at + 1, @boards.size)
-    }
-}
-
-// Returns the standing of a board that `settled_standing` left open.
-fn Sampler.standing_past(self, blockers: [Size], limits: Limits, position: Size) -> Standing {
-  proved require @depends_on_blockers(position) and limits.match_blockers(@boards, blockers)
-  proved require has_blockers_of(@boards, @stock, blockers, position)
-  claim result == standing_of(@boards, @stock, position)
-
-  proof limits_show_clearance(limits, @boards, blockers, position)
-  proof other_blockers_dont_matter(@boards, @stock, blockers, position)
-  if limits.allow(@boards, position) { :ready } else { :waiting }
-}
-
-// For one board, only the blockers that share a source with it are traced.
-fn Sampler.standing_at(self, position: Size) -> Standing {
-  proved require position < @boards.size
-  claim result == standing_of(@boards, @stock, position)
-
-  if @settled_standing(position) is some(standing) { return standing }
-
-  related = related_to(@boards, position, @clearance.list_doubts(@boards, @stock))
-  @standing_past(related, Limits.new(@boards, @usage, related), position)
+  if @clearance.keeps_waiting(@boards, position) { :waiting } else { :ready }
 }
 
 // Returns a board's standing as of now. Later reports can change it, even from `ready`.
@@ -790,21 +749,6 @@ export fn Sampler.standing(self, id: BoardId) -> Standing fails Refusal {
   @standing_at(@positions.get(id) else fail :unknown_board)
 }
 
-// Returns those of these boards that have this standing.
-fn Sampler.select(self, candidates: [Size], standing: Standing) -> List<Size> {
-  proved require is_ascending(candidates) and every at in candidates { at < @boards.size }
-  claim is_ascending(result)
-  claim every at: Size {
-    result.has(at) == (candidates.has(at) and standing_of(@boards, @stock, at) == standing)
-  }
-
-  blockers = @clearance.list_doubts(@boards, @stock)
-  limits = Limits.new(@boards, @usage, blockers)
-  candidates.filter(
-    at => (@settled_standing(at) else @standing_past(blockers, limits, at)) == standing
-  )
-}
-
 // Returns the boards that have this standing now, in production order. Boards that have shipped
 // don't slow the `ready` and `held` lists, but the others read the whole history.
 export fn Sampler.boards_with(self, standing: Standing) -> List<BoardId> {
@@ -815,8 +759,13 @@ export fn Sampler.boards_with(self, standing: Standing) -> List<BoardId> {
   }
 
   if standing is :held { return @ids_at(@stock.held_boards(@boards)) }
-  if standing is :ready { return @ids_at(@select(@shortlist.list(@boards), :ready)) }
-  @ids_at(@select(List.filled_by(@boards.size, at => at), standing))
+  candidates: List<Size> = if standing is :ready {
+    @shortlist.list(@boards)
+  } else {
+    List.filled_by(@boards.size, at => at)
+  }
+
+  @ids_at(candidates.filter(at => @standing_at(at) == standing))
 }
 
 // Returns the boards in doubt, in production order. Each hasn't shipped, has no result, and is

@@ -1,6 +1,5 @@
 // What it means for a board to be ready, in the terms of the rules, and why a ready one is safe.
 
-import ./checks { clears_past }
 import ./history { Board, has_no_good_check, is_suspect, needs_last_off_check }
 import ./setup { Source }
 import ./stock { Stock }
@@ -64,24 +63,4 @@ pub proof fn only_doubt_keeps_boards_waiting(boards: [Board], stock: Stock, at: 
   require every other: Size { not is_in_doubt(boards, stock, other) }
   require at < boards.size and not stock.shipped.has(at)
   claim boards[at].status is :defective | :lost or is_cleared(boards, stock, at)
-}
-
-// These are blockers, and include each one that shares a source with the board at `at`.
-pub spec fn has_blockers_of(boards: [Board], stock: Stock, blockers: [Size], at: Size) -> Bool {
-  at < boards.size
-    and (every blocker in blockers { is_in_doubt(boards, stock, blocker) })
-    and every other: Size {
-      every source in boards[at].setup.sources {
-        if is_in_doubt(boards, stock, other) and boards[other].setup.sources.has(source) {
-          blockers.has(other)
-        }
-      }
-    }
-}
-
-pub proof fn other_blockers_dont_matter(boards: [Board], stock: Stock, blockers: [Size], at: Size) {
-  require has_blockers_of(boards, stock, blockers, at)
-  claim every source in boards[at].setup.sources {
-    clears_past(boards, blockers, source, at) == clears(boards, stock, source, at)
-  }
 }

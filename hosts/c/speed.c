@@ -312,11 +312,18 @@ static void test_shipped_boards_make_no_difference(Packing (*after_shipping)(lon
   for (int i = 0; i < 2; i++) sampler_drop_Sampler(&lines[i].line.sampler);
 }
 
-// Asks for the standings of the boards in `first..end`, and ships them. Returns the time for each.
-static double ship_range(Line *line, uint64_t first, uint64_t end) {
+// Asks for the standings of the line's first boards, and ships them. Returns the time for each.
+static double ship_first_boards(Line *line, long count) {
   double began = seconds();
-  for (uint64_t id = first; id < end; id++) ship(line, id);
-  return (seconds() - began) / (end - first);
+  for (long id = 0; id < count; id++) ship(line, id);
+  return (seconds() - began) / count;
+}
+
+// Makes at least this many boards that are ready. Returns the time for each.
+static double make_ready_boards(Line *line, const Machine *machine, long count) {
+  double began = seconds();
+  make_good_boards(line, machine, count);
+  return (seconds() - began) / count;
 }
 
 // Makes about this many boards, and holds those that passed by a late defect on the first.
@@ -326,18 +333,17 @@ static void hold_new_boards(Line *line, const Machine *machine, long count) {
   report_defect(line, first);
 }
 
-// Machine 1 makes boards that are ready. Half ship before a later hold, and half during it.
+// Machine 1 makes boards that are ready. They ship while later ones are held.
 static void test_large_hold(uint64_t held_machine, long held, long shipped) {
   Line line = start();
   Machine machines[] = {{.id = 1}, {.id = 2}};
   for (int i = 0; i < 2; i++) change_over(&line, &machines[i]);
-  make_good_boards(&line, &machines[0], 2 * shipped);
-  double before = ship_range(&line, 0, shipped);
+  double making = make_ready_boards(&line, &machines[0], shipped);
   hold_new_boards(&line, &machines[held_machine - 1], held * 5 / 4);
-  double during = ship_range(&line, shipped, 2 * shipped);
+  double shipping = ship_first_boards(&line, shipped);
 
-  printf("A shipment took %.1f us, and %.1f us with %ld boards held.\n", before * 1e6, during * 1e6, held);
-  expect(during < 20 * before, "a large hold doesn't stall shipping");
+  printf("A board took %.1f us to make, and %.1f us to ship with %ld held.\n", making * 1e6, shipping * 1e6, held);
+  expect(shipping < 3 * making, "a large hold doesn't stall shipping");
   sampler_drop_Sampler(&line.sampler);
 }
 
@@ -368,8 +374,7 @@ static void test_later_boards_dont_slow_shipping(uint64_t seed) {
     for (long slot = REELS >> random_below(&random, 10); slot-- > 0;) machines[i].reels[slot] = machines[0].reels[slot];
   }
 
-  make_good_boards(&line, &machines[0], 2000);
-  double before = ship_range(&line, 0, 1000);
+  double making = make_ready_boards(&line, &machines[0], 1000);
   for (int pile = 0; pile < 4; pile++) {
     Machine *machine = &machines[random_below(&random, MACHINES)];
     uint64_t first = line.next_board;
@@ -379,9 +384,9 @@ static void test_later_boards_dont_slow_shipping(uint64_t seed) {
     if (trouble == 2) release_hold(&line, first);
   }
 
-  double after = ship_range(&line, 1000, 2000);
-  printf("A shipment took %.1f us, and %.1f us with boards piled up.\n", before * 1e6, after * 1e6);
-  expect(after < 20 * before, "a shipment's time doesn't depend on how many other boards haven't shipped");
+  double shipping = ship_first_boards(&line, 1000);
+  printf("A board took %.1f us to make, and %.1f us to ship with others piled up.\n", making * 1e6, shipping * 1e6);
+  expect(shipping < 3 * making, "a shipment's time doesn't depend on how many other boards haven't shipped");
   sampler_drop_Sampler(&line.sampler);
 }
 
