@@ -5,11 +5,16 @@ import ./checks { LastChecks }
 import ./history { Board, has_no_good_check, is_recorded }
 import ./limits { Limits }
 import ./positions { Positions, is_ascending }
+import ./shortlist { Shortlist }
 import ./standing { is_in_doubt }
 import ./stock { Stock }
 import ./usage { Usage, longest_break }
 
-pub type Clearance { doubts: Positions = Positions.new(), limits: Limits = Limits.new() }
+pub type Clearance {
+  doubts: Positions = Positions.new(),
+  limits: Limits = Limits.new(),
+  shortlist: Shortlist = Shortlist.new(),
+}
 
 pub spec fn Clearance.matches(self, boards: [Board], stock: Stock) -> Bool {
   opaque
@@ -39,6 +44,9 @@ pub fn Clearance.list_doubts(self, boards: [Board], stock: Stock) -> List<Size> 
 
   @doubts.list()
 }
+
+// Returns the boards that might be ready, in production order.
+pub fn Clearance.list_candidates(self) -> List<Size> { @shortlist.list() }
 
 // Returns the earlier boards in doubt that lack a good check from a source of the one at
 // `position`. Like a defect's trace, it skips the history in which none of those was in use.
@@ -70,6 +78,8 @@ pub fn Clearance.awaiting_check(
 // A new board is in doubt, since no good check comes after it.
 pub fn Clearance.note_board(edit self, position: Size) { @doubts.add(position) }
 
+pub fn Clearance.note_shipped(edit self, position: Size) { @shortlist.remove(position) }
+
 // Catches up with a result or a release, given the boards that it affected.
 pub fn Clearance.update(
   edit self,
@@ -83,7 +93,8 @@ pub fn Clearance.update(
     if is_doubtful(boards, stock, checks, at) { @doubts.add(at) } else { @doubts.remove(at) }
   }
 
-  @limits.update(boards, usage, checks, @doubts, affected)
+  moved = @limits.update(boards, usage, checks, @doubts, affected)
+  @shortlist.update(boards, stock, @doubts, @limits, affected, moved)
 }
 
 fn is_doubtful(boards: [Board], stock: Stock, checks: LastChecks, position: Size) -> Bool {

@@ -80,26 +80,6 @@ pub spec fn has_no_unchecked_reel_end(boards: [Board]) -> Bool {
   }
 }
 
-// Returns the boards that passed in a row on a machine, just before its board at `position`.
-pub fn passed_before(boards: [Board], usage: Usage, position: Size) -> List<Size> {
-  proved require position < boards.size
-  claim every at in result { at < position }
-
-  machine = boards[position].setup.machine
-  var passed = List<Size>(), at = position
-  while at > 0 {
-    at -= 1
-    if boards[at].setup.machine == machine {
-      if boards[at].status is not :passed { break }
-      passed.push(at)
-    }
-
-    if at % longest_break == 0 { at = usage.skip_back(Set.of([Source.machine(machine)]), at) }
-  }
-
-  passed
-}
-
 // Every use of a source in the history is on record.
 pub spec fn is_recorded(boards: [Board], usage: Usage) -> Bool {
   every at, board in boards {

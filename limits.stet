@@ -17,12 +17,15 @@ pub type Limits { of_source: Map<Source, Limit> = Map() }
 
 pub fn Limits.new() -> Limits { Limits {} }
 
+// Returns the position from which a source clears no board, if it has a limit.
+pub fn Limits.of(self, source: Source) -> Size? { @of_source.get(source)?.check }
+
 // Returns a source whose limit keeps this board waiting, if there is one.
 pub fn Limits.blocking_source(self, boards: [Board], position: Size) -> Source? {
   proved require position < boards.size
 
   for source in boards[position].setup.sources {
-    if @of_source.get(source) is some(limit) and limit.check <= position { return source }
+    if @of(source) is some(limit) and limit <= position { return source }
   }
 
   none
@@ -89,7 +92,8 @@ fn Limits.may_move(
   }
 }
 
-// Catches up with a result or a release, given the boards that it affected.
+// Catches up with a result or a release, given the boards that it affected. Returns the sources
+// whose limits may have moved.
 pub fn Limits.update(
   edit self,
   boards: [Board],
@@ -97,12 +101,16 @@ pub fn Limits.update(
   checks: LastChecks,
   doubts: Positions,
   affected: [Size],
-) {
+) -> Set<Source> {
+  var moved = Set<Source>()
   for position in affected {
     is_in_doubt = doubts.has(position)
     moving = boards[position].setup.sources.filter(
       source => @may_move(checks, source, position, is_in_doubt)
     )
+    moved.add_all(moving)
     @find_from(boards, usage, checks, doubts, moving, position)
   }
+
+  moved
 }

@@ -142,8 +142,25 @@ pub fn Positions.list(self) -> List<Size> {
   claim every at: Size { result.has(at) == @includes(at) }
   claim is_ascending(result)
 
+  @list_pages(Int.max_value())
+}
+
+// Returns the members that come before `end`, without reading the pages after it.
+pub fn Positions.list_before(self, end: Size) -> List<Size> {
+  claim every at: Size { result.has(at) == (@includes(at) and at < end) }
+
+  @list_pages(end / page_size).filter(at => at < end)
+}
+
+fn Positions.list_pages(self, last_page: Int) -> List<Size> {
+  claim every at: Size {
+    result.has(at) == (@includes(at) and at / page_size <= last_page)
+  }
+
+  claim is_ascending(result)
+
   var members = List<Size>()
-  numbers = @pages.keys().sorted()
+  numbers = @pages.keys().filter(number => number <= last_page).sorted()
   prove is_ascending(numbers)
   for done, number in numbers {
     invariant every at in members { is_paged(@pages, at) }

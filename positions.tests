@@ -5,7 +5,10 @@ fn Edge.position(self) -> Size { (Int(@page) + 1) * page_size + Int(@step) - 2 }
 
 type Step = add(Edge) | remove(Edge) | add_all(List<Edge>) | remove_all(List<Edge>)
 
-test "a set of positions agrees with a plain set, and keeps no empty page" (steps: List<Step>) {
+test "a set of positions agrees with a plain set, and keeps no empty page" (
+  steps: List<Step>,
+  end: Edge,
+) {
   var positions = Positions.new(), model = Set<Size>()
   for step in steps {
     match step {
@@ -28,6 +31,8 @@ test "a set of positions agrees with a plain set, and keeps no empty page" (step
     }
 
     expect positions.list() == model.keys().sorted()
+    expect positions.list_before(end.position())
+      == positions.list().filter(at => at < end.position())
     expect model.all(position => positions.has(position)) and not positions.has(0)
     expect positions.pages.size == Set.of(model.map(position => position / page_size)).size
   }

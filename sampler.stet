@@ -10,7 +10,7 @@ import ./checks { LastChecks, last_checks_stay }
 import ./clearance { Clearance }
 import ./history {
   Board, has_new_status, has_no_good_check, has_no_unchecked_reel_end, is_recorded, is_suspect,
-  needs_last_off_check, passed_before, trace_suspects, was_fetched,
+  needs_last_off_check, trace_suspects, was_fetched,
 }
 import ./positions { is_ascending }
 import ./run {
@@ -18,7 +18,6 @@ import ./run {
   stretches_grow,
 }
 import ./setup { Setup }
-import ./shortlist { Shortlist, shortlist_stays }
 import ./standing { is_cleared, is_in_doubt }
 import ./stock { Stock, is_unchecked, stock_stays }
 import ./usage { Usage }
@@ -133,7 +132,6 @@ pub type Sampler {
   // Sampling never reads the rest, which are all that a release or a shipment edits.
   stock: Stock = Stock.new(),
   clearance: Clearance = Clearance.new(),
-  shortlist: Shortlist = Shortlist.new(),
 }
   claim @plan.required_streak >= 1 and @plan.sample_interval >= 1 and @plan.bench_capacity >= 1
 
@@ -157,10 +155,6 @@ pub type Sampler {
   }
   claim @last_checks.match_history(@boards) and @stock.matches(@boards)
   claim @clearance.matches(@boards, @stock)
-  claim @shortlist.matches(@boards)
-  claim every at, board in @boards {
-    board.is_written_off() or @stock.shipped.has(at) or @shortlist.tracks(at)
-  }
 
   // A lost board never ships. One that has shipped isn't on the bench, and can't be fetched there.
   claim every at, board in @boards {
@@ -243,7 +237,6 @@ fn Sampler.fetch(edit self, position: Size) -> BoardId {
   @bench.add(position)
   proof stock_stays(@stock, old @boards, @boards)
   proof last_checks_stay(@last_checks, old @boards, @boards)
-  proof shortlist_stays(@shortlist, old @boards, @boards)
   @boards[position].id
 }
 
@@ -369,9 +362,7 @@ export fn Sampler.report_board(
   @usage.add(run.setup.sources, @boards.size)
   proof stock_stays(@stock, before, @boards)
   proof last_checks_stay(@last_checks, before, @boards)
-  proof shortlist_stays(@shortlist, before, @boards)
   @clearance.note_board(@boards.size - 1)
-  @shortlist.add(@boards, @boards.size - 1)
 
   // Without this, the proof about the sampling interval takes a long search.
   proof stretches_grow(before, @boards, @boards[before.size])
@@ -440,7 +431,6 @@ export fn Sampler.report_good(edit self, id: BoardId) fails Refusal {
   @boards[position].status = :good
   before: ProofOnly<List<Board>> = proof_only(old @boards)
   @last_checks.note_good(before, @boards, position)
-  @shortlist.note_good(before, @boards, @last_checks, position)
   @stock.note_result(before, @boards, position)
   @clearance.update(@boards, @stock, @usage, @last_checks, affected)
   proof past_passes_stay(old @boards, @boards, @boards.size)
@@ -542,8 +532,6 @@ export fn Sampler.report_defect(edit self, id: BoardId) -> List<BoardId> fails R
     proof last_checks_stay(@last_checks, before, @boards)
   }
 
-  proof shortlist_stays(@shortlist, before, @boards)
-  @shortlist.remove(@boards, position)
   @stock.note_result(before, @boards, position)
   proof past_passes_stay(old @boards, @boards, @boards.size)
 
@@ -615,16 +603,9 @@ export fn Sampler.report_lost(edit self, id: BoardId) fails LossRefusal {
   @boards[position].status = :lost
   before: ProofOnly<List<Board>> = proof_only(old @boards)
   proof last_checks_stay(@last_checks, before, @boards)
-  proof shortlist_stays(@shortlist, before, @boards)
-  @shortlist.remove(@boards, position)
   @stock.note_result(before, @boards, position)
   @clearance.update(@boards, @stock, @usage, @last_checks, [position])
   proof past_passes_stay(old @boards, @boards, @boards.size)
-
-  // If this was the last check of a reel, the boards that it would have cleared can't be ready.
-  for at in passed_before(@boards, @usage, position) {
-    @shortlist.reconsider(@boards, @last_checks, at)
-  }
 
   edit run = @runs[@boards[position].setup.machine]
   run.owes_check = true
@@ -667,12 +648,7 @@ export fn Sampler.release_hold(edit self, id: BoardId) -> List<BoardId> fails Re
   }
 
   claim identical(@stock.shipped, old @stock.shipped)
-  claim identical(self, Sampler {
-    ..old self,
-    stock: @stock,
-    clearance: @clearance,
-    shortlist: @shortlist,
-  })
+  claim identical(self, Sampler { ..old self, stock: @stock, clearance: @clearance })
 
   claim if succeeds {
     @is_in_order(result) and every at, board in @boards {
@@ -686,10 +662,6 @@ export fn Sampler.release_hold(edit self, id: BoardId) -> List<BoardId> fails Re
   position = @positions.get(id) else fail :unknown_board
   freed = @stock.release(@boards, position) else fail :no_open_hold
   @clearance.update(@boards, @stock, @usage, @last_checks, freed)
-  for at in freed {
-    if not @stock.has_shipped(at) { @shortlist.reconsider(@boards, @last_checks, at) }
-  }
-
   @ids_at(freed)
 }
 
@@ -760,7 +732,7 @@ export fn Sampler.boards_with(self, standing: Standing) -> List<BoardId> {
 
   if standing is :held { return @ids_at(@stock.held_boards(@boards)) }
   candidates: List<Size> = if standing is :ready {
-    @shortlist.list(@boards)
+    @clearance.list_candidates()
   } else {
     List.filled_by(@boards.size, at => at)
   }
@@ -817,11 +789,11 @@ export fn Sampler.report_shipped(edit self, id: BoardId) fails ShipmentRefusal {
   }
 
   claim identical(@stock.holds, old @stock.holds)
-  claim identical(self, Sampler { ..old self, stock: @stock, shortlist: @shortlist })
+  claim identical(self, Sampler { ..old self, stock: @stock, clearance: @clearance })
 
   position = @positions.get(id) else fail :unknown_board
   if @stock.has_shipped(position) { fail :already_shipped }
   if @standing_at(position) is not :ready { fail :not_ready }
   @stock.ship(@boards, position)
-  @shortlist.remove(@boards, position)
+  @clearance.note_shipped(position)
 }

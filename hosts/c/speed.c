@@ -186,9 +186,15 @@ static void test_unrelated_boards_make_no_difference(uint64_t seed) {
   expect(many.seconds < 4 * some.seconds, "a shift's time doesn't grow with the number of unrelated boards");
 }
 
-// A line that ships as it goes. Its one machine has two reels, so that a million boards don't take
-// long, and any cost of the history stands out.
-typedef struct { Line line; uint64_t reels[2]; long shipped; } Packing;
+// A line that ships as it goes. It runs one machine at a time, with two reels, so that a million
+// boards don't take long, and any cost of the history stands out.
+typedef struct {
+  Line line;
+  uint64_t machine, reels[2];
+  long shipped;
+  // Whether it also asks for the boards in doubt after each result.
+  bool watches_doubts;
+} Packing;
 
 static void ship(Line *line, uint64_t id) {
   sampler_StandingOrRefusal standing = sampler_Sampler_standing(&line->sampler, id);
@@ -202,6 +208,12 @@ static void ship_ready_boards(Packing *packing) {
   expect(held.size == 0, "no board is left held");
   sampler_drop_U64List(&held);
 
+  if (packing->watches_doubts) {
+    sampler_U64List doubts = sampler_Sampler_boards_in_doubt(sampler);
+    expect(doubts.size <= 5, "only the boards since the last good check are in doubt");
+    sampler_drop_U64List(&doubts);
+  }
+
   sampler_U64List ready = sampler_Sampler_boards_with(sampler, sampler_Standing_ready);
   for (size_t i = 0; i < ready.size; i++) ship(&packing->line, ready.data[i]);
   packing->shipped += ready.size;
@@ -213,7 +225,7 @@ static uint64_t make_next_sample(Packing *packing) {
   for (;;) {
     uint64_t id = packing->line.next_board++;
     sampler_U64Slice reels = {packing->reels, 2};
-    sampler_InstructionOrRefusal answer = sampler_Sampler_report_board(&packing->line.sampler, id, 1, reels);
+    sampler_InstructionOrRefusal answer = sampler_Sampler_report_board(&packing->line.sampler, id, packing->machine, reels);
     expect(answer.kind == sampler_InstructionOrRefusal_ok, "a new board is accepted");
     if (answer.ok.kind == sampler_Instruction_inspect) return id;
   }
@@ -251,7 +263,8 @@ static void release_hold(Line *line, uint64_t id) {
 
 // Runs a reel that leaves behind all that never ships or closes. A customer returns one of its
 // boards, and that recall stays open. It then ends in a defect, whose hold is released unchecked,
-// so that its last boards never become ready.
+// so that its last boards never become ready. Those would keep later ones from their sources
+// waiting, so the line moves on to a new machine and reels.
 static void run_troubled_reel(Packing *packing) {
   Line *line = &packing->line;
   ship_more(packing, 200);
@@ -261,7 +274,8 @@ static void run_troubled_reel(Packing *packing) {
   uint64_t defect = make_next_sample(packing);
   report_defect(line, defect);
   release_hold(line, defect);
-  packing->reels[1] = line->next_reel++;
+  packing->machine++;
+  for (int slot = 0; slot < 2; slot++) packing->reels[slot] = line->next_reel++;
 }
 
 static size_t count_boards_with(Packing *packing, sampler_Standing standing) {
@@ -280,7 +294,8 @@ static Packing packing_after(long shipped) {
   return packing;
 }
 
-// Each reel's last board is lost at the bench, so the ones just before it never become ready.
+// Each reel's last board is lost at the bench, so the ones just before it never become ready. Nor
+// does any that passes after those, and only the samples ship.
 static Packing packing_after_losses(long shipped) {
   Packing packing = {.line = start(), .reels = {0, 1}};
   packing.line.next_reel = 2;
@@ -290,6 +305,25 @@ static Packing packing_after_losses(long shipped) {
     packing.reels[1] = packing.line.next_reel++;
   }
   expect(count_boards_with(&packing, sampler_Standing_waiting) > (size_t)shipped / 100, "many boards wait for ever");
+  return packing;
+}
+
+// The same boards are lost, but an operator chases those in doubt, and finds half of them.
+static Packing packing_after_chased_losses(long shipped) {
+  Packing packing = {.line = start(), .reels = {0, 1}, .watches_doubts = true};
+  packing.line.next_reel = 2;
+  while (packing.shipped < shipped) {
+    report_lost(&packing.line, make_next_sample(&packing));
+    packing.reels[1] = packing.line.next_reel++;
+
+    sampler_U64List doubts = sampler_Sampler_boards_in_doubt(&packing.line.sampler);
+    for (size_t i = 0; i < doubts.size; i++) {
+      if (i % 2 == 0) report_good(&packing.line, doubts.data[i]);
+      else report_lost(&packing.line, doubts.data[i]);
+    }
+    sampler_drop_U64List(&doubts);
+    ship_more(&packing, 200);
+  }
   return packing;
 }
 
@@ -398,4 +432,5 @@ int main(void) {
   test_bad_changeover();
   test_shipped_boards_make_no_difference(packing_after);
   test_shipped_boards_make_no_difference(packing_after_losses);
+  test_shipped_boards_make_no_difference(packing_after_chased_losses);
 }
