@@ -57,22 +57,30 @@ pub fn Clearance.awaiting_check(
   checks: LastChecks,
   position: Size,
 ) -> List<Size> {
-  var followed =
-    boards[position].setup.sources.filter(source => not checks.has_any_after(source, position))
+  origin = boards[position].setup
+  var followed = copy origin.sources
+  followed.retain(source => not checks.has_any_after(source, position))
+
+  // Most of a busy line's boards are from other machines, and can only have these few sources.
+  shared = followed.filter(source => usage.only_machine(source) is none)
+
   var awaiting = List<Size>(), at = position
   while at > 0 and not followed.is_empty() {
     at -= 1
-    board = boards[at]
-    if board.status is :good {
-      followed.retain(source => not board.setup.sources.has(source))
-    } else if @doubts.has(at) and followed.has_any(board.setup.sources) {
-      awaiting.push(at)
+    made_with = boards[at].setup
+    if made_with.machine == origin.machine or shared.any(source => made_with.sources.has(source)) {
+      if boards[at].status is :good {
+        followed.retain(source => not made_with.sources.has(source))
+      } else if @doubts.has(at) and followed.has_any(made_with.sources) {
+        awaiting.push(at)
+      }
     }
 
     if at % longest_break == 0 { at = usage.skip_back(followed, at) }
   }
 
-  awaiting
+  // With the oldest first, a source's limit only has to move once.
+  awaiting.reversed()
 }
 
 // A new board is in doubt, since no good check comes after it.

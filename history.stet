@@ -83,7 +83,9 @@ pub spec fn has_no_unchecked_reel_end(boards: [Board]) -> Bool {
 // Every use of a source in the history is on record.
 pub spec fn is_recorded(boards: [Board], usage: Usage) -> Bool {
   every at, board in boards {
-    every source in board.setup.sources { usage.has(source, at) }
+    every source in board.setup.sources {
+      usage.has(source, at) and usage.has_fed(source, board.setup.machine)
+    }
   }
 }
 

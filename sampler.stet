@@ -359,7 +359,7 @@ export fn Sampler.report_board(
     was_sampled: proof_only(not passes),
   })
 
-  @usage.add(run.setup.sources, @boards.size)
+  @usage.add(run.setup.value, @boards.size)
   proof stock_stays(@stock, before, @boards)
   proof last_checks_stay(@last_checks, before, @boards)
   @clearance.note_board(@boards.size - 1)

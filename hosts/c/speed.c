@@ -424,12 +424,37 @@ static void test_later_boards_dont_slow_shipping(uint64_t seed) {
   sampler_drop_Sampler(&line.sampler);
 }
 
+// Machines that share no reel take turns to make 50,000 boards, whose checks are good.
+static double time_taking_turns(int count) {
+  Line line = start();
+  Machine machines[count];
+  for (int i = 0; i < count; i++) {
+    machines[i].id = i;
+    change_over(&line, &machines[i]);
+  }
+
+  double began = seconds();
+  for (uint64_t id = 0; id < 50000; id++) {
+    if (report_board(&line, id, &machines[id % count]).kind == sampler_Instruction_inspect) report_good(&line, id);
+  }
+  double taken = seconds() - began;
+  sampler_drop_Sampler(&line.sampler);
+  return taken;
+}
+
+static void test_other_machines_dont_slow_results(void) {
+  double one = time_taking_turns(1), many = time_taking_turns(200);
+  printf("50,000 boards took %.3f s on one machine, and %.3f s on 200.\n", one, many);
+  expect(many < 6 * one, "a result's time barely depends on other machines' boards");
+}
+
 int main(void) {
   for (uint64_t seed = 1; seed <= 20; seed++) test_later_boards_dont_slow_shipping(seed);
   test_large_hold(1, 3000, 3000);
   test_large_hold(2, 200000, 1000);
   for (uint64_t seed = 1; seed <= 5; seed++) test_unrelated_boards_make_no_difference(seed);
   test_bad_changeover();
+  test_other_machines_dont_slow_results();
   test_shipped_boards_make_no_difference(packing_after);
   test_shipped_boards_make_no_difference(packing_after_losses);
   test_shipped_boards_make_no_difference(packing_after_chased_losses);
