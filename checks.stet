@@ -6,7 +6,7 @@ import ./usage { Usage, longest_break }
 
 // No board from `source` after `at` and before `end` was found good. The one at `at` was, unless
 // that's 0.
-spec fn is_last_check(boards: [Board], source: Source, at: Int, end: Int) -> Bool {
+pub spec fn is_last_check(boards: [Board], source: Source, at: Int, end: Int) -> Bool {
   has_no_good_check(boards, source, at + 1, end)
     and (at == 0
       or (0 < at < end <= boards.size
@@ -94,7 +94,12 @@ pub fn LastChecks.new() -> LastChecks {
 
 fn LastChecks.of(self, source: Source) -> Size { @newest.get(source) else 0 }
 
-pub fn LastChecks.has_any_after(self, source: Source, position: Size) -> Bool {
+// Returns whether a source has had a good check since the board at `position`.
+pub fn LastChecks.has_any_after(self, boards: [Board], source: Source, position: Size) -> Bool {
+  claim if @match_history(boards) {
+    result == not has_no_good_check(boards, source, position + 1, boards.size)
+  }
+
   @of(source) > position
 }
 
@@ -111,7 +116,7 @@ pub fn LastChecks.unchecked_source(self, boards: [Board], position: Size) -> Sou
   }
 
   for source in boards[position].setup.sources {
-    if not @has_any_after(source, position) { return source }
+    if not @has_any_after(boards, source, position) { return source }
   }
 
   none

@@ -89,6 +89,10 @@ pub spec fn is_recorded(boards: [Board], usage: Usage) -> Bool {
   }
 }
 
+pub spec fn is_from(boards: [Board], source: Source, at: Int) -> Bool {
+  0 <= at < boards.size and boards[at].setup.sources.has(source)
+}
+
 // No board from `source` in `from..to` has been found good.
 pub spec fn has_no_good_check(boards: [Board], source: Source, from: Int, to: Int) -> Bool {
   every at, board in boards {

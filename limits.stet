@@ -1,28 +1,126 @@
 // Where a board in doubt stops each machine and reel from clearing others. With these at hand, a
 // board's standing takes one lookup for each of its sources, however many boards are in doubt.
 
-import ./checks { LastChecks, find_last_checks }
-import ./history { Board }
+import ./checks { LastChecks, find_last_checks, is_last_check }
+import ./history { Board, has_no_good_check, is_from, is_recorded }
 import ./positions { Positions }
 import ./setup { Source }
+import ./standing { clears, is_in_doubt }
+import ./stock { Stock }
 import ./usage { Usage, longest_break }
 
 // The positions of a source's first board in doubt, and of its last good check before that one. It
 // clears no board from that check on.
 data Limit { check: Size, doubt: Size }
 
-// A source only needs a limit if one of its good checks comes after a board in doubt. So while
-// results come in order, a machine that shares no reel has none.
+// A source only needs a limit if one of its good checks comes after a board in doubt. So on a quiet
+// line whose results come in order, a machine that shares no reel has none.
 pub type Limits { of_source: Map<Source, Limit> = Map() }
 
-pub fn Limits.new() -> Limits { Limits {} }
+// This source has a limit, and the position `at` isn't before it.
+pub spec fn Limits.stop(self, source: Source, at: Size) -> Bool {
+  @of_source.get(source) is some(limit) and limit.check <= at
+}
+
+spec fn Limit.is_true(self, boards: [Board], doubts: Positions, source: Source) -> Bool {
+  doubts.includes(@doubt)
+    and is_from(boards, source, @doubt)
+    and is_last_check(boards, source, @check, @doubt)
+}
+
+// This source clears nothing by a good check that comes after the position `at`.
+spec fn Limits.cover(self, boards: [Board], source: Source, at: Size) -> Bool {
+  (@of_source.get(source) is some(limit) and limit.doubt <= at)
+    or has_no_good_check(boards, source, at + 1, boards.size)
+}
+
+// Each limit is true and each board in doubt is covered, but for news of the `pending` boards.
+pub spec fn Limits.match_but(self, boards: [Board], doubts: Positions, pending: [Size]) -> Bool {
+  opaque
+  (every source: Source {
+    if @of_source.get(source) is some(limit) {
+      limit.is_true(boards, doubts, source) or any at in pending {
+        is_from(boards, source, at) and not doubts.includes(at) and limit.check <= at <= limit.doubt
+      }
+    }
+  })
+    and every source: Source {
+      every at: Size {
+        if doubts.includes(at) and is_from(boards, source, at) {
+          @cover(boards, source, at) or pending.has(at)
+        }
+      }
+    }
+}
+
+// Apart from the `affected` boards, the same ones are good and in doubt, and none that's in doubt
+// has had a source's first good check since it.
+pub proof fn limits_stay(
+  limits: Limits,
+  before: [Board],
+  doubts_before: Positions,
+  after: [Board],
+  doubts: Positions,
+  affected: [Size],
+) {
+  require limits.match_but(before, doubts_before, []) and before.size <= after.size
+  require every at, board in before { identical(after[at].setup, board.setup) }
+  require every at, board in before {
+    if (board.status is :good) != (after[at].status is :good)
+        or (doubts_before.includes(at) and not doubts.includes(at)) {
+      affected.has(at) and not doubts.includes(at)
+    }
+  }
+
+  require every source: Source {
+    every at: Size {
+      if doubts.includes(at) and is_from(after, source, at) and not affected.has(at) {
+        has_no_good_check(after, source, at + 1, after.size)
+          or (doubts_before.includes(at)
+            and not has_no_good_check(before, source, at + 1, before.size))
+      }
+    }
+  }
+
+  claim limits.match_but(after, doubts, affected)
+}
+
+// A source clears a board just when it has had a good check since, and its limit doesn't stop it.
+pub proof fn limit_shows_clearance(
+  limits: Limits,
+  boards: [Board],
+  stock: Stock,
+  doubts: Positions,
+  source: Source,
+  at: Size,
+) {
+  require limits.match_but(boards, doubts, [])
+  require every other: Size { doubts.includes(other) == is_in_doubt(boards, stock, other) }
+  claim clears(boards, stock, source, at)
+    == (not limits.stop(source, at) and not has_no_good_check(boards, source, at + 1, boards.size))
+}
+
+pub fn Limits.new() -> Limits {
+  claim every doubts: Positions { result.match_but([], doubts, []) }
+
+  Limits {}
+}
 
 // Returns the position from which a source clears no board, if it has a limit.
-pub fn Limits.of(self, source: Source) -> Size? { @of_source.get(source)?.check }
+pub fn Limits.of(self, source: Source) -> Size? {
+  claim every at: Size { @stop(source, at) == (result is some(limit) and limit <= at) }
+
+  @of_source.get(source)?.check
+}
 
 // Returns a source whose limit keeps this board waiting, if there is one.
 pub fn Limits.blocking_source(self, boards: [Board], position: Size) -> Source? {
   proved require position < boards.size
+  claim if result is some(source) {
+    is_from(boards, source, position) and @stop(source, position)
+  } else {
+    every source in boards[position].setup.sources { not @stop(source, position) }
+  }
 
   for source in boards[position].setup.sources {
     if @of(source) is some(limit) and limit <= position { return source }
@@ -31,17 +129,47 @@ pub fn Limits.blocking_source(self, boards: [Board], position: Size) -> Source? 
   none
 }
 
-// Gives these sources the limits that a board in doubt sets.
-fn Limits.stop_at(
+// Gives the limits that a board in doubt sets to those of these sources that need one.
+fn Limits.set(
   edit self,
   boards: [Board],
   usage: Usage,
-  take sources: Set<Source>,
+  checks: LastChecks,
+  sources: Set<Source>,
   doubt: Size,
 ) {
+  proved require doubt < boards.size and is_recorded(boards, usage) and checks.match_history(boards)
+  claim terminates
+  claim every source: Source {
+    if sources.has(source) and not has_no_good_check(boards, source, doubt + 1, boards.size) {
+      @of_source.get(source) is some(limit)
+        and limit.doubt == doubt
+        and is_last_check(boards, source, limit.check, doubt)
+    } else {
+      @of_source.get(source) == (old @of_source).get(source)
+    }
+  }
+
   var found = Map<Source, Size>()
-  find_last_checks(edit found, boards, usage, sources, doubt)
+  checked_since = sources.filter(source => checks.has_any_after(boards, source, doubt))
+  find_last_checks(edit found, boards, usage, checked_since, doubt)
   for source, check in found { @of_source[source] = Limit { check, doubt } }
+}
+
+// This source's limit is true, and covers its boards in doubt from the position `from` on.
+spec fn Limits.match_from(
+  self,
+  boards: [Board],
+  doubts: Positions,
+  source: Source,
+  from: Size,
+) -> Bool {
+  (if @of_source.get(source) is some(limit) { limit.is_true(boards, doubts, source) })
+    and every at: Size {
+      if from <= at and doubts.includes(at) and is_from(boards, source, at) {
+        @cover(boards, source, at)
+      }
+    }
 }
 
 // Finds these sources' limits again, from their first boards in doubt at `from` or later. Like a
@@ -52,22 +180,50 @@ fn Limits.find_from(
   usage: Usage,
   checks: LastChecks,
   doubts: Positions,
-  take followed: Set<Source>,
+  sources: Set<Source>,
   from: Size,
 ) {
-  for source in followed { @of_source.swap_remove(source) }
+  proved require from <= boards.size and is_recorded(boards, usage) and checks.match_history(boards)
+  claim terminates
+  claim every source: Source {
+    if sources.has(source) {
+      @match_from(boards, doubts, source, from)
+    } else {
+      @of_source.get(source) == (old @of_source).get(source)
+    }
+  }
 
-  var position = from
+  for forgotten in sources {
+    invariant every source: Source {
+      if sources.has(source) and not _rest.has(source) {
+        not @of_source.has(source)
+      } else {
+        @of_source.get(source) == (old @of_source).get(source)
+      }
+    }
+
+    @of_source.swap_remove(forgotten)
+  }
+
+  var followed = copy sources, position = from
   while position < boards.size and not followed.is_empty() {
+    invariant from <= position <= boards.size
+    invariant every source: Source {
+      if followed.has(source) {
+        sources.has(source) and not @of_source.has(source) and every at: Size {
+          if from <= at < position and doubts.includes(at) { not is_from(boards, source, at) }
+        }
+      } else if sources.has(source) {
+        @match_from(boards, doubts, source, from)
+      } else {
+        @of_source.get(source) == (old @of_source).get(source)
+      }
+    }
+
     if doubts.has(position) {
       reached = followed.filter(source => boards[position].setup.sources.has(source))
       followed.remove_all(reached)
-      @stop_at(
-        boards,
-        usage,
-        reached.filter(source => checks.has_any_after(source, position)),
-        position,
-      )
+      @set(boards, usage, checks, reached, position)
     }
 
     position += 1
@@ -80,16 +236,40 @@ fn Limits.find_from(
 // Returns whether news of the board at `position` may move the limit of this source of its.
 fn Limits.may_move(
   self,
+  boards: [Board],
   checks: LastChecks,
   source: Source,
   position: Size,
-  is_in_doubt: Bool,
+  is_doubt: Bool,
 ) -> Bool {
-  if @of_source.get(source) is some(limit) {
-    if is_in_doubt { position < limit.doubt } else { limit.check <= position <= limit.doubt }
-  } else {
-    is_in_doubt and checks.has_any_after(source, position)
+  limit =
+    @of_source.get(source) else return is_doubt and checks.has_any_after(boards, source, position)
+  if is_doubt { position < limit.doubt } else { limit.check <= position <= limit.doubt }
+}
+
+// Catches up with news of one board, and returns the sources whose limits may have moved.
+fn Limits.note(
+  edit self,
+  boards: [Board],
+  usage: Usage,
+  checks: LastChecks,
+  doubts: Positions,
+  position: Size,
+  rest: ProofOnly<List<Size>>,
+) -> Set<Source> {
+  proved require position < boards.size and is_recorded(boards, usage)
+  proved require checks.match_history(boards) and @match_but(boards, doubts, [position] + rest)
+  claim terminates
+  claim @match_but(boards, doubts, rest)
+  claim every source: Source {
+    result.has(source) or @of_source.get(source) == (old @of_source).get(source)
   }
+
+  is_doubt = doubts.has(position)
+  sources = boards[position].setup.sources
+  moving = sources.filter(source => @may_move(boards, checks, source, position, is_doubt))
+  @find_from(boards, usage, checks, doubts, moving, position)
+  moving
 }
 
 // Catches up with a result or a release, given the boards that it affected. Returns the sources
@@ -101,16 +281,26 @@ pub fn Limits.update(
   checks: LastChecks,
   doubts: Positions,
   affected: [Size],
-) -> Set<Source> {
-  var moved = Set<Source>()
-  for position in affected {
-    is_in_doubt = doubts.has(position)
-    moving = boards[position].setup.sources.filter(
-      source => @may_move(checks, source, position, is_in_doubt)
-    )
-    moved.add_all(moving)
-    @find_from(boards, usage, checks, doubts, moving, position)
+) -> List<Source> {
+  proved require is_recorded(boards, usage) and checks.match_history(boards)
+  proved require @match_but(boards, doubts, affected) and every at in affected { at < boards.size }
+  claim terminates
+  claim @match_but(boards, doubts, [])
+  claim every source: Source {
+    every at: Size {
+      result.has(source) or @stop(source, at) == (old self).stop(source, at)
+    }
   }
 
-  moved
+  var moved = Set<Source>()
+  for done, position in affected {
+    invariant @match_but(boards, doubts, affected[done..])
+    invariant every source: Source {
+      moved.has(source) or @of_source.get(source) == (old @of_source).get(source)
+    }
+
+    moved.add_all(@note(boards, usage, checks, doubts, position, proof_only(affected[done + 1..])))
+  }
+
+  moved.into_list()
 }

@@ -7,7 +7,7 @@ pub module
 must not panic
 
 import ./checks { LastChecks, last_checks_stay }
-import ./clearance { Clearance }
+import ./clearance { Clearance, clearance_stays }
 import ./history {
   Board, has_new_status, has_no_good_check, has_no_unchecked_reel_end, is_recorded, is_suspect,
   needs_last_off_check, trace_suspects, was_fetched,
@@ -18,7 +18,7 @@ import ./run {
   stretches_grow,
 }
 import ./setup { Setup }
-import ./standing { is_cleared, is_in_doubt }
+import ./standing { cleared_board_is_not_last_off, is_cleared, is_in_doubt }
 import ./stock { Stock, is_unchecked, stock_stays }
 import ./usage { Usage }
 
@@ -227,7 +227,8 @@ fn Sampler.last_off_to_check(self, machine: MachineId) -> Size? {
 // Gives a board that passed a place on the bench, and returns its id. It isn't a sample, so its
 // machine's count of passes carries on.
 fn Sampler.fetch(edit self, position: Size) -> BoardId {
-  proved require position < @boards.size and @boards[position].status is :passed
+  proved require position < @boards.size
+  proved require needs_last_off_check(@boards, @boards[position].setup.machine, position)
   proved require not @stock.shipped.has(position) and @bench.size < @plan.bench_capacity
   claim result == (old @boards)[position].id
   claim has_new_status(old @boards, @boards, result, :on_bench)
@@ -237,6 +238,7 @@ fn Sampler.fetch(edit self, position: Size) -> BoardId {
   @bench.add(position)
   proof stock_stays(@stock, old @boards, @boards)
   proof last_checks_stay(@last_checks, old @boards, @boards)
+  proof clearance_stays(@clearance, old @boards, @boards, @stock, position)
   @boards[position].id
 }
 
@@ -362,7 +364,7 @@ export fn Sampler.report_board(
   @usage.add(run.setup.value, @boards.size)
   proof stock_stays(@stock, before, @boards)
   proof last_checks_stay(@last_checks, before, @boards)
-  @clearance.note_board(@boards.size - 1)
+  @clearance.note_board(proof_only(before), @boards, @stock)
 
   // Without this, the proof about the sampling interval takes a long search.
   proof stretches_grow(before, @boards, @boards[before.size])
@@ -426,13 +428,13 @@ export fn Sampler.report_good(edit self, id: BoardId) fails Refusal {
   position = @positions.get(id) else fail :unknown_board
   if @boards[position].has_result() { fail :already_checked }
 
-  affected = @clearance.awaiting_check(@boards, @usage, @last_checks, position) + [position]
+  affected = @clearance.awaiting_check(@boards, @stock, @usage, @last_checks, position) + [position]
   @bench.swap_remove(position)
   @boards[position].status = :good
   before: ProofOnly<List<Board>> = proof_only(old @boards)
   @last_checks.note_good(before, @boards, position)
   @stock.note_result(before, @boards, position)
-  @clearance.update(@boards, @stock, @usage, @last_checks, affected)
+  @clearance.update(before, proof_only(old @stock), @boards, @stock, @usage, @last_checks, affected)
   proof past_passes_stay(old @boards, @boards, @boards.size)
   @runs[@boards[position].setup.machine].count_streak(@boards, @plan.required_streak)
 }
@@ -544,8 +546,16 @@ export fn Sampler.report_defect(edit self, id: BoardId) -> List<BoardId> fails R
 
   suspects = trace_suspects(@boards, @usage, position)
   @stock.open_hold(@boards, position, suspects)
-  new_doubts = suspects.filter(at => @stock.is_held(@boards, at) and not @clearance.has_doubt(at))
-  @clearance.update(@boards, @stock, @usage, @last_checks, new_doubts + [position])
+  @clearance.note_defect(
+    before,
+    proof_only(old @stock),
+    @boards,
+    @stock,
+    @usage,
+    @last_checks,
+    position,
+    suspects,
+  )
   suspects.map(at => @boards[at].id)
 }
 
@@ -590,10 +600,12 @@ export fn Sampler.report_lost(edit self, id: BoardId) fails LossRefusal {
     if (old self).is_relaxed(machine) { @is_relaxed(machine) }
   }
 
-  // Neither the line nor another board goes on waiting for its check.
+  // It frees a place on the bench just if it had one, and no board goes on waiting for its check.
   claim if succeeds {
-    not @is_paused() and not is_in_doubt(@boards, @stock, @positions[id])
+    @is_paused() == ((old self).is_paused() and (old @boards)[@positions[id]].status is :passed)
   }
+
+  claim if succeeds { not is_in_doubt(@boards, @stock, @positions[id]) }
 
   position = @positions.get(id) else fail :unknown_board
   if @boards[position].has_result() { fail :already_checked }
@@ -604,7 +616,9 @@ export fn Sampler.report_lost(edit self, id: BoardId) fails LossRefusal {
   before: ProofOnly<List<Board>> = proof_only(old @boards)
   proof last_checks_stay(@last_checks, before, @boards)
   @stock.note_result(before, @boards, position)
-  @clearance.update(@boards, @stock, @usage, @last_checks, [position])
+  @clearance.update(before, proof_only(old @stock), @boards, @stock, @usage, @last_checks, [
+    position,
+  ])
   proof past_passes_stay(old @boards, @boards, @boards.size)
 
   edit run = @runs[@boards[position].setup.machine]
@@ -661,7 +675,15 @@ export fn Sampler.release_hold(edit self, id: BoardId) -> List<BoardId> fails Re
 
   position = @positions.get(id) else fail :unknown_board
   freed = @stock.release(@boards, position) else fail :no_open_hold
-  @clearance.update(@boards, @stock, @usage, @last_checks, freed)
+  @clearance.update(
+    proof_only(@boards),
+    proof_only(old @stock),
+    @boards,
+    @stock,
+    @usage,
+    @last_checks,
+    freed,
+  )
   @ids_at(freed)
 }
 
@@ -705,7 +727,7 @@ fn Sampler.standing_at(self, position: Size) -> Standing {
   if @stock.is_held(@boards, position) { return :held }
   if status is :on_bench { return :on_bench }
   if status is :good { return :ready }
-  if @clearance.keeps_waiting(@boards, position) { :waiting } else { :ready }
+  if @clearance.keeps_waiting(@boards, @stock, position) { :waiting } else { :ready }
 }
 
 // Returns a board's standing as of now. Later reports can change it, even from `ready`.
@@ -721,6 +743,17 @@ export fn Sampler.standing(self, id: BoardId) -> Standing fails Refusal {
   @standing_at(@positions.get(id) else fail :unknown_board)
 }
 
+// Returns those of these boards that have this standing.
+fn Sampler.select(self, candidates: [Size], standing: Standing) -> List<Size> {
+  proved require is_ascending(candidates) and every at in candidates { at < @boards.size }
+  claim is_ascending(result)
+  claim every at: Size {
+    result.has(at) == (candidates.has(at) and standing_of(@boards, @stock, at) == standing)
+  }
+
+  candidates.filter(at => @standing_at(at) == standing)
+}
+
 // Returns the boards that have this standing now, in production order. Boards that have shipped
 // don't slow the `ready` and `held` lists, but the others read the whole history.
 export fn Sampler.boards_with(self, standing: Standing) -> List<BoardId> {
@@ -731,13 +764,11 @@ export fn Sampler.boards_with(self, standing: Standing) -> List<BoardId> {
   }
 
   if standing is :held { return @ids_at(@stock.held_boards(@boards)) }
-  candidates: List<Size> = if standing is :ready {
-    @clearance.list_candidates()
-  } else {
-    List.filled_by(@boards.size, at => at)
+  if standing is :ready {
+    return @ids_at(@select(@clearance.list_candidates(@boards, @stock), :ready))
   }
 
-  @ids_at(candidates.filter(at => @standing_at(at) == standing))
+  @ids_at(@select(List.filled_by(@boards.size, at => at), standing))
 }
 
 // Returns the boards in doubt, in production order. Each hasn't shipped, has no result, and is
@@ -794,6 +825,7 @@ export fn Sampler.report_shipped(edit self, id: BoardId) fails ShipmentRefusal {
   position = @positions.get(id) else fail :unknown_board
   if @stock.has_shipped(position) { fail :already_shipped }
   if @standing_at(position) is not :ready { fail :not_ready }
+  proof cleared_board_is_not_last_off(@boards, @stock, position)
   @stock.ship(@boards, position)
-  @clearance.note_shipped(position)
+  @clearance.note_shipped(@boards, proof_only(old @stock), @stock, position)
 }

@@ -9,6 +9,7 @@ pub type Source = machine(MachineId) | reel(ReelId)
 // A machine with a set of reels loaded. The sources are the machine and each of those reels.
 pub type Setup { pub readonly machine: MachineId, pub readonly sources: Set<Source> }
   claim @sources.has(:machine(@machine))
+  claim every other: MachineId { other == @machine or not @sources.has(:machine(other)) }
 
 // The sources are just this machine and these reels.
 pub spec fn Setup.is_made_of(self, machine: MachineId, reels: [ReelId]) -> Bool {

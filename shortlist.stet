@@ -1,8 +1,8 @@
 // The boards that might be ready, so that listing those doesn't read the whole history.
 
-import ./history { Board }
+import ./history { Board, is_from }
 import ./limits { Limits }
-import ./positions { Positions }
+import ./positions { Positions, is_ascending }
 import ./setup { Source }
 import ./stock { Stock }
 
@@ -14,10 +14,59 @@ pub type Shortlist {
   set_aside: Map<Source, Positions> = Map(),
 }
 
-pub fn Shortlist.new() -> Shortlist { Shortlist {} }
+spec fn Shortlist.waits_for(self, source: Source, at: Size) -> Bool {
+  @set_aside.get(source) is some(waiting) and waiting.includes(at)
+}
+
+// The board at `at` is a candidate, or is set aside and hasn't been found good.
+pub spec fn Shortlist.tracks(self, boards: [Board], at: Size) -> Bool {
+  @candidates.includes(at)
+    or (at < boards.size
+      and boards[at].status is not :good
+      and any source: Source { @waits_for(source, at) })
+}
+
+// It only knows of boards in the history, and a limit still stops each one that's set aside, unless
+// that's under one of the `moved` sources.
+pub spec fn Shortlist.matches_but(self, boards: [Board], limits: Limits, moved: [Source]) -> Bool {
+  (every at: Size {
+    if @candidates.includes(at) { at < boards.size }
+  })
+    and every source: Source {
+      every at: Size {
+        if @waits_for(source, at) {
+          is_from(boards, source, at) and (limits.stop(source, at) or moved.has(source))
+        }
+      }
+    }
+}
+
+// The board at `at` hasn't shipped, and is neither written off nor in doubt.
+pub spec fn may_ship(boards: [Board], stock: Stock, doubts: Positions, at: Size) -> Bool {
+  at < boards.size
+    and not stock.shipped.has(at)
+    and not boards[at].is_written_off()
+    and not doubts.includes(at)
+}
+
+pub fn Shortlist.new() -> Shortlist {
+  claim every limits: Limits { result.matches_but([], limits, []) }
+
+  Shortlist {}
+}
 
 // Returns the candidates, in production order.
-pub fn Shortlist.list(self) -> List<Size> { @candidates.list() }
+pub fn Shortlist.list(self, boards: [Board], limits: Limits) -> List<Size> {
+  proved require @matches_but(boards, limits, [])
+  claim is_ascending(result) and every at in result { at < boards.size }
+  claim every at, board in boards {
+    if @tracks(boards, at) and not result.has(at) {
+      board.status is not :good and any source in board.setup.sources { limits.stop(source, at) }
+    }
+  }
+
+  @candidates.list()
+}
 
 pub fn Shortlist.remove(edit self, position: Size) { @candidates.remove(position) }
 
@@ -30,7 +79,13 @@ fn Shortlist.reconsider(
   limits: Limits,
   position: Size,
 ) {
-  proved require position < boards.size
+  proved require position < boards.size and @matches_but(boards, limits, [])
+  claim @matches_but(boards, limits, [])
+  claim every at: Size {
+    if may_ship(boards, stock, doubts, at) and (at == position or (old self).tracks(boards, at)) {
+      @tracks(boards, at)
+    }
+  }
 
   board = boards[position]
   if stock.has_shipped(position) or board.is_written_off() or doubts.has(position) {
@@ -45,6 +100,18 @@ fn Shortlist.reconsider(
 
 // Removes and returns the boards that were set aside under a source, and are now within its limit.
 fn Shortlist.take_freed(edit self, limits: Limits, source: Source) -> List<Size> {
+  claim identical(@candidates, old @candidates)
+  claim every at: Size {
+    result.has(at) == ((old self).waits_for(source, at) and not limits.stop(source, at))
+  }
+
+  claim every other: Source {
+    every at: Size {
+      @waits_for(other, at)
+        == ((old self).waits_for(other, at) and (other != source or limits.stop(source, at)))
+    }
+  }
+
   var waiting = @set_aside.swap_remove(source) else return []
   limit = limits.of(source) else return waiting.list()
   freed = waiting.list_before(limit)
@@ -62,9 +129,38 @@ pub fn Shortlist.update(
   doubts: Positions,
   limits: Limits,
   affected: [Size],
-  moved: Set<Source>,
+  moved: [Source],
 ) {
+  proved require @matches_but(boards, limits, moved) and every at in affected { at < boards.size }
+  claim @matches_but(boards, limits, [])
+  claim every at: Size {
+    if may_ship(boards, stock, doubts, at) and (affected.has(at) or (old self).tracks(boards, at)) {
+      @tracks(boards, at)
+    }
+  }
+
   var pending = copy affected
-  for source in moved { pending.extend(@take_freed(limits, source)) }
-  for position in pending { @reconsider(boards, stock, doubts, limits, position) }
+  for done, source in moved {
+    invariant @matches_but(boards, limits, moved[done..])
+    invariant every at in pending { at < boards.size }
+    invariant every at: Size {
+      if affected.has(at) or (old self).tracks(boards, at) {
+        pending.has(at) or @tracks(boards, at)
+      }
+    }
+
+    pending.extend(@take_freed(limits, source))
+  }
+
+  for done, position in pending {
+    invariant @matches_but(boards, limits, [])
+    invariant every at: Size {
+      if may_ship(boards, stock, doubts, at)
+          and (affected.has(at) or (old self).tracks(boards, at)) {
+        pending[done..].has(at) or @tracks(boards, at)
+      }
+    }
+
+    @reconsider(boards, stock, doubts, limits, position)
+  }
 }

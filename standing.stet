@@ -58,6 +58,14 @@ pub proof fn cleared_board_is_safe(
   claim not is_suspect(later, defect, at)
 }
 
+// A board that's cleared can't be fetched to the bench.
+pub proof fn cleared_board_is_not_last_off(boards: [Board], stock: Stock, at: Size) {
+  require is_cleared(boards, stock, at)
+  claim not needs_last_off_check(boards, boards[at].setup.machine, at)
+
+  prove boards[at].status is :good or clears(boards, stock, :machine(boards[at].setup.machine), at)
+}
+
 // While no board is in doubt, none is waiting.
 pub proof fn only_doubt_keeps_boards_waiting(boards: [Board], stock: Stock, at: Size) {
   require every other: Size { not is_in_doubt(boards, stock, other) }
