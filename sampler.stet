@@ -236,7 +236,6 @@ fn Sampler.fetch(edit self, position: Size) -> BoardId {
 
   @boards[position].status = :on_bench
   @bench.add(position)
-  proof stock_stays(@stock, old @boards, @boards)
   proof last_checks_stay(@last_checks, old @boards, @boards)
   proof clearance_stays(@clearance, old @boards, @boards, @stock, position)
   @boards[position].id

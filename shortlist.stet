@@ -143,6 +143,8 @@ pub fn Shortlist.update(
   for done, source in moved {
     invariant @matches_but(boards, limits, moved[done..])
     invariant every at in pending { at < boards.size }
+
+    // A board that's no longer set aside is pending, so none is lost.
     invariant every at: Size {
       if affected.has(at) or (old self).tracks(boards, at) {
         pending.has(at) or @tracks(boards, at)
@@ -153,7 +155,6 @@ pub fn Shortlist.update(
   }
 
   for done, position in pending {
-    invariant @matches_but(boards, limits, [])
     invariant every at: Size {
       if may_ship(boards, stock, doubts, at)
           and (affected.has(at) or (old self).tracks(boards, at)) {

@@ -62,8 +62,6 @@ pub proof fn cleared_board_is_safe(
 pub proof fn cleared_board_is_not_last_off(boards: [Board], stock: Stock, at: Size) {
   require is_cleared(boards, stock, at)
   claim not needs_last_off_check(boards, boards[at].setup.machine, at)
-
-  prove boards[at].status is :good or clears(boards, stock, :machine(boards[at].setup.machine), at)
 }
 
 // While no board is in doubt, none is waiting.
