@@ -325,6 +325,28 @@ test "a released board from a spent reel keeps later ones waiting until it's che
   expect line.boards_in_doubt() == []
 }
 
+test "a board that only waits behind another stops no shipment, so its defect can recall" {
+  var line = line_with_shared_reel()
+  line.inspect_good(108, 2, [30])
+  line.inspect_good(109, 2, [30])
+  line.pass_boards(110, 113, 2, [30])
+  line.inspect_good(114, 2, [30])
+  expect line.standing(103) == :waiting and line.boards_in_doubt() == ids(8, 12)
+  for id in ids(110, 113) { line.report_shipped(id) }
+
+  expect line.report_defect(9).has(103) and line.boards_with(:recall) == []
+  _ = line.report_defect(103)
+  expect line.boards_with(:recall) == ids(110, 113)
+}
+
+test "a lost board that turns up defective recalls those that shipped after its loss" {
+  var line = line_past_lost_reel_end()
+  line.report_lost(8)
+  for id in line.boards_with(:ready) { line.report_shipped(id) }
+  _ = line.report_defect(8)
+  expect line.boards_with(:recall) == ids(12, 15) + ids(17, 20)
+}
+
 // A line whose bad boards are known, and which ships all that's ready after each result.
 type Shift {
   line: Sampler,
