@@ -11,12 +11,14 @@ import ./standing { clears, is_cleared, is_in_doubt }
 import ./stock { Stock, is_unchecked }
 import ./usage { Usage, longest_break }
 
+// The limits are worked out from the boards in doubt, and the shortlist from both.
 pub type Clearance {
   doubts: Positions = Positions.new(),
   limits: Limits = Limits.new(),
   shortlist: Shortlist = Shortlist.new(),
 }
 
+// Each part is up to date, and no board that could be ready is missing from the shortlist.
 pub spec fn Clearance.matches(self, boards: [Board], stock: Stock) -> Bool {
   opaque
   (every at: Size { @doubts.includes(at) == is_in_doubt(boards, stock, at) })
@@ -238,7 +240,8 @@ pub spec fn affects_only(
     and (every at in affected { at < after.size })
     and (every at, board in after {
       identical(board.setup, before[at].setup)
-        and (board.status == before[at].status or (affected.has(at) and board.has_result()))
+        and (board.status == before[at].status
+          or (affected.has(at) and not is_unchecked(after, at)))
     })
     and (every at: Size {
       affected.has(at) or is_in_doubt(after, stock, at) == is_in_doubt(before, stock_before, at)

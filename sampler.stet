@@ -615,9 +615,8 @@ export fn Sampler.report_lost(edit self, id: BoardId) fails LossRefusal {
   before: ProofOnly<List<Board>> = proof_only(old @boards)
   proof last_checks_stay(@last_checks, before, @boards)
   @stock.note_result(before, @boards, position)
-  @clearance.update(before, proof_only(old @stock), @boards, @stock, @usage, @last_checks, [
-    position,
-  ])
+  affected = [position]
+  @clearance.update(before, proof_only(old @stock), @boards, @stock, @usage, @last_checks, affected)
   proof past_passes_stay(old @boards, @boards, @boards.size)
 
   edit run = @runs[@boards[position].setup.machine]
