@@ -1,7 +1,9 @@
 # Notes
 
 ## Open questions
-None.
+1. Should a board that was found good, and then goes missing, be written off too? The ticket refuses
+   its loss as already checked, so it stays on the ready list until it's reported shipped or
+   defective.
 
 ## Rules that must always hold
 1. No board passes unchecked until its machine has made the required number of good boards in a
