@@ -111,6 +111,7 @@ board stays there, ask for its standing:
 |-|-|
 | `on_bench` | Get its result. |
 | `held` | Check it, or have its holds released. A release may leave it in doubt, and `waiting`. |
+| `waiting`, and its machine's next check is still out | Get that result. |
 | `waiting`, and its machine is idle | Call `report_stop`, and check the board that it fetches. If there's nothing to fetch, check this one. |
 | `waiting`, and one of its reels has come off | Check it. That reel's last board was lost or defective, so no other check is coming. If several are left, a good result for the newest settles those before it. |
 
