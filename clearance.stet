@@ -328,6 +328,22 @@ pub fn Clearance.note_defect(
     }
   }
 
+  // If the defect overruled a good check, each board that relied on it is a suspect.
+  prove every source: Source {
+    every at: Size {
+      if is_from(boards, source, at) and has_no_good_check(boards, source, at + 1, boards.size) {
+        has_no_good_check(before, source, at + 1, before.size)
+          or suspects.has(at)
+          or boards[at].status is :good
+      }
+    }
+  }
+
+  // So no other board goes into or out of doubt.
+  prove every at: Size {
+    affected.has(at) or is_in_doubt(boards, stock, at) == is_in_doubt(before, stock_before, at)
+  }
+
   @update(before, stock_before, boards, stock, usage, checks, affected)
 }
 
