@@ -1,10 +1,5 @@
 # Notes
 
-## Open questions
-1. Should a board that was found good, and then goes missing, be written off too? The ticket refuses
-   its loss as already checked, so it stays on the ready list until it's reported shipped or
-   defective.
-
 ## Rules that must always hold
 1. No board passes unchecked until its machine has made the required number of good boards in a
    row, counted in production order. A result that's still out isn't a good one, nor is a loss. The

@@ -140,6 +140,9 @@ if (answer.kind != sampler_NothingOrLossRefusal_ok) refused(answer.failed);
 That's for any board that has no result and hasn't shipped. It's refused with `unknown_board`, else
 with `already_checked` if the board has a result, and else with `not_on_bench` if it has shipped.
 
+A board that was found good can't be reported lost. **It stays ready, so your program must not report
+it shipped while it's missing.**
+
 A loss is the board's result, and is neither good nor a defect:
 - Its place on the bench is freed if it had one, it's under no hold, and it keeps no other board
   waiting. It never ships and clears no other board, and defects still name it.
