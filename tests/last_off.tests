@@ -1,21 +1,7 @@
 // The check on a machine's last board, when its reels change or it stops.
 
 import sampler { Plan, Sampler }
-
-const old_reels: List<u64> = [10, 20]
-const new_reels: List<u64> = [10, 21]
-
-// Machine 1 has relaxed after boards 1 and 2, and boards 3 to 5 have passed.
-fn line_with_passed_boards(bench_capacity: Int = 2) -> Sampler {
-  var line = Sampler.new(Plan { required_streak: 2, sample_interval: 5, bench_capacity })
-  for id in 1..=2 {
-    expect line.report_board(u64(id), 1, old_reels) == :inspect
-    line.report_good(u64(id))
-  }
-
-  for id in 3..=5 { expect line.report_board(u64(id), 1, old_reels) == :pass }
-  line
-}
+import ./helpers { line_with_passed_boards, new_reels, reels }
 
 test "a reel change fetches the last board, and a defect there holds the reel's end" {
   var line = line_with_passed_boards()
@@ -38,8 +24,8 @@ test "a fetch doesn't record the new board, and its result counts like any other
 
 test "a last board that was a sample isn't fetched" {
   var line = line_with_passed_boards()
-  expect line.report_board(6, 1, old_reels) == :pass
-  expect line.report_board(7, 1, old_reels) == :inspect
+  expect line.report_board(6, 1, reels) == :pass
+  expect line.report_board(7, 1, reels) == :inspect
   expect line.report_board(8, 1, new_reels) == :inspect
 }
 
@@ -69,9 +55,9 @@ test "a last board that's held is still fetched" {
 
 test "replacing, adding or removing a reel fetches, but another machine's first board doesn't" {
   var line = line_with_passed_boards()
-  reels: List<u64> = each([10, 21], [10, 20, 30], [10], [])
-  expect line.report_board(101, 2, reels) == :inspect
-  expect line.report_board(6, 1, reels) == :fetch(5)
+  changed: List<u64> = each([10, 21], [10, 20, 30], [10], [])
+  expect line.report_board(101, 2, changed) == :inspect
+  expect line.report_board(6, 1, changed) == :fetch(5)
 }
 
 test "a stop fetches once, and neither tightens inspection nor puts off the next sample" {
@@ -80,8 +66,8 @@ test "a stop fetches once, and neither tightens inspection nor puts off the next
   expect line.report_stop(1) == :nothing_to_fetch
   expect line.report_stop(9) == :nothing_to_fetch
   expect line.is_relaxed(1)
-  expect line.report_board(6, 1, old_reels) == :pass
-  expect line.report_board(7, 1, old_reels) == :inspect
+  expect line.report_board(6, 1, reels) == :pass
+  expect line.report_board(7, 1, reels) == :inspect
 }
 
 test "a board that a stop fetched isn't fetched again at a reel change" {
@@ -98,7 +84,7 @@ test "a stop that met a full bench fetches whichever board is last when it's rep
   line.report_good(101)
 
   last: u64 = each(5, 6)
-  if last == 6 { expect line.report_board(6, 1, old_reels) == :pass }
+  if last == 6 { expect line.report_board(6, 1, reels) == :pass }
   expect line.report_stop(1) == :fetch(last)
   expect line.is_paused()
 }
@@ -108,11 +94,11 @@ test "no board from a bad reel end gets away, wherever the samples fall" {
   plan = Plan { required_streak: each(1..=12), sample_interval: each(5, 10), bench_capacity: 1 }
   var line = Sampler.new(plan), held = Set<u64>()
   for id in 0..1400 {
-    reels = [10, 100 + u64(id / 50)]
-    var instruction = line.report_board(u64(id), 1, reels)
+    loaded = [10, 100 + u64(id / 50)]
+    var instruction = line.report_board(u64(id), 1, loaded)
     if instruction is :fetch(last) {
       held.extend(check(edit line, last))
-      instruction = line.report_board(u64(id), 1, reels)
+      instruction = line.report_board(u64(id), 1, loaded)
     }
 
     if instruction is :inspect { held.extend(check(edit line, u64(id))) }

@@ -1,31 +1,8 @@
 // Boards that are lost, at the bench or away from it.
 
-import sampler { Plan, Sampler }
-
-const reels: List<u64> = [10, 20]
-
-fn Sampler.pass_boards(edit self, first: u64, last: u64) {
-  for id in first..=last { expect @report_board(id, 1, reels) == :pass }
-}
-
-fn Sampler.inspect_boards(edit self, first: u64, last: u64) {
-  for id in first..=last { expect @report_board(id, 1, reels) == :inspect }
-}
-
-fn Sampler.inspect_good(edit self, id: u64, machine: u64 = 1, with_reels: [u64] = reels) {
-  expect @report_board(id, machine, with_reels) == :inspect
-  @report_good(id)
-}
-
-// Boards 1 and 2 were found good, 7 is on the bench, and the rest up to 9 have passed.
-fn line_with_sample_out() -> Sampler {
-  var line = Sampler.new(Plan { required_streak: 2, sample_interval: 5, bench_capacity: 2 })
-  line.inspect_good(1)
-  line.inspect_good(2)
-  line.pass_boards(3, 6)
-  line.inspect_boards(7, 7)
-  line.pass_boards(8, 9)
-  line
+import sampler { Sampler }
+import ./helpers {
+  inspect_boards, inspect_good, line_with_sample_out, new_line, new_reels, pass_boards, reels,
 }
 
 test "the next board is inspected in place of a lost one, and the count starts again from it" {
@@ -36,21 +13,21 @@ test "the next board is inspected in place of a lost one, and the count starts a
   expect line.is_relaxed(1)
   expect line.boards_with(:waiting) == [3, 4, 5, 6, 8, 9]
 
-  line.inspect_boards(10, 10)
-  line.pass_boards(11, 14)
-  line.inspect_boards(15, 15)
+  inspect_boards(edit line, 10, 10)
+  pass_boards(edit line, 11, 14)
+  inspect_boards(edit line, 15, 15)
   line.report_good(10)
   expect line.boards_with(:ready) == [1, 2, 3, 4, 5, 6, 8, 9, 10]
 }
 
 test "a loss makes room on a full bench, and keeps no board waiting" {
   var line = line_with_sample_out()
-  line.pass_boards(10, 11)
-  line.inspect_boards(12, 12)
+  pass_boards(edit line, 10, 11)
+  inspect_boards(edit line, 12, 12)
   expect line.report_board(13, 1, reels) == :pause
   line.report_lost(7)
   expect not line.is_paused()
-  line.inspect_boards(13, 13)
+  inspect_boards(edit line, 13, 13)
   line.report_good(12)
   expect line.boards_with(:ready) == [1, 2, 3, 4, 5, 6, 8, 9, 10, 11, 12]
 }
@@ -62,7 +39,7 @@ test "nothing is fetched in place of a lost last board" {
   line.report_lost(9)
   expect line.report_stop(1) == :nothing_to_fetch
   expect line.standing(8) == :waiting
-  line.inspect_good(10)
+  inspect_good(edit line, 10)
   expect line.standing(8) == :ready
 }
 
@@ -73,8 +50,8 @@ test "the check that's owed outlasts another machine's boards, a pause and a las
   expect line.report_stop(1) == :fetch(9)
   expect line.report_board(10, 1, reels) == :pause
   line.report_good(9)
-  line.inspect_good(10)
-  line.pass_boards(11, 14)
+  inspect_good(edit line, 10)
+  pass_boards(edit line, 11, 14)
 }
 
 test "one board is inspected in place of two that were lost before it" {
@@ -82,15 +59,15 @@ test "one board is inspected in place of two that were lost before it" {
   expect line.report_stop(1) == :fetch(9)
   line.report_lost(7)
   line.report_lost(9)
-  line.inspect_boards(10, 10)
-  line.pass_boards(11, 14)
+  inspect_boards(edit line, 10, 10)
+  pass_boards(edit line, 11, 14)
 }
 
 test "only a board with no result can be lost, and it then can't be found good or ship" {
   var line = line_with_sample_out()
   expect line.report_lost(99) fails :unknown_board
   expect line.report_lost(1) fails :already_checked
-  line.pass_boards(10, 10)
+  pass_boards(edit line, 10, 10)
   line.report_lost(7)
   expect line.report_lost(7) fails :already_checked
   expect line.report_good(7) fails :already_checked
@@ -100,9 +77,9 @@ test "only a board with no result can be lost, and it then can't be found good o
 test "a reel whose last board is lost leaves its unchecked boards waiting" {
   var line = line_with_sample_out()
   line.report_good(7)
-  expect line.report_board(10, 1, [10, 21]) == :fetch(9)
+  expect line.report_board(10, 1, new_reels) == :fetch(9)
   line.report_lost(9)
-  line.inspect_good(10, with_reels: [10, 21])
+  inspect_good(edit line, 10, with_reels: new_reels)
   expect line.standing(8) == :waiting
   expect line.boards_with(:ready) == [1, 2, 3, 4, 5, 6, 7, 10]
 
@@ -136,8 +113,8 @@ test "a lost board that turns up defective is like any other" {
 
 // Boards 1 to 5 are on the bench, and the machine needs two good ones in a row.
 fn line_with_streak_out() -> Sampler {
-  var line = Sampler.new(Plan { required_streak: 2, sample_interval: 5, bench_capacity: 9 })
-  line.inspect_boards(1, 5)
+  var line = new_line(bench_capacity: 9)
+  inspect_boards(edit line, 1, 5)
   line
 }
 
@@ -158,8 +135,8 @@ test "a loss relaxes a machine whose streak was only waiting for that board" {
   expect not line.is_relaxed(1)
   line.report_lost(1)
   expect line.is_relaxed(1)
-  line.inspect_boards(6, 6)
-  line.pass_boards(7, 10)
+  inspect_boards(edit line, 6, 6)
+  pass_boards(edit line, 7, 10)
 }
 
 test "a streak still waits for a result that's out from before a lost board" {
@@ -187,9 +164,9 @@ test "boards that a lost one would have cleared are listed as ready after a late
   expect line.report_stop(1) == :fetch(9)
   line.report_lost(9)
   line.report_lost(7)
-  line.inspect_good(10, with_reels: [10, 21])
+  inspect_good(edit line, 10, with_reels: new_reels)
   expect line.boards_with(:ready) == [1, 2, 10]
-  line.inspect_good(11, 3, [20])
+  inspect_good(edit line, 11, 3, [20])
   expect line.boards_with(:ready) == [1, 2, 3, 4, 5, 6, 8, 10, 11]
 }
 
@@ -198,8 +175,8 @@ test "a held board that's mislaid doesn't become ready when its hold is released
   expect line.report_defect(7) == [3, 4, 5, 6, 7, 8, 9]
   line.report_lost(4)
   expect line.boards_with(:held) == [3, 5, 6, 8, 9]
-  line.inspect_good(10)
-  line.inspect_good(11)
+  inspect_good(edit line, 10)
+  inspect_good(edit line, 11)
   expect line.release_hold(7) == [3, 5, 6, 8, 9]
   expect line.boards_with(:ready) == [1, 2, 3, 5, 6, 8, 9, 10, 11]
   expect line.standing(4) == :lost
@@ -208,8 +185,8 @@ test "a held board that's mislaid doesn't become ready when its hold is released
 
 test "a loss away from the bench frees no place there, and a shipped board can't be lost" {
   var line = line_with_sample_out()
-  line.pass_boards(10, 11)
-  line.inspect_boards(12, 12)
+  pass_boards(edit line, 10, 11)
+  inspect_boards(edit line, 12, 12)
   line.report_lost(3)
   expect line.is_paused()
   line.report_good(7)
@@ -230,7 +207,7 @@ test "a last board that's lost before it's fetched needs no last-off check" {
   line.report_lost(9)
   expect line.report_stop(1) == :nothing_to_fetch
   expect line.boards_in_doubt() == [8]
-  line.inspect_good(10)
+  inspect_good(edit line, 10)
   expect line.standing(8) == :ready
   expect line.boards_in_doubt() == []
 }

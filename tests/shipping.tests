@@ -1,38 +1,7 @@
 // Holds, releases, standings and shipments.
 
 import sampler { Plan, Sampler }
-
-const reels: List<u64> = [10, 20]
-
-fn Sampler.pass_boards(
-  edit self,
-  first: u64,
-  last: u64,
-  machine: u64 = 1,
-  with_reels: [u64] = reels,
-) {
-  for id in first..=last { expect @report_board(id, machine, with_reels) == :pass }
-}
-
-fn Sampler.inspect_good(edit self, id: u64, machine: u64 = 1, with_reels: [u64] = reels) {
-  expect @report_board(id, machine, with_reels) == :inspect
-  @report_good(id)
-}
-
-fn ids(first: Int, last: Int) -> List<u64> {
-  List.filled_by(last - first + 1, at => u64(first + at))
-}
-
-// Boards 1 and 2 were found good, 7 is on the bench, and the rest up to 9 have passed.
-fn line_with_sample_out() -> Sampler {
-  var line = Sampler.new(Plan { required_streak: 2, sample_interval: 5, bench_capacity: 2 })
-  line.inspect_good(1)
-  line.inspect_good(2)
-  line.pass_boards(3, 6)
-  expect line.report_board(7, 1, reels) == :inspect
-  line.pass_boards(8, 9)
-  line
-}
+import ./helpers { ids, inspect_good, line_with_sample_out, new_reels, pass_boards, reels }
 
 test "a passed board can ship once the next sample is found good, and only once" {
   var line = line_with_sample_out()
@@ -74,8 +43,8 @@ test "a board stays under overlapping holds until it has a result or both are re
 
 test "a good sample clears nothing while an earlier one is still out" {
   var line = line_with_sample_out()
-  line.pass_boards(10, 11)
-  line.inspect_good(12)
+  pass_boards(edit line, 10, 11)
+  inspect_good(edit line, 12)
   expect line.boards_with(:ready) == [1, 2, 12]
   line.report_good(7)
   expect line.boards_with(:ready) == ids(1, 12)
@@ -84,8 +53,8 @@ test "a good sample clears nothing while an earlier one is still out" {
 test "the end of a reel waits for its last-off check" {
   var line = line_with_sample_out()
   line.report_good(7)
-  expect line.report_board(10, 1, [10, 21]) == :fetch(9)
-  line.inspect_good(10, with_reels: [10, 21])
+  expect line.report_board(10, 1, new_reels) == :fetch(9)
+  inspect_good(edit line, 10, with_reels: new_reels)
   expect line.standing(8) == :waiting
   line.report_good(9)
   expect line.boards_with(:ready) == ids(1, 10)
@@ -110,10 +79,10 @@ test "a defect on a shipped board recalls the shipped ones that it names" {
 test "held boards keep later ones waiting until they're released" {
   var line = line_with_sample_out()
   _ = line.report_defect(7)
-  line.inspect_good(10)
-  line.inspect_good(11)
-  line.pass_boards(12, 15)
-  line.inspect_good(16)
+  inspect_good(edit line, 10)
+  inspect_good(edit line, 11)
+  pass_boards(edit line, 12, 15)
+  inspect_good(edit line, 16)
   expect line.boards_with(:waiting) == ids(12, 15)
   expect line.release_hold(7) == [3, 4, 5, 6, 8, 9]
   expect line.boards_with(:ready) == ids(1, 6) + ids(8, 16)
@@ -122,10 +91,10 @@ test "held boards keep later ones waiting until they're released" {
 test "another machine's unchecked last board keeps boards from the same reel waiting" {
   var line = line_with_sample_out()
   line.report_good(7)
-  line.inspect_good(101, 2, [20])
-  line.inspect_good(102, 2, [20])
-  line.pass_boards(103, 106, 2, [20])
-  line.inspect_good(107, 2, [20])
+  inspect_good(edit line, 101, 2, [20])
+  inspect_good(edit line, 102, 2, [20])
+  pass_boards(edit line, 103, 106, 2, [20])
+  inspect_good(edit line, 107, 2, [20])
   expect line.boards_with(:waiting) == [8, 9] + ids(103, 106)
   expect line.report_stop(1) == :fetch(9)
   expect line.standing(103) == :waiting
@@ -153,9 +122,9 @@ test "a board on recall keeps no other waiting, and a good result ends its recal
   for id in [6, 9] { line.report_good(u64(id)) }
   expect line.standing(8) == :held
   line.report_good(8)
-  line.inspect_good(10)
-  line.inspect_good(11)
-  line.pass_boards(12, 13)
+  inspect_good(edit line, 10)
+  inspect_good(edit line, 11)
+  pass_boards(edit line, 12, 13)
   line.report_good(13)
   expect line.boards_with(:recall) == [3, 4] and line.standing(12) == :ready
   line.report_good(3)
@@ -166,15 +135,15 @@ test "a released board from a spent reel waits until it's checked, or the reel i
   var line = line_with_sample_out()
   _ = line.report_defect(7)
   _ = line.release_hold(7)
-  expect line.report_board(10, 1, [10, 21]) == :fetch(9)
+  expect line.report_board(10, 1, new_reels) == :fetch(9)
   _ = line.report_defect(9)
   _ = line.release_hold(9)
-  line.inspect_good(10, with_reels: [10, 21])
+  inspect_good(edit line, 10, with_reels: new_reels)
   expect line.boards_with(:waiting) == [3, 4, 5, 6, 8]
 
   line.report_good(4)
   expect line.boards_with(:ready) == [1, 2, 3, 4, 10]
-  line.inspect_good(11, 2, [20])
+  inspect_good(edit line, 11, 2, [20])
   expect line.boards_with(:ready) == [1, 2, 3, 4, 5, 6, 8, 10, 11]
 }
 
@@ -211,7 +180,7 @@ test "a board waits on a reel that moved to another machine, across a long break
   expect line.standing(8) == :ready
   _ = line.report_defect(9)
   expect line.release_hold(9) == [8, 10]
-  line.inspect_good(11, with_reels: [10])
+  inspect_good(edit line, 11, with_reels: [10])
   expect line.standing(6) == :ready and line.standing(8) == :waiting
   line.report_good(10)
   expect line.standing(8) == :ready
@@ -222,12 +191,12 @@ test "a board waits on a reel that moved to another machine, across a long break
 fn line_with_shared_reel() -> Sampler {
   var line = line_with_sample_out()
   line.report_good(7)
-  line.inspect_good(101, 2, [20])
-  line.inspect_good(102, 2, [20])
-  line.pass_boards(103, 106, 2, [20])
-  line.inspect_good(107, 2, [20])
+  inspect_good(edit line, 101, 2, [20])
+  inspect_good(edit line, 102, 2, [20])
+  pass_boards(edit line, 103, 106, 2, [20])
+  inspect_good(edit line, 107, 2, [20])
   expect line.boards_in_doubt() == [8, 9]
-  line.pass_boards(10, 11)
+  pass_boards(edit line, 10, 11)
   expect line.report_board(12, 1, reels) == :inspect
   line
 }
@@ -267,8 +236,6 @@ test "the boards in doubt show what an idle machine is keeping others waiting fo
   expect line.boards_in_doubt() == [] and line.boards_with(:waiting) == []
 }
 
-const new_reels: List<u64> = [10, 21]
-
 // Reel 20 has run out, and its last board, 9, has been fetched. Board 7 was found good.
 fn line_at_reel_change() -> Sampler {
   var line = line_with_sample_out()
@@ -278,20 +245,20 @@ fn line_at_reel_change() -> Sampler {
 }
 
 // Makes boards 10 to 16 with the new reels. Their checks are good.
-fn Sampler.run_new_reel(edit self) {
-  @inspect_good(10, 1, new_reels)
-  @inspect_good(11, 1, new_reels)
-  @pass_boards(12, 15, 1, new_reels)
-  @inspect_good(16, 1, new_reels)
+fn run_new_reel(edit line: Sampler) {
+  inspect_good(edit line, 10, 1, new_reels)
+  inspect_good(edit line, 11, 1, new_reels)
+  pass_boards(edit line, 12, 15, 1, new_reels)
+  inspect_good(edit line, 16, 1, new_reels)
 }
 
 // Reel 20's last board was lost, and the machine has gone on to make 10 to 21.
 fn line_past_lost_reel_end() -> Sampler {
   var line = line_at_reel_change()
   line.report_lost(9)
-  line.run_new_reel()
-  line.pass_boards(17, 20, 1, new_reels)
-  line.inspect_good(21, 1, new_reels)
+  run_new_reel(edit line)
+  pass_boards(edit line, 17, 20, 1, new_reels)
+  inspect_good(edit line, 21, 1, new_reels)
   line
 }
 
@@ -316,7 +283,7 @@ test "writing off a board that's in doubt frees those that waited behind it" {
 test "a released board from a spent reel keeps later ones waiting until it's checked" {
   var line = line_at_reel_change()
   expect line.report_defect(9) == [8, 9]
-  line.run_new_reel()
+  run_new_reel(edit line)
   expect line.release_hold(9) == [8]
   expect line.boards_in_doubt() == [8]
   expect line.boards_with(:waiting) == [8] + ids(12, 15)
@@ -327,10 +294,10 @@ test "a released board from a spent reel keeps later ones waiting until it's che
 
 test "a board that only waits behind another stops no shipment, so its defect can recall" {
   var line = line_with_shared_reel()
-  line.inspect_good(108, 2, [30])
-  line.inspect_good(109, 2, [30])
-  line.pass_boards(110, 113, 2, [30])
-  line.inspect_good(114, 2, [30])
+  inspect_good(edit line, 108, 2, [30])
+  inspect_good(edit line, 109, 2, [30])
+  pass_boards(edit line, 110, 113, 2, [30])
+  inspect_good(edit line, 114, 2, [30])
   expect line.standing(103) == :waiting and line.boards_in_doubt() == ids(8, 12)
   for id in ids(110, 113) { line.report_shipped(id) }
 
