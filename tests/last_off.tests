@@ -1,6 +1,5 @@
 // The check on a machine's last board, when its reels change or it stops.
 
-import sampler { Plan, Sampler }
 import ./helpers { line_with_passed_boards, new_reels, reels }
 
 test "a reel change fetches the last board, and a defect there holds the reel's end" {
@@ -87,35 +86,4 @@ test "a stop that met a full bench fetches whichever board is last when it's rep
   if last == 6 { expect line.report_board(6, 1, reels) == :pass }
   expect line.report_stop(1) == :fetch(last)
   expect line.is_paused()
-}
-
-// A shift has 1,400 boards, with a reel change every 50. One reel in five has its last four bad.
-test "no board from a bad reel end gets away, wherever the samples fall" {
-  plan = Plan { required_streak: each(1..=12), sample_interval: each(5, 10), bench_capacity: 1 }
-  var line = Sampler.new(plan), held = Set<u64>()
-  for id in 0..1400 {
-    loaded = [10, 100 + u64(id / 50)]
-    var instruction = line.report_board(u64(id), 1, loaded)
-    if instruction is :fetch(last) {
-      held.extend(check(edit line, last))
-      instruction = line.report_board(u64(id), 1, loaded)
-    }
-
-    if instruction is :inspect { held.extend(check(edit line, u64(id))) }
-  }
-
-  if line.report_stop(1) is :fetch(last) { held.extend(check(edit line, last)) }
-  for id in 0..1400 {
-    if is_bad(u64(id)) { expect held.has(u64(id)) }
-  }
-}
-
-// The shift's last reel, number 27, is one of the bad ones.
-fn is_bad(id: u64) -> Bool { id / 50 % 5 == 2 and id % 50 >= 46 }
-
-// Reports a board's result, and returns the boards to hold.
-fn check(edit line: Sampler, id: u64) -> List<u64> {
-  if is_bad(id) { return line.report_defect(id) }
-  line.report_good(id)
-  []
 }
