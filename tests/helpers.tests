@@ -51,3 +51,19 @@ pub fn line_with_sample_out() -> Sampler {
   pass_boards(edit line, 8, 9)
   line
 }
+
+// Reel 20 has run out, and its last board, 9, has been fetched. Board 7 was found good.
+pub fn line_at_reel_change() -> Sampler {
+  var line = line_with_sample_out()
+  line.report_good(7)
+  expect line.report_board(10, 1, new_reels) == :fetch(9)
+  line
+}
+
+// Makes boards 10 to 16 with the new reels. Their checks are good.
+pub fn run_new_reel(edit line: Sampler) {
+  inspect_good(edit line, 10, 1, new_reels)
+  inspect_good(edit line, 11, 1, new_reels)
+  pass_boards(edit line, 12, 15, 1, new_reels)
+  inspect_good(edit line, 16, 1, new_reels)
+}

@@ -2,7 +2,8 @@
 
 import sampler { Sampler }
 import ./helpers {
-  inspect_boards, inspect_good, line_with_sample_out, new_line, new_reels, pass_boards, reels,
+  ids, inspect_boards, inspect_good, line_at_reel_change, line_with_sample_out, new_line, new_reels,
+  pass_boards, reels, run_new_reel,
 }
 
 test "the next board is inspected in place of a lost one, and the count starts again from it" {
@@ -210,4 +211,40 @@ test "a last board that's lost before it's fetched needs no last-off check" {
   inspect_good(edit line, 10)
   expect line.standing(8) == :ready
   expect line.boards_in_doubt() == []
+}
+
+// Reel 20's last board was lost, and the machine has gone on to make 10 to 21.
+fn line_past_lost_reel_end() -> Sampler {
+  var line = line_at_reel_change()
+  line.report_lost(9)
+  run_new_reel(edit line)
+  pass_boards(edit line, 17, 20, 1, new_reels)
+  inspect_good(edit line, 21, 1, new_reels)
+  line
+}
+
+test "a board that a lost reel end leaves in doubt keeps later ones waiting until it's checked" {
+  var line = line_past_lost_reel_end()
+  expect line.boards_in_doubt() == [8]
+  expect line.boards_with(:waiting) == [8] + ids(12, 15) + ids(17, 20)
+  line.report_good(8)
+  expect line.boards_with(:ready) == ids(1, 8) + ids(10, 21)
+  expect line.boards_in_doubt() == []
+}
+
+test "writing off a board that's in doubt frees those that waited behind it" {
+  var line = line_past_lost_reel_end()
+  line.report_lost(8)
+  expect line.boards_with(:lost) == [8, 9]
+  expect line.boards_with(:ready) == ids(1, 7) + ids(10, 21)
+  expect line.is_relaxed(1)
+  expect line.report_board(22, 1, new_reels) == :inspect
+}
+
+test "a lost board that turns up defective recalls those that shipped after its loss" {
+  var line = line_past_lost_reel_end()
+  line.report_lost(8)
+  for id in line.boards_with(:ready) { line.report_shipped(id) }
+  _ = line.report_defect(8)
+  expect line.boards_with(:recall) == ids(12, 15) + ids(17, 20)
 }
