@@ -2,8 +2,8 @@
 
 import sampler { Sampler }
 import ./helpers {
-  ids, inspect_good, line_at_reel_change, line_with_sample_out, new_reels, pass_boards, reels,
-  run_new_reel,
+  ids, inspect_good, line_at_reel_change, line_with_good_sample, line_with_sample_out, new_reels,
+  pass_boards, reels, run_new_reel,
 }
 
 test "a good sample clears nothing while an earlier one is still out" {
@@ -171,4 +171,71 @@ test "a board that only waits behind another stops no shipment, so its defect ca
   expect line.report_defect(9).has(103) and line.boards_with(:recall) == []
   _ = line.report_defect(103)
   expect line.boards_with(:recall) == ids(110, 113)
+}
+
+test "boards that wait behind two machines' are ready once both are settled, in either order" {
+  var line = line_with_good_sample()
+  for id in ids(101, 102) { inspect_good(edit line, id, 2, [30]) }
+  pass_boards(edit line, 103, 103, 2, [30])
+  for id in ids(201, 202) { inspect_good(edit line, id, 3, [20, 30]) }
+  pass_boards(edit line, 203, 206, 3, [20, 30])
+  inspect_good(edit line, 207, 3, [20, 30])
+  expect line.boards_in_doubt() == [8, 9, 103]
+
+  if each(true, false) {
+    line.report_good(9)
+    expect line.boards_with(:waiting) == [103] + ids(203, 206)
+    line.report_lost(103)
+  } else {
+    line.report_lost(103)
+    expect line.boards_with(:waiting) == [8, 9] + ids(203, 206)
+    line.report_good(9)
+  }
+
+  expect line.boards_in_doubt() == []
+  expect line.boards_with(:ready) == ids(1, 9) + [101, 102] + ids(201, 207)
+}
+
+test "a hold through one reel makes ready boards from another wait, until it's released" {
+  var line = line_with_good_sample()
+  inspect_good(edit line, 201, 3, [10])
+  pass_boards(edit line, 10, 11)
+  inspect_good(edit line, 12)
+  for id in ids(101, 102) { inspect_good(edit line, id, 2, [20]) }
+  pass_boards(edit line, 103, 106, 2, [20])
+  inspect_good(edit line, 107, 2, [20])
+  expect line.boards_with(:ready) == ids(1, 9) + [201] + ids(10, 12) + ids(101, 107)
+
+  expect line.report_defect(201) == [8, 9, 201, 10, 11]
+  expect line.boards_with(:held) == ids(8, 11)
+  expect line.boards_with(:waiting) == ids(103, 106)
+  expect line.is_relaxed(2)
+  expect line.release_hold(201) == ids(8, 11)
+  expect line.boards_with(:ready) == ids(1, 12) + ids(101, 107)
+}
+
+test "machine 10 isn't reel 10, and boards in doubt are in production order whatever their ids" {
+  var line = line_with_good_sample()
+  extremes: List<u64> = [18_446_744_073_709_551_615, 0]
+  for id in extremes { expect line.report_board(id, 10, []) == :inspect }
+  expect line.boards_in_doubt() == [8, 9] + extremes
+
+  for id in extremes { line.report_good(id) }
+  pass_boards(edit line, 50, 53, 10, [])
+  inspect_good(edit line, 54, 10, [])
+  expect line.boards_with(:waiting) == [8, 9]
+  expect line.boards_with(:ready) == ids(1, 7) + extremes + ids(50, 54)
+}
+
+test "a good check settles its machine's boards from before a long break" {
+  var line = line_with_good_sample()
+  for id in ids(1001, 3502) {
+    if line.report_board(id, 2, [30]) == :inspect { line.report_good(id) }
+  }
+
+  expect line.boards_in_doubt() == [8, 9]
+  pass_boards(edit line, 10, 11)
+  inspect_good(edit line, 12)
+  expect line.boards_in_doubt() == []
+  expect line.boards_with(:ready) == ids(1, 9) + ids(1001, 3502) + ids(10, 12)
 }

@@ -52,6 +52,15 @@ pub fn line_with_sample_out() -> Sampler {
   line
 }
 
+// The same, but board 7 was found good before 8 was made.
+pub fn line_with_good_sample() -> Sampler {
+  var line = line_with_passed_boards()
+  pass_boards(edit line, 6, 6)
+  inspect_good(edit line, 7)
+  pass_boards(edit line, 8, 9)
+  line
+}
+
 // Reel 20 has run out, and its last board, 9, has been fetched. Board 7 was found good.
 pub fn line_at_reel_change() -> Sampler {
   var line = line_with_sample_out()

@@ -2,8 +2,8 @@
 
 import sampler { Sampler }
 import ./helpers {
-  ids, inspect_boards, inspect_good, line_at_reel_change, line_with_sample_out, new_line, new_reels,
-  pass_boards, reels, run_new_reel,
+  ids, inspect_boards, inspect_good, line_at_reel_change, line_with_good_sample,
+  line_with_sample_out, new_line, new_reels, pass_boards, reels, run_new_reel,
 }
 
 test "the next board is inspected in place of a lost one, and the count starts again from it" {
@@ -247,4 +247,24 @@ test "a lost board that turns up defective recalls those that shipped after its 
   for id in line.boards_with(:ready) { line.report_shipped(id) }
   _ = line.report_defect(8)
   expect line.boards_with(:recall) == ids(12, 15) + ids(17, 20)
+}
+
+test "a board that was found good can't be lost, and stays ready" {
+  var line = line_with_good_sample()
+  expect line.report_lost(7) fails :already_checked
+  expect line.boards_with(:ready) == ids(1, 7)
+  pass_boards(edit line, 10, 10)
+  line.report_shipped(7)
+}
+
+test "a good result settles the boards before it that a lost reel end left in doubt" {
+  var line = line_with_good_sample()
+  pass_boards(edit line, 10, 11)
+  expect line.report_board(12, 1, new_reels) == :fetch(11)
+  line.report_lost(11)
+  inspect_good(edit line, 12, 1, new_reels)
+  expect line.boards_in_doubt() == [8, 9, 10]
+  line.report_good(9)
+  expect line.boards_in_doubt() == [10]
+  expect line.boards_with(:ready) == ids(1, 9) + [12]
 }

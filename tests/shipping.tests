@@ -1,6 +1,8 @@
 // Holds, releases, recalls and shipments.
 
-import ./helpers { ids, inspect_good, line_with_sample_out, pass_boards, reels }
+import ./helpers {
+  ids, inspect_good, line_with_good_sample, line_with_sample_out, pass_boards, reels,
+}
 
 test "a passed board can ship once the next sample is found good, and only once" {
   var line = line_with_sample_out()
@@ -92,4 +94,16 @@ test "a later board doesn't join a hold, and a hold with no board under it is st
   expect line.holds_on(10) == [] and line.holds_on(7) == []
   for id in [3, 4, 5, 6, 8, 9] { line.report_good(u64(id)) }
   expect line.release_hold(7) == []
+}
+
+test "a board on recall isn't in doubt and can't be lost, and its release returns it" {
+  var line = line_with_good_sample()
+  for id in ids(1, 7) { line.report_shipped(id) }
+  expect line.report_defect(7) == ids(3, 9)
+  expect line.boards_with(:recall) == ids(3, 6)
+  expect line.boards_in_doubt() == [8, 9]
+  expect line.report_lost(4) fails :not_on_bench
+  expect line.report_lost(7) fails :already_checked
+  expect line.release_hold(7) == ids(3, 6) + [8, 9]
+  expect line.boards_in_doubt() == [8, 9]
 }
