@@ -7,10 +7,10 @@
 // come back in any order. The bench misses some defects, and a later test finds those, and also
 // tries some of the boards that passed.
 #include <stdio.h>
-#include <stdlib.h>
 #include <string.h>
 #include "memory_check.h"
 #include "sampler.h"
+#include "test_support.h"
 
 enum { BOARDS = 1000000, MACHINES = 4, REELS = 100, STREAK = 20, INTERVAL = 10, BENCH_CAPACITY = 12 };
 enum { MAX_SOURCES = 10000, MAX_SETUPS = 10000 };
@@ -34,6 +34,7 @@ typedef struct {
   bool is_defective, was_sent_to_bench, has_result, is_found_good, is_suspect, is_held;
 } Board;
 
+static uint64_t rng = 88172645463325252u;
 static sampler_Sampler sampler;
 static Source sources[MAX_SOURCES];
 static Setup setups[MAX_SETUPS];
@@ -45,23 +46,8 @@ static long source_count, setup_count, made, on_bench, at_later_test;
 static long inspected, fetched, fetched_at_stop, fetched_defective, pauses, defects, caught_by_reel, tightened_by_reel;
 static long passed_but_defective, passed_and_good, overruled;
 
-static void expect(bool is_true, const char *what) {
-  if (is_true) return;
-  fprintf(stderr, "soak.c: failed after %ld boards: %s\n", made, what);
-  _Exit(1);  // This skips the memory check, which would only report what's still in use.
-}
-
-// This is xorshift, so that every run is the same.
-static long random_below(long n) {
-  static uint64_t state = 88172645463325252u;
-  state ^= state << 13;
-  state ^= state >> 7;
-  state ^= state << 17;
-  return (long)(state % (uint64_t)n);
-}
-
 static long take_any(long *ids, long *count) {
-  long place = random_below(*count);
+  long place = random_below(&rng, *count);
   long id = ids[place];
   ids[place] = ids[--*count];
   return id;
@@ -89,27 +75,27 @@ static bool share_source(const Setup *a, const Setup *b) {
 
 static void disturb(Machine *machine) {
   uint64_t *loaded = machine->loaded.sources;
-  if (random_below(5000) == 0) sources[loaded[MACHINE_SLOT]].is_faulty = true;
-  if (random_below(5000) == 0) sources[loaded[random_below(SHARED_SLOTS)]].is_faulty = true;
-  if (random_below(300) != 0) return;
+  if (random_below(&rng, 5000) == 0) sources[loaded[MACHINE_SLOT]].is_faulty = true;
+  if (random_below(&rng, 5000) == 0) sources[loaded[random_below(&rng, SHARED_SLOTS)]].is_faulty = true;
+  if (random_below(&rng, 300) != 0) return;
 
-  bool is_borrowed = random_below(4) == 0;
-  long slot = random_below(is_borrowed ? SHARED_SLOTS : REELS);
-  if (!is_borrowed && machine->boards_left == 0 && random_below(20) == 0) {
+  bool is_borrowed = random_below(&rng, 4) == 0;
+  long slot = random_below(&rng, is_borrowed ? SHARED_SLOTS : REELS);
+  if (!is_borrowed && machine->boards_left == 0 && random_below(&rng, 20) == 0) {
     sources[loaded[slot]].is_faulty = true;
     machine->ending_slot = slot;
-    machine->boards_left = 1 + random_below(4);
+    machine->boards_left = 1 + random_below(&rng, 4);
     return;
   }
   if (!is_borrowed) {
-    loaded[slot] = new_source(random_below(10) == 0);
+    loaded[slot] = new_source(random_below(&rng, 10) == 0);
     return;
   }
 
-  Machine *lender = &machines[random_below(MACHINES)];
+  Machine *lender = &machines[random_below(&rng, MACHINES)];
   if (lender == machine) return;
   loaded[slot] = lender->loaded.sources[slot];
-  if (random_below(2) == 0) lender->loaded.sources[slot] = new_source(false);
+  if (random_below(&rng, 2) == 0) lender->loaded.sources[slot] = new_source(false);
 }
 
 // Marks the boards that a defect should hold, one source at a time, and returns how many there are.
@@ -249,7 +235,7 @@ static void report_board(Machine *machine) {
   } else {
     expect(machine->owed_checks == 0, "a whole streak is inspected after a defect or a reel change");
     expect(++machine->passed_in_a_row < INTERVAL, "each interval has a sample");
-    if (random_below(boards[id].is_defective ? 15 : 100) == 0) send_to_later_test(id);
+    if (random_below(&rng, boards[id].is_defective ? 15 : 100) == 0) send_to_later_test(id);
   }
 
   if (machine->boards_left > 0 && --machine->boards_left == 0) {
@@ -275,7 +261,7 @@ static bool report_stop(const Machine *machine) {
 
 static void report_any_result(void) {
   long id = take_any(bench, &on_bench);
-  if (boards[id].is_defective && random_below(10) > 0) {
+  if (boards[id].is_defective && random_below(&rng, 10) > 0) {
     report_defect(id);
     return;
   }
@@ -294,11 +280,11 @@ int main(void) {
   }
 
   while (made < BOARDS) {
-    Machine *machine = &machines[random_below(MACHINES)];
+    Machine *machine = &machines[random_below(&rng, MACHINES)];
     disturb(machine);
     report_board(machine);
-    if (random_below(2000) == 0) report_stop(machine);
-    if (on_bench > 0 && random_below(10) < 3) report_any_result();
+    if (random_below(&rng, 2000) == 0) report_stop(machine);
+    if (on_bench > 0 && random_below(&rng, 10) < 3) report_any_result();
   }
 
   // With no more boards to come, only the stops can find a fault that began since the last sample.

@@ -1,21 +1,14 @@
 // Checks that a long history doesn't slow the line down. It only compares one processor time with
 // another, so it doesn't matter how fast the computer is.
 #include <stdio.h>
-#include <stdlib.h>
 #include <time.h>
 #include "sampler.h"
+#include "test_support.h"
 
 enum { REELS = 100 };
 
 typedef struct { uint64_t id, reels[REELS]; } Machine;
 typedef struct { sampler_Sampler sampler; uint64_t next_board, next_reel; } Line;
-
-static void expect(bool is_true, const char *what) {
-  if (is_true) return;
-  fflush(stdout);
-  fprintf(stderr, "speed.c: failed: %s\n", what);
-  _Exit(1);  // This skips the memory check, which would only report what's still in use.
-}
 
 static double seconds(void) { return (double)clock() / CLOCKS_PER_SEC; }
 
@@ -74,14 +67,6 @@ static void test_bad_changeover(void) {
   printf("200,000 good boards took %.3f s, and then 50 defective ones took %.3f s.\n", history, defects);
   expect(defects < history, "a few defects take less time than the whole history before them");
   sampler_drop_Sampler(&line.sampler);
-}
-
-// This is xorshift, so that a seed always gives the same shift.
-static long random_below(uint64_t *state, long n) {
-  *state ^= *state << 13;
-  *state ^= *state >> 7;
-  *state ^= *state << 17;
-  return (long)(*state % (uint64_t)n);
 }
 
 enum { MACHINES = 3, PRODUCTS = 12, STEPS = 1000, STEPS_BETWEEN_BREAKS = 200 };

@@ -1,18 +1,10 @@
 // Tests the library through its C header, as a line program would call it.
 #include <stdio.h>
-#include <stdlib.h>
 #include "memory_check.h"
 #include "sampler.h"
-
-#define EXPECT(condition) expect(condition, #condition, __LINE__)
+#include "test_support.h"
 
 enum { MACHINE = 1, REEL = 10 };
-
-static void expect(bool is_true, const char *condition, int line) {
-  if (is_true) return;
-  fprintf(stderr, "tests.c:%d: failed: %s\n", line, condition);
-  _Exit(1);  // This skips the memory check, which would only report what's still in use.
-}
 
 // Starts a line that relaxes after 2 good boards, and then inspects one board in 3.
 static sampler_Sampler start(int64_t bench_capacity) {
