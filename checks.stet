@@ -103,23 +103,14 @@ pub fn LastChecks.has_any_after(self, boards: [Board], source: Source, position:
   @of(source) > position
 }
 
-// Returns a source of this board that has had no good check since it, if there is one.
-pub fn LastChecks.unchecked_source(self, boards: [Board], position: Size) -> Source? {
+// Returns whether each of this board's sources has had a good check since it.
+pub fn LastChecks.has_all_after(self, boards: [Board], position: Size) -> Bool {
   proved require position < boards.size and @match_history(boards)
-  claim if result is some(source) {
-    boards[position].setup.sources.has(source)
-      and has_no_good_check(boards, source, position + 1, boards.size)
-  } else {
-    every source in boards[position].setup.sources {
-      not has_no_good_check(boards, source, position + 1, boards.size)
-    }
+  claim result == every source in boards[position].setup.sources {
+    not has_no_good_check(boards, source, position + 1, boards.size)
   }
 
-  for source in boards[position].setup.sources {
-    if not @has_any_after(boards, source, position) { return source }
-  }
-
-  none
+  boards[position].setup.sources.all(source => @has_any_after(boards, source, position))
 }
 
 pub fn LastChecks.note_good(
@@ -156,6 +147,6 @@ pub fn LastChecks.note_overruled(
   proved require is_recorded(boards, usage)
   claim @match_history(boards)
 
-  lost = boards[position].setup.sources.filter(source => @of(source) == position)
-  find_last_checks(edit @newest, boards, usage, lost, position)
+  falling_back = boards[position].setup.sources.filter(source => @of(source) == position)
+  find_last_checks(edit @newest, boards, usage, falling_back, position)
 }

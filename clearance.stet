@@ -354,5 +354,5 @@ fn is_doubtful(boards: [Board], stock: Stock, checks: LastChecks, position: Size
   if stock.has_shipped(position) or boards[position].has_result() { return false }
   stock.is_held(boards, position)
     or boards[position].status is :on_bench
-    or checks.unchecked_source(boards, position) is not none
+    or not checks.has_all_after(boards, position)
 }

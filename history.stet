@@ -137,10 +137,9 @@ proof fn skipping_back_misses_nothing(
   claim every at in from..to { not is_suspect(boards, defect, at) }
 }
 
-// Returns the positions of the boards that the defect at position `defect` puts in doubt, in
-// production order. For each of its sources, those are the boards from that source since its last
-// good check before the defect, right up to the newest, apart from any that were themselves found
-// good.
+// Returns the positions of the boards that the defect at position `defect` names, in production
+// order. For each of its sources, those are the boards from that source since its last good check
+// before the defect, right up to the newest, apart from any that were themselves found good.
 //
 // Every so often it skips the boards that were made while none of those sources was in use.
 // Otherwise a new reel, which has no good check, would be followed through the whole history.

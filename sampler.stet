@@ -98,7 +98,8 @@ pub type LossRefusal =
   | unknown_board
   // The board already has a result.
   | already_checked
-  // The board has shipped.
+  // The board has shipped. The name is from when only a board on the bench could be lost, and is
+  // kept so that existing callers still compile.
   | not_on_bench
 
 // Why a release was refused. The sampler is left as it was.

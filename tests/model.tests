@@ -134,7 +134,8 @@ fn Model.unvouched(self, defect: Int, is_from_source: fn(Made) -> Bool) -> List<
   positions
 }
 
-fn Model.holds(self, defect: Int) -> List<u64> {
+// Returns the list that a defect on this board gives.
+fn Model.named_by(self, defect: Int) -> List<u64> {
   origin = @boards[defect]
   var positions = @unvouched(defect, board => board.machine == origin.machine)
   for reel in origin.reels {
@@ -240,7 +241,7 @@ fn Pair.compare_boards(self) {
   // Whatever the rule for clearing is, a defect on a board in doubt mustn't name a ready one.
   ready = Set.of(@line.boards_with(:ready))
   for at in 0..@model.boards.size {
-    if is_in_doubt[at] { expect not @model.holds(at).any(id => ready.has(id)) }
+    if is_in_doubt[at] { expect not @model.named_by(at).any(id => ready.has(id)) }
   }
 
   expect @line.holds_on(id_of(@model.boards.size)) fails :unknown_board
@@ -289,7 +290,7 @@ fn Pair.check(edit self, at: Int, is_good: Bool) {
   } else if not is_good {
     @model.boards[at].is_good = false
     @model.boards[at].defect_reported_at = @model.boards.size
-    listed = @model.holds(at)
+    listed = @model.named_by(at)
     expect @line.report_defect(id) == listed
     @model.open_holds.push(Hold { defect: at, listed })
   } else if @model.boards[at].has_result() {

@@ -216,7 +216,8 @@ static uint64_t make_next_sample(Packing *packing) {
   }
 }
 
-// Each result comes back with the next sample on the bench, so that a standing needs a trace.
+// Makes boards until this many more have shipped. Each result comes back with the next sample on the
+// bench, as on a running line, so there are always boards in doubt.
 static void ship_more(Packing *packing, long count) {
   uint64_t sample = make_next_sample(packing);
   for (long goal = packing->shipped + count; packing->shipped < goal;) {
@@ -270,7 +271,8 @@ static size_t count_boards_with(Packing *packing, sampler_Standing standing) {
   return count;
 }
 
-static Packing packing_after(long shipped) {
+// Troubled reels follow one another until this many boards have shipped.
+static Packing packing_after_troubled_reels(long shipped) {
   Packing packing = {.line = start(), .reels = {0, 1}};
   packing.line.next_reel = 2;
   while (packing.shipped < shipped) run_troubled_reel(&packing);
@@ -440,7 +442,7 @@ int main(void) {
   for (uint64_t seed = 1; seed <= 5; seed++) test_unrelated_boards_make_no_difference(seed);
   test_bad_changeover();
   test_other_machines_dont_slow_results();
-  test_shipped_boards_make_no_difference(packing_after);
+  test_shipped_boards_make_no_difference(packing_after_troubled_reels);
   test_shipped_boards_make_no_difference(packing_after_losses);
   test_shipped_boards_make_no_difference(packing_after_chased_losses);
 }
