@@ -1,6 +1,8 @@
 // How far the good checks of each machine and reel vouch for its boards.
 
-import ./history { Board, has_no_good_check, has_same_good_boards, is_changed_at, is_recorded }
+import ./history {
+  Board, has_no_good_check, has_same_good_boards, is_changed_at, is_from, is_recorded,
+}
 import ./setup { Source }
 import ./usage { Usage, longest_break }
 
@@ -11,7 +13,7 @@ pub spec fn is_last_check(boards: [Board], source: Source, at: Int, end: Int) ->
     and (at == 0
       or (0 < at < end <= boards.size
         and boards[at].status is :good
-        and boards[at].setup.sources.has(source)))
+        and is_from(boards, source, at)))
 }
 
 fn record_check(edit found: Map<Source, Size>, sources: Set<Source>, position: Size) {

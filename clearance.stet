@@ -2,13 +2,15 @@
 // that no answer has to be worked out from the whole history.
 
 import ./checks { LastChecks }
-import ./history { Board, has_no_good_check, is_changed_at, is_from, is_recorded, is_suspect }
+import ./history {
+  Board, has_no_good_check, is_changed_at, is_from, is_recorded, is_suspect, is_unchecked,
+}
 import ./limits { Limits, limit_shows_clearance, limits_stay }
 import ./positions { Positions, is_ascending }
 import ./setup { Source }
 import ./shortlist { Shortlist, may_ship }
 import ./standing { clears, is_cleared, is_in_doubt }
-import ./stock { Stock, is_unchecked }
+import ./stock { Stock }
 import ./usage { Usage, longest_break }
 
 // The limits are worked out from the boards in doubt, and the shortlist from both.

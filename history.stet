@@ -1,5 +1,6 @@
 // What's remembered about each board. A history is a list of boards in production order.
 
+import ./positions { is_ascending }
 import ./setup { MachineId, Setup, Source }
 import ./usage { Usage, longest_break }
 
@@ -23,6 +24,16 @@ pub fn Board.has_result(self) -> Bool { @status is :good | :defective | :lost }
 
 // Returns whether the board can never be ready, whatever is reported later.
 pub fn Board.is_written_off(self) -> Bool { @status is :defective | :lost }
+
+// The board at `at` has no result.
+pub spec fn is_unchecked(boards: [Board], at: Int) -> Bool {
+  0 <= at < boards.size and boards[at].status is :passed | :on_bench
+}
+
+// The board at `at` was made with this machine or reel.
+pub spec fn is_from(boards: [Board], source: Source, at: Int) -> Bool {
+  0 <= at < boards.size and boards[at].setup.sources.has(source)
+}
 
 // The board at `position` now has this status, and nothing else has changed.
 pub spec fn is_changed_at(before: [Board], after: [Board], position: Int, status: Status) -> Bool {
@@ -89,14 +100,10 @@ pub spec fn is_recorded(boards: [Board], usage: Usage) -> Bool {
   }
 }
 
-pub spec fn is_from(boards: [Board], source: Source, at: Int) -> Bool {
-  0 <= at < boards.size and boards[at].setup.sources.has(source)
-}
-
 // No board from `source` in `from..to` has been found good.
 pub spec fn has_no_good_check(boards: [Board], source: Source, from: Int, to: Int) -> Bool {
   every at, board in boards {
-    if from <= at < to and board.status is :good { not board.setup.sources.has(source) }
+    if from <= at < to and board.status is :good { not is_from(boards, source, at) }
   }
 }
 
@@ -107,7 +114,7 @@ pub spec fn is_suspect(boards: [Board], defect: Int, at: Int) -> Bool {
     and 0 <= at < boards.size
     and boards[at].status is not :good
     and any source in boards[defect].setup.sources {
-      boards[at].setup.sources.has(source) and has_no_good_check(boards, source, at + 1, defect)
+      is_from(boards, source, at) and has_no_good_check(boards, source, at + 1, defect)
     }
 }
 
@@ -115,8 +122,7 @@ pub spec fn is_suspect(boards: [Board], defect: Int, at: Int) -> Bool {
 spec fn is_followed(boards: [Board], defect: Int, sources: Set<Source>, position: Int) -> Bool {
   0 <= defect < boards.size and every source: Source {
     sources.has(source)
-      == (boards[defect].setup.sources.has(source)
-        and has_no_good_check(boards, source, position, defect))
+      == (is_from(boards, source, defect) and has_no_good_check(boards, source, position, defect))
   }
 }
 
@@ -130,7 +136,7 @@ proof fn skipping_back_misses_nothing(
 ) {
   require 0 <= from <= to <= defect and is_followed(boards, defect, followed, to)
   require every at in from..to {
-    every source in followed { not boards[at].setup.sources.has(source) }
+    every source in followed { not is_from(boards, source, at) }
   }
 
   claim is_followed(boards, defect, followed, from)
@@ -151,9 +157,7 @@ pub fn trace_suspects(boards: [Board], usage: Usage, defect: Size) -> List<Size>
   }
 
   claim every at in result { is_suspect(boards, defect, at) }
-  claim every later in 0..result.size {
-    every earlier in 0..later { result[earlier] < result[later] }
-  }
+  claim is_ascending(result)
 
   origin = boards[defect].setup
   var suspects = List<Size>()
@@ -196,9 +200,7 @@ pub fn trace_suspects(boards: [Board], usage: Usage, defect: Size) -> List<Size>
     }
 
     invariant every at in suspects { at < position and is_suspect(boards, defect, at) }
-    invariant every later in 0..suspects.size {
-      every earlier in 0..later { suspects[earlier] < suspects[later] }
-    }
+    invariant is_ascending(suspects)
 
     board = boards[position]
     if board.status is not :good and board.setup.shares_source(origin.value) {

@@ -1,6 +1,6 @@
 // One machine's sampling, since it last went back to full inspection.
 
-import ./history { Board, is_last_made }
+import ./history { Board, is_last_made, is_unchecked }
 import ./setup { MachineId, Setup }
 
 pub data Run {
@@ -87,8 +87,7 @@ pub spec fn Run.is_up_to_date(self, boards: [Board], required_streak: Int) -> Bo
   @streak >= required_streak or every at in @counted_to..boards.size {
     if boards[at].setup.machine == @setup.machine and boards[at].status is :good | :lost {
       any earlier in @counted_to..at {
-        boards[earlier].setup.machine == @setup.machine
-          and boards[earlier].status is :passed | :on_bench
+        boards[earlier].setup.machine == @setup.machine and is_unchecked(boards, earlier)
       }
     }
   }
@@ -182,8 +181,7 @@ pub fn Run.count_streak(edit self, boards: [Board], required_streak: Int) {
   // It only stops at a full streak, at the newest board, or at one of its own that has no result.
   claim @streak >= required_streak
     or @counted_to == boards.size
-    or (boards[@counted_to].setup.machine == @setup.machine
-      and boards[@counted_to].status is :passed | :on_bench)
+    or (boards[@counted_to].setup.machine == @setup.machine and is_unchecked(boards, @counted_to))
 
   while @streak < required_streak and @counted_to < boards.size {
     board = boards[@counted_to]

@@ -10,7 +10,7 @@ import ./checks { LastChecks, last_checks_stay }
 import ./clearance { Clearance, clearance_stays }
 import ./history {
   Board, has_new_status, has_no_good_check, has_no_unchecked_reel_end, is_recorded, is_suspect,
-  needs_last_off_check, trace_suspects, was_fetched,
+  is_unchecked, needs_last_off_check, trace_suspects, was_fetched,
 }
 import ./positions { is_ascending }
 import ./run {
@@ -19,7 +19,7 @@ import ./run {
 }
 import ./setup { Setup }
 import ./standing { cleared_board_is_not_last_off, is_cleared, is_in_doubt }
-import ./stock { Stock, is_unchecked, stock_stays }
+import ./stock { Stock, stock_stays }
 import ./usage { Usage }
 
 pub type BoardId = history.BoardId
@@ -405,8 +405,7 @@ export fn Sampler.report_stop(edit self, machine: MachineId) -> StopInstruction 
 export fn Sampler.report_good(edit self, id: BoardId) fails Refusal {
   claim terminates
   claim @plan == old @plan
-  claim succeeds
-    == (old @boards).any(board => board.id == id and board.status is :passed | :on_bench)
+  claim succeeds == (@positions.get(id) is some(at) and is_unchecked(old @boards, at))
   claim if fails {
     if (old @boards).any(board => board.id == id) {
       fails :already_checked
@@ -484,18 +483,8 @@ export fn Sampler.report_defect(edit self, id: BoardId) -> List<BoardId> fails R
     }
   }
 
-  claim if succeeds {
-    every held in result { @positions.has(held) }
-  }
-
   // The list is in production order, and names no board twice.
-  claim if succeeds {
-    every later in 0..result.size {
-      every earlier in 0..later {
-        @positions[result[earlier]] < @positions[result[later]] and result[earlier] != result[later]
-      }
-    }
-  }
+  claim if succeeds { @is_in_order(result) }
 
   // It opens a hold on the listed boards that have no result, and leaves the other holds alone.
   claim if succeeds {
@@ -556,7 +545,7 @@ export fn Sampler.report_defect(edit self, id: BoardId) -> List<BoardId> fails R
     position,
     suspects,
   )
-  suspects.map(at => @boards[at].id)
+  @ids_at(suspects)
 }
 
 // Reports that a board which hasn't shipped is lost, and won't be judged. That's its result, and is
@@ -574,7 +563,7 @@ export fn Sampler.report_lost(edit self, id: BoardId) fails LossRefusal {
   claim if fails {
     if not @boards.any(board => board.id == id) {
       fails :unknown_board
-    } else if @boards[@positions[id]].status is :good | :defective | :lost {
+    } else if not is_unchecked(@boards, @positions[id]) {
       fails :already_checked
     } else {
       fails :not_on_bench

@@ -1,15 +1,16 @@
 // What it means for a board to be ready, in the terms of the rules, and why a ready one is safe.
 
-import ./history { Board, has_no_good_check, is_suspect, needs_last_off_check }
+import ./history {
+  Board, has_no_good_check, is_from, is_suspect, is_unchecked, needs_last_off_check,
+}
 import ./setup { Source }
 import ./stock { Stock }
 
 // The board at `at` hasn't shipped and has no result. It's held, is on the bench, or has a source
 // with no later board found good.
 pub spec fn is_in_doubt(boards: [Board], stock: Stock, at: Size) -> Bool {
-  at < boards.size
+  is_unchecked(boards, at)
     and not stock.shipped.has(at)
-    and boards[at].status is :passed | :on_bench
     and (stock.is_under_hold(boards, at)
       or boards[at].status is :on_bench
       or any source in boards[at].setup.sources {
@@ -22,10 +23,10 @@ pub spec fn clears(boards: [Board], stock: Stock, source: Source, at: Size) -> B
   any check, board in boards {
     at < check
       and board.status is :good
-      and board.setup.sources.has(source)
+      and is_from(boards, source, check)
       and every earlier: Size {
         if earlier < check and is_in_doubt(boards, stock, earlier) {
-          not boards[earlier].setup.sources.has(source)
+          not is_from(boards, source, earlier)
         }
       }
   }

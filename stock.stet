@@ -1,7 +1,7 @@
 // The open holds, which boards are under them, and which have shipped.
 
 import bitset { BitSet }
-import ./history { Board, is_changed_at }
+import ./history { Board, is_changed_at, is_unchecked }
 import ./positions { Positions, is_ascending }
 
 pub type Stock {
@@ -18,10 +18,6 @@ pub type Stock {
 // The hold for the defect at position `defect` is open, and lists the board at `at`.
 pub spec fn Stock.lists(self, defect: Size, at: Size) -> Bool {
   @holds.get(defect) is some(hold) and hold.includes(at)
-}
-
-pub spec fn is_unchecked(boards: [Board], at: Int) -> Bool {
-  0 <= at < boards.size and boards[at].status is :passed | :on_bench
 }
 
 // The board at `at` has no result, and an open hold lists it.
