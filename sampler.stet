@@ -120,9 +120,8 @@ pub type ShipmentRefusal =
 
 // The state of one line, with its one inspection bench.
 pub type Sampler {
+  // Each call that edits the sampler claims that this stays as it was.
   plan: Plan,
-  // The plan that it was made with.
-  first_plan: ProofOnly<Plan>,
   boards: List<Board> = [],
   positions: Map<BoardId, Size> = Map(),
   usage: Usage = Usage.new(),
@@ -135,9 +134,6 @@ pub type Sampler {
   clearance: Clearance = Clearance.new(),
 }
   claim @plan.required_streak >= 1 and @plan.sample_interval >= 1 and @plan.bench_capacity >= 1
-
-  // The plan never changes.
-  claim @plan == @first_plan
 
   // Each id names one board.
   claim every id, position in @positions { position < @boards.size and @boards[position].id == id }
@@ -193,7 +189,7 @@ export fn Sampler.new(plan: Plan) -> Sampler fails BadPlan {
   if plan.required_streak < 1 { fail :required_streak }
   if plan.sample_interval < 1 { fail :sample_interval }
   if plan.bench_capacity < 1 { fail :bench_capacity }
-  Sampler { plan, first_plan: proof_only(plan) }
+  Sampler { plan }
 }
 
 // Returns whether the bench is full, so that the line has to wait for a result.

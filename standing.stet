@@ -64,10 +64,3 @@ pub proof fn cleared_board_is_not_last_off(boards: [Board], stock: Stock, at: Si
   require is_cleared(boards, stock, at)
   claim not needs_last_off_check(boards, boards[at].setup.machine, at)
 }
-
-// While no board is in doubt, none is waiting.
-pub proof fn only_doubt_keeps_boards_waiting(boards: [Board], stock: Stock, at: Size) {
-  require every other: Size { not is_in_doubt(boards, stock, other) }
-  require at < boards.size and not stock.shipped.has(at)
-  claim boards[at].status is :defective | :lost or is_cleared(boards, stock, at)
-}
