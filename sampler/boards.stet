@@ -4,28 +4,35 @@ part of sampler
 
 // Returns the position of a machine's last board, if that needs a last-off check.
 fn Sampler.last_off_to_check(self, machine: MachineId) -> Size? {
-  claim every at in 0..@boards.size { (result == at) == needs_last_off_check(@boards, machine, at) }
-  claim if result is some(at) { at < @boards.size }
+  claim every at in 0..@ledger.boards.size {
+    (result == at) == needs_last_off_check(@ledger.boards, machine, at)
+  }
+
+  claim if result is some(at) { at < @ledger.boards.size }
 
   run = try @runs.get(machine)
-  if @boards[run.last_board].status is :passed { run.last_board } else { none }
+  if @ledger.boards[run.last_board].status is :passed { run.last_board } else { none }
 }
 
 // Gives a board that passed a place on the bench, and returns its id. It isn't a sample, so its
 // machine's count of passes carries on.
 fn Sampler.fetch(edit self, position: Size) -> BoardId {
-  proved require position < @boards.size
-  proved require needs_last_off_check(@boards, @boards[position].setup.machine, position)
-  proved require not @stock.shipped.has(position) and @bench.size < @plan.bench_capacity
-  claim result == (old @boards)[position].id
-  claim has_new_status(old @boards, @boards, result, :on_bench)
-  claim identical(self, Sampler { ..old self, boards: @boards, bench: @bench })
+  proved require position < @ledger.boards.size
+  proved require needs_last_off_check(
+    @ledger.boards,
+    @ledger.boards[position].setup.machine,
+    position,
+  )
+  proved require not @ledger.stock.shipped.has(position)
+    and @ledger.bench.size < @plan.bench_capacity
+  claim result == (old @ledger.boards)[position].id
+  claim has_new_status(old @ledger.boards, @ledger.boards, result, :on_bench)
+  claim identical(self, Sampler { ..old self, ledger: @ledger })
+    and identical(@ledger.stock, old @ledger.stock)
 
-  @boards[position].status = :on_bench
-  @bench.add(position)
-  proof last_checks_stay(@last_checks, old @boards, @boards)
-  proof clearance_stays(@clearance, old @boards, @boards, @stock, position)
-  @boards[position].id
+  @ledger.fetch(position)
+  proof clearance_stays(@clearance, old @ledger.boards, @ledger.boards, @ledger.stock, position)
+  @ledger.boards[position].id
 }
 
 // Reports the next board in production order, and returns what to do with it. `reels` has the reels
@@ -37,11 +44,11 @@ export fn Sampler.report_board(
   machine: MachineId,
   reels: [ReelId],
 ) -> Instruction fails Refusal {
-  spec before = old @boards
+  spec before = old @ledger.boards
 
   claim terminates
   claim @plan == old @plan
-  claim identical(@stock, old @stock)
+  claim identical(@ledger.stock, old @ledger.stock)
   claim fails == before.any(board => board.id == id)
   claim if fails { fails :duplicate_board }
   claim if succeeds {
@@ -61,17 +68,17 @@ export fn Sampler.report_board(
 
   // A fetch puts that board on the bench, records no new one, and leaves every run as it was.
   claim if succeeds and result is :fetch(last) {
-    was_fetched(before, @boards, machine, last) and identical(@runs, old @runs)
+    was_fetched(before, @ledger.boards, machine, last) and identical(@runs, old @runs)
   }
 
   // Otherwise the board is recorded just as it was reported.
   claim if succeeds and result is :pass | :inspect {
-    @boards.size == before.size + 1
-      and identical(@boards[..before.size], before)
-      and @boards[before.size].id == id
-      and @boards[before.size].setup.is_made_of(machine, reels)
-      and @boards[before.size].status == if result is :pass { :passed } else { :on_bench }
-      and @boards[before.size].was_sampled == (result is :inspect)
+    @ledger.boards.size == before.size + 1
+      and identical(@ledger.boards[..before.size], before)
+      and @ledger.boards[before.size].id == id
+      and @ledger.boards[before.size].setup.is_made_of(machine, reels)
+      and @ledger.boards[before.size].status == if result is :pass { :passed } else { :on_bench }
+      and @ledger.boards[before.size].was_sampled == (result is :inspect)
   }
 
   // A board passes exactly when its machine has a full streak with these same reels, owes no check
@@ -88,9 +95,9 @@ export fn Sampler.report_board(
 
   // A machine never has a whole interval of boards go by unchecked.
   claim if succeeds and result is :pass {
-    every from in 0..@boards.size {
-      if all_passed(@boards[from..], machine) {
-        count_made(@boards[from..], machine) < @plan.sample_interval
+    every from in 0..@ledger.boards.size {
+      if all_passed(@ledger.boards[from..], machine) {
+        count_made(@ledger.boards[from..], machine) < @plan.sample_interval
       }
     }
   }
@@ -116,7 +123,7 @@ export fn Sampler.report_board(
   if @is_paused() { return :pause }
 
   proof if @runs.get(machine) is some(last) {
-    count_shows_streak(last, @boards, @plan.required_streak)
+    count_shows_streak(last, @ledger.boards, @plan.required_streak)
   }
 
   loaded = Setup.new(machine, reels)
@@ -124,58 +131,53 @@ export fn Sampler.report_board(
   if not is_same_run {
     if @last_off_to_check(machine) is some(position) {
       // Without this, the proof of when it fetches takes a long search.
-      prove not @boards[position].setup.is_made_of(machine, reels)
+      prove not @ledger.boards[position].setup.is_made_of(machine, reels)
       return :fetch(@fetch(position))
     }
 
-    @runs[machine] = Run.new(Frozen.of(loaded), start: @boards.size, last_board: @boards.size)
+    @runs[machine] =
+      Run.new(Frozen.of(loaded), start: @ledger.boards.size, last_board: @ledger.boards.size)
   }
 
   edit run = @runs[machine]
-  run.last_board = @boards.size
+  run.last_board = @ledger.boards.size
   passes = run.is_relaxed(@plan.required_streak)
     and not run.owes_check
     and run.passed_in_a_row < @plan.sample_interval - 1
   run.owes_check = false
   run.passed_in_a_row = if passes { run.passed_in_a_row + 1 } else { 0 }
 
-  @positions[id] = @boards.size
-  @boards.push(Board {
+  @positions[id] = @ledger.boards.size
+  @ledger.add_board(Board {
     id,
     setup: run.setup,
     status: if passes { :passed } else { :on_bench },
     was_sampled: proof_only(not passes),
   })
 
-  @usage.add(run.setup.value, @boards.size)
-  proof stock_stays(@stock, before, @boards)
-  proof last_checks_stay(@last_checks, before, @boards)
-  @clearance.note_board(proof_only(before), @boards, @stock)
+  @clearance.note_board(proof_only(before), @ledger.boards, @ledger.stock)
 
   // Without this, the proof about the sampling interval takes a long search.
-  proof stretches_grow(before, @boards, @boards[before.size])
-  proof past_passes_stay(before, @boards, before.size)
-  if passes { return :pass }
-
-  @bench.add(@boards.size - 1)
-  :inspect
+  proof stretches_grow(before, @ledger.boards, @ledger.boards[before.size])
+  proof past_passes_stay(before, @ledger.boards, before.size)
+  if passes { :pass } else { :inspect }
 }
 
 // Reports that a machine has stopped, as at the end of a job or a shift, and returns whether to
 // fetch its last board. This doesn't tighten inspection, and the machine may carry on afterward.
 export fn Sampler.report_stop(edit self, machine: MachineId) -> StopInstruction {
-  spec before = old @boards
+  spec before = old @ledger.boards
   spec is_check_needed = any at in 0..before.size { needs_last_off_check(before, machine, at) }
   spec is_bench_full =
     before.count(board => board.status is :on_bench) == (old @plan).bench_capacity
 
   claim terminates
   claim @plan == old @plan
-  claim identical(@stock, old @stock)
+  claim identical(@ledger.stock, old @ledger.stock)
   claim (result is :nothing_to_fetch) == not is_check_needed
   claim (result is :pause) == (is_check_needed and is_bench_full)
   claim if result is :fetch(last) {
-    was_fetched(before, @boards, machine, last)
+    was_fetched(before, @ledger.boards, machine, last)
   } else {
     identical(self, old self)
   }

@@ -6,9 +6,9 @@ part of sampler
 export fn Sampler.report_good(edit self, id: BoardId) fails Refusal {
   claim terminates
   claim @plan == old @plan
-  claim succeeds == (@positions.get(id) is some(at) and is_unchecked(old @boards, at))
+  claim succeeds == (@positions.get(id) is some(at) and is_unchecked(old @ledger.boards, at))
   claim if fails {
-    if (old @boards).any(board => board.id == id) {
+    if (old @ledger.boards).any(board => board.id == id) {
       fails :already_checked
     } else {
       fails :unknown_board
@@ -16,8 +16,12 @@ export fn Sampler.report_good(edit self, id: BoardId) fails Refusal {
   }
 
   claim if fails { identical(self, old self) }
-  claim if succeeds { has_new_status(old @boards, @boards, id, :good) }
-  claim identical(@stock.holds, old @stock.holds) and identical(@stock.shipped, old @stock.shipped)
+  claim if succeeds {
+    has_new_status(old @ledger.boards, @ledger.boards, id, :good)
+  }
+
+  claim identical(@ledger.stock.holds, old @ledger.stock.holds)
+    and identical(@ledger.stock.shipped, old @ledger.stock.shipped)
   claim every machine, run in @runs {
     (old @runs).get(machine) is some(last)
       and run.start == last.start
@@ -26,17 +30,27 @@ export fn Sampler.report_good(edit self, id: BoardId) fails Refusal {
   }
 
   position = @positions.get(id) else fail :unknown_board
-  if @boards[position].has_result() { fail :already_checked }
+  if @ledger.boards[position].has_result() { fail :already_checked }
 
-  affected = @clearance.awaiting_check(@boards, @stock, @usage, @last_checks, position) + [position]
-  @bench.swap_remove(position)
-  @boards[position].status = :good
-  before: ProofOnly<List<Board>> = proof_only(old @boards)
-  @last_checks.note_good(before, @boards, position)
-  @stock.note_result(before, @boards, position)
-  @clearance.update(before, proof_only(old @stock), @boards, @stock, @usage, @last_checks, affected)
-  proof past_passes_stay(old @boards, @boards, @boards.size)
-  @runs[@boards[position].setup.machine].count_streak(@boards, @plan.required_streak)
+  // This has to come first. It looks for the boards that lack a good check, and once the result is
+  // recorded, they have one.
+  affected = @clearance.awaiting_check(
+    @ledger.boards, @ledger.stock, @ledger.usage, @ledger.last_checks, position,
+  ) + [position]
+
+  @ledger.record_result(position, :good)
+  before: ProofOnly<List<Board>> = proof_only(old @ledger.boards)
+  @clearance.update(
+    before,
+    proof_only(old @ledger.stock),
+    @ledger.boards,
+    @ledger.stock,
+    @ledger.usage,
+    @ledger.last_checks,
+    affected,
+  )
+  proof past_passes_stay(old @ledger.boards, @ledger.boards, @ledger.boards.size)
+  @runs[@ledger.boards[position].setup.machine].count_streak(@ledger.boards, @plan.required_streak)
 }
 
 // Reports that a board is defective, which returns its machine to full inspection, along with any
@@ -49,9 +63,10 @@ export fn Sampler.report_good(edit self, id: BoardId) fails Refusal {
 export fn Sampler.report_defect(edit self, id: BoardId) -> List<BoardId> fails Refusal {
   claim terminates
   claim @plan == old @plan
-  claim succeeds == (old @boards).any(board => board.id == id and board.status is not :defective)
+  claim succeeds
+    == (old @ledger.boards).any(board => board.id == id and board.status is not :defective)
   claim if fails {
-    if (old @boards).any(board => board.id == id) {
+    if (old @ledger.boards).any(board => board.id == id) {
       fails :already_checked
     } else {
       fails :unknown_board
@@ -59,13 +74,15 @@ export fn Sampler.report_defect(edit self, id: BoardId) -> List<BoardId> fails R
   }
 
   claim if fails { identical(self, old self) }
-  claim if succeeds { has_new_status(old @boards, @boards, id, :defective) }
+  claim if succeeds {
+    has_new_status(old @ledger.boards, @ledger.boards, id, :defective)
+  }
 
   // Each machine that shares a source with it begins a new run, and the others carry on.
   claim if succeeds {
     every machine, run in @runs {
-      if run.setup.shares_source(@boards[@positions[id]].setup.value) {
-        run.start == @boards.size and not @is_relaxed(machine)
+      if run.setup.shares_source(@ledger.boards[@positions[id]].setup.value) {
+        run.start == @ledger.boards.size and not @is_relaxed(machine)
       } else {
         identical((old @runs).get(machine), run)
       }
@@ -79,8 +96,8 @@ export fn Sampler.report_defect(edit self, id: BoardId) -> List<BoardId> fails R
 
   // It holds the suspect boards, and nothing else.
   claim if succeeds {
-    every at, board in @boards {
-      result.has(board.id) == is_suspect(@boards, @positions[id], at)
+    every at, board in @ledger.boards {
+      result.has(board.id) == is_suspect(@ledger.boards, @positions[id], at)
     }
   }
 
@@ -89,60 +106,52 @@ export fn Sampler.report_defect(edit self, id: BoardId) -> List<BoardId> fails R
 
   // It opens a hold on the listed boards that have no result, and leaves the other holds alone.
   claim if succeeds {
-    @stock.holds.has(@positions[id]) and every at: Size {
-      @stock.lists(@positions[id], at) == (is_unchecked(@boards, at) and result.has(@boards[at].id))
+    @ledger.stock.holds.has(@positions[id]) and every at: Size {
+      @ledger.stock.lists(@positions[id], at)
+        == (is_unchecked(@ledger.boards, at) and result.has(@ledger.boards[at].id))
     }
   }
 
   claim if succeeds {
-    not (old @stock).holds.has(@positions[id])
-      and @stock.has_same_holds_but(old @stock, @positions[id])
+    not (old @ledger.stock).holds.has(@positions[id])
+      and @ledger.stock.has_same_holds_but(old @ledger.stock, @positions[id])
   }
 
-  claim identical(@stock.shipped, old @stock.shipped)
+  claim identical(@ledger.stock.shipped, old @ledger.stock.shipped)
 
   // The defective board never gets away, nor does an unchecked one that its machine made afterward.
   claim if succeeds { result.has(id) }
   claim if succeeds {
-    every board in @boards[@positions[id]..] {
-      if board.setup.machine == @boards[@positions[id]].setup.machine and board.status is :passed {
+    every board in @ledger.boards[@positions[id]..] {
+      if board.setup.machine == @ledger.boards[@positions[id]].setup.machine
+          and board.status is :passed {
         result.has(board.id)
       }
     }
   }
 
   position = @positions.get(id) else fail :unknown_board
-  status = @boards[position].status
-  if status is :defective { fail :already_checked }
+  if @ledger.boards[position].status is :defective { fail :already_checked }
 
-  @bench.swap_remove(position)
-  @boards[position].status = :defective
-  before: ProofOnly<List<Board>> = proof_only(old @boards)
-  if status is :good {
-    @last_checks.note_overruled(before, @boards, @usage, position)
-  } else {
-    proof last_checks_stay(@last_checks, before, @boards)
-  }
-
-  @stock.note_result(before, @boards, position)
-  proof past_passes_stay(old @boards, @boards, @boards.size)
+  @ledger.record_result(position, :defective)
+  before: ProofOnly<List<Board>> = proof_only(old @ledger.boards)
+  proof past_passes_stay(old @ledger.boards, @ledger.boards, @ledger.boards.size)
 
   // A machine that loads one of these reels later will be tightened by that reel change.
   for _, edit run in @runs {
-    if run.setup.shares_source(@boards[position].setup.value) {
-      run = Run.new(run.setup, start: @boards.size, last_board: run.last_board)
+    if run.setup.shares_source(@ledger.boards[position].setup.value) {
+      run = Run.new(run.setup, start: @ledger.boards.size, last_board: run.last_board)
     }
   }
 
-  suspects = trace_suspects(@boards, @usage, position)
-  @stock.open_hold(@boards, position, suspects)
+  suspects = @ledger.open_hold(position)
   @clearance.note_defect(
     before,
-    proof_only(old @stock),
-    @boards,
-    @stock,
-    @usage,
-    @last_checks,
+    proof_only(old @ledger.stock),
+    @ledger.boards,
+    @ledger.stock,
+    @ledger.usage,
+    @ledger.last_checks,
     position,
     suspects,
   )
@@ -159,12 +168,12 @@ export fn Sampler.report_lost(edit self, id: BoardId) fails LossRefusal {
   // Wherever a board goes missing, it can be written off unless it has a result or has shipped.
   claim succeeds
     == (@positions.get(id) is some(at)
-      and is_unchecked(old @boards, at)
-      and not @stock.shipped.has(at))
+      and is_unchecked(old @ledger.boards, at)
+      and not @ledger.stock.shipped.has(at))
   claim if fails {
-    if not @boards.any(board => board.id == id) {
+    if not @ledger.boards.any(board => board.id == id) {
       fails :unknown_board
-    } else if not is_unchecked(@boards, @positions[id]) {
+    } else if not is_unchecked(@ledger.boards, @positions[id]) {
       fails :already_checked
     } else {
       fails :not_on_bench
@@ -172,7 +181,9 @@ export fn Sampler.report_lost(edit self, id: BoardId) fails LossRefusal {
   }
 
   claim if fails { identical(self, old self) }
-  claim if succeeds { has_new_status(old @boards, @boards, id, :lost) }
+  claim if succeeds {
+    has_new_status(old @ledger.boards, @ledger.boards, id, :lost)
+  }
 
   // Its machine now owes a check, no other's changes, and no new run begins.
   claim if succeeds {
@@ -180,37 +191,47 @@ export fn Sampler.report_lost(edit self, id: BoardId) fails LossRefusal {
       (old @runs).get(machine) is some(last)
         and run.start == last.start
         and identical(run.setup, last.setup)
-        and run.owes_check == (last.owes_check or machine == @boards[@positions[id]].setup.machine)
+        and run.owes_check
+          == (last.owes_check or machine == @ledger.boards[@positions[id]].setup.machine)
     }
   }
 
   // It opens no hold, and a relaxed machine stays relaxed.
-  claim identical(@stock.holds, old @stock.holds) and identical(@stock.shipped, old @stock.shipped)
+  claim identical(@ledger.stock.holds, old @ledger.stock.holds)
+    and identical(@ledger.stock.shipped, old @ledger.stock.shipped)
   claim every machine: MachineId {
     if (old self).is_relaxed(machine) { @is_relaxed(machine) }
   }
 
   // It frees a place on the bench just if it had one, and no board goes on waiting for its check.
   claim if succeeds {
-    @is_paused() == ((old self).is_paused() and (old @boards)[@positions[id]].status is :passed)
+    @is_paused()
+      == ((old self).is_paused() and (old @ledger.boards)[@positions[id]].status is :passed)
   }
 
-  claim if succeeds { not is_in_doubt(@boards, @stock, @positions[id]) }
+  claim if succeeds {
+    not is_in_doubt(@ledger.boards, @ledger.stock, @positions[id])
+  }
 
   position = @positions.get(id) else fail :unknown_board
-  if @boards[position].has_result() { fail :already_checked }
-  if @stock.has_shipped(position) { fail :not_on_bench }
+  if @ledger.boards[position].has_result() { fail :already_checked }
+  if @ledger.stock.has_shipped(position) { fail :not_on_bench }
 
-  @bench.swap_remove(position)
-  @boards[position].status = :lost
-  before: ProofOnly<List<Board>> = proof_only(old @boards)
-  proof last_checks_stay(@last_checks, before, @boards)
-  @stock.note_result(before, @boards, position)
+  @ledger.record_result(position, :lost)
+  before: ProofOnly<List<Board>> = proof_only(old @ledger.boards)
   affected = [position]
-  @clearance.update(before, proof_only(old @stock), @boards, @stock, @usage, @last_checks, affected)
-  proof past_passes_stay(old @boards, @boards, @boards.size)
+  @clearance.update(
+    before,
+    proof_only(old @ledger.stock),
+    @ledger.boards,
+    @ledger.stock,
+    @ledger.usage,
+    @ledger.last_checks,
+    affected,
+  )
+  proof past_passes_stay(old @ledger.boards, @ledger.boards, @ledger.boards.size)
 
-  edit run = @runs[@boards[position].setup.machine]
+  edit run = @runs[@ledger.boards[position].setup.machine]
   run.owes_check = true
-  run.count_streak(@boards, @plan.required_streak)
+  run.count_streak(@ledger.boards, @plan.required_streak)
 }

@@ -2,21 +2,28 @@
 
 part of sampler
 
+// Nothing that sampling depends on has changed.
+spec fn Sampler.samples_as(self, before: Sampler) -> Bool {
+  identical(self, Sampler { ..before, ledger: @ledger, clearance: @clearance })
+    and @ledger.is_same_but_for_stock(before.ledger)
+}
+
 // Returns the open holds that a board is under, as their defective boards' ids, in production
 // order. A board that has a result is under none.
 export fn Sampler.holds_on(self, id: BoardId) -> List<BoardId> fails Refusal {
   claim terminates
-  claim succeeds == @boards.any(board => board.id == id)
+  claim succeeds == @ledger.boards.any(board => board.id == id)
   claim if fails { fails :unknown_board }
   claim if succeeds {
-    @is_in_order(result) and every defect, board in @boards {
+    @is_in_order(result) and every defect, board in @ledger.boards {
       result.has(board.id)
-        == (is_unchecked(@boards, @positions[id]) and @stock.lists(defect, @positions[id]))
+        == (is_unchecked(@ledger.boards, @positions[id])
+          and @ledger.stock.lists(defect, @positions[id]))
     }
   }
 
   position = @positions.get(id) else fail :unknown_board
-  @ids_at(@stock.holds_on(@boards, position))
+  @ids_at(@ledger.stock.holds_on(@ledger.boards, position))
 }
 
 // Releases the hold that this defective board opened. That isn't a good result, so a later defect
@@ -25,39 +32,44 @@ export fn Sampler.holds_on(self, id: BoardId) -> List<BoardId> fails Refusal {
 // Returns the boards that were under it and are now under no hold, in production order.
 export fn Sampler.release_hold(edit self, id: BoardId) -> List<BoardId> fails ReleaseRefusal {
   claim terminates
-  claim succeeds == (@positions.get(id) is some(defect) and (old @stock).holds.has(defect))
+  claim succeeds == (@positions.get(id) is some(defect) and (old @ledger.stock).holds.has(defect))
   claim if fails {
-    if @boards.any(board => board.id == id) { fails :no_open_hold } else { fails :unknown_board }
+    if @ledger.boards.any(board => board.id == id) {
+      fails :no_open_hold
+    } else {
+      fails :unknown_board
+    }
   }
 
   claim if fails { identical(self, old self) }
 
   // It closes that hold and no other, and touches nothing that sampling depends on.
   claim if succeeds {
-    not @stock.holds.has(@positions[id]) and @stock.has_same_holds_but(old @stock, @positions[id])
+    not @ledger.stock.holds.has(@positions[id])
+      and @ledger.stock.has_same_holds_but(old @ledger.stock, @positions[id])
   }
 
-  claim identical(@stock.shipped, old @stock.shipped)
-  claim identical(self, Sampler { ..old self, stock: @stock, clearance: @clearance })
+  claim identical(@ledger.stock.shipped, old @ledger.stock.shipped)
+  claim @samples_as(old self)
 
   claim if succeeds {
-    @is_in_order(result) and every at, board in @boards {
+    @is_in_order(result) and every at, board in @ledger.boards {
       result.has(board.id)
-        == (is_unchecked(@boards, at)
-          and (old @stock).lists(@positions[id], at)
-          and not @stock.is_under_hold(@boards, at))
+        == (is_unchecked(@ledger.boards, at)
+          and (old @ledger.stock).lists(@positions[id], at)
+          and not @ledger.stock.is_under_hold(@ledger.boards, at))
     }
   }
 
   position = @positions.get(id) else fail :unknown_board
-  freed = @stock.release(@boards, position) else fail :no_open_hold
+  freed = @ledger.release(position) else fail :no_open_hold
   @clearance.update(
-    proof_only(@boards),
-    proof_only(old @stock),
-    @boards,
-    @stock,
-    @usage,
-    @last_checks,
+    proof_only(@ledger.boards),
+    proof_only(old @ledger.stock),
+    @ledger.boards,
+    @ledger.stock,
+    @ledger.usage,
+    @ledger.last_checks,
     freed,
   )
   @ids_at(freed)
@@ -77,28 +89,28 @@ spec fn standing_of(boards: [Board], stock: Stock, at: Size) -> Standing {
 }
 
 fn Sampler.standing_at(self, position: Size) -> Standing {
-  proved require position < @boards.size
-  claim result == standing_of(@boards, @stock, position)
+  proved require position < @ledger.boards.size
+  claim result == standing_of(@ledger.boards, @ledger.stock, position)
 
-  status = @boards[position].status
+  status = @ledger.boards[position].status
   if status is :defective { return :defective }
   if status is :lost { return :lost }
-  if @stock.is_recalled(@boards, position) { return :recall }
-  if @stock.has_shipped(position) { return :shipped }
-  if @stock.is_held(@boards, position) { return :held }
+  if @ledger.stock.is_recalled(@ledger.boards, position) { return :recall }
+  if @ledger.stock.has_shipped(position) { return :shipped }
+  if @ledger.stock.is_held(@ledger.boards, position) { return :held }
   if status is :on_bench { return :on_bench }
   if status is :good { return :ready }
-  if @clearance.keeps_waiting(@boards, @stock, position) { :waiting } else { :ready }
+  if @clearance.keeps_waiting(@ledger.boards, @ledger.stock, position) { :waiting } else { :ready }
 }
 
 // Returns a board's standing as of now. Later reports can change it, even from `ready`.
 export fn Sampler.standing(self, id: BoardId) -> Standing fails Refusal {
   claim terminates
-  claim succeeds == @boards.any(board => board.id == id)
+  claim succeeds == @ledger.boards.any(board => board.id == id)
   claim if fails {
     fails :unknown_board
   } else {
-    result == standing_of(@boards, @stock, @positions[id])
+    result == standing_of(@ledger.boards, @ledger.stock, @positions[id])
   }
 
   @standing_at(@positions.get(id) else fail :unknown_board)
@@ -106,10 +118,11 @@ export fn Sampler.standing(self, id: BoardId) -> Standing fails Refusal {
 
 // Returns those of these boards that have this standing.
 fn Sampler.select(self, candidates: [Size], standing: Standing) -> List<Size> {
-  proved require is_ascending(candidates) and every at in candidates { at < @boards.size }
+  proved require is_ascending(candidates) and every at in candidates { at < @ledger.boards.size }
   claim is_ascending(result)
   claim every at: Size {
-    result.has(at) == (candidates.has(at) and standing_of(@boards, @stock, at) == standing)
+    result.has(at)
+      == (candidates.has(at) and standing_of(@ledger.boards, @ledger.stock, at) == standing)
   }
 
   candidates.filter(at => @standing_at(at) == standing)
@@ -120,16 +133,16 @@ fn Sampler.select(self, candidates: [Size], standing: Standing) -> List<Size> {
 export fn Sampler.boards_with(self, standing: Standing) -> List<BoardId> {
   claim terminates
   claim @is_in_order(result)
-  claim every at, board in @boards {
-    result.has(board.id) == (standing_of(@boards, @stock, at) == standing)
+  claim every at, board in @ledger.boards {
+    result.has(board.id) == (standing_of(@ledger.boards, @ledger.stock, at) == standing)
   }
 
-  if standing is :held { return @ids_at(@stock.held_boards(@boards)) }
+  if standing is :held { return @ids_at(@ledger.stock.held_boards(@ledger.boards)) }
   if standing is :ready {
-    return @ids_at(@select(@clearance.list_candidates(@boards, @stock), :ready))
+    return @ids_at(@select(@clearance.list_candidates(@ledger.boards, @ledger.stock), :ready))
   }
 
-  @ids_at(@select(List.filled_by(@boards.size, at => at), standing))
+  @ids_at(@select(List.filled_by(@ledger.boards.size, at => at), standing))
 }
 
 // Returns the boards in doubt, in production order. Each hasn't shipped, has no result, and is
@@ -138,14 +151,18 @@ export fn Sampler.boards_with(self, standing: Standing) -> List<BoardId> {
 export fn Sampler.boards_in_doubt(self) -> List<BoardId> {
   claim terminates
   claim @is_in_order(result)
-  claim every at, board in @boards { result.has(board.id) == is_in_doubt(@boards, @stock, at) }
+  claim every at, board in @ledger.boards {
+    result.has(board.id) == is_in_doubt(@ledger.boards, @ledger.stock, at)
+  }
 
   // No board is waiting while it's empty.
   claim if result.is_empty() {
-    every at in 0..@boards.size { standing_of(@boards, @stock, at) != :waiting }
+    every at in 0..@ledger.boards.size {
+      standing_of(@ledger.boards, @ledger.stock, at) != :waiting
+    }
   }
 
-  @ids_at(@clearance.list_doubts(@boards, @stock))
+  @ids_at(@clearance.list_doubts(@ledger.boards, @ledger.stock))
 }
 
 // Reports that a board is being shipped, which is accepted only if it's ready. It can still get a
@@ -153,11 +170,12 @@ export fn Sampler.boards_in_doubt(self) -> List<BoardId> {
 export fn Sampler.report_shipped(edit self, id: BoardId) fails ShipmentRefusal {
   claim terminates
   claim succeeds
-    == (@positions.get(id) is some(at) and standing_of(@boards, old @stock, at) == :ready)
+    == (@positions.get(id) is some(at)
+      and standing_of(@ledger.boards, old @ledger.stock, at) == :ready)
   claim if fails {
-    if not @boards.any(board => board.id == id) {
+    if not @ledger.boards.any(board => board.id == id) {
       fails :unknown_board
-    } else if @stock.shipped.has(@positions[id]) {
+    } else if @ledger.stock.shipped.has(@positions[id]) {
       fails :already_shipped
     } else {
       fails :not_ready
@@ -169,24 +187,26 @@ export fn Sampler.report_shipped(edit self, id: BoardId) fails ShipmentRefusal {
   // Checking a board that's in doubt can't recall this one.
   claim if succeeds {
     every other: Size {
-      if is_in_doubt(@boards, old @stock, other) { not is_suspect(@boards, other, @positions[id]) }
+      if is_in_doubt(@ledger.boards, old @ledger.stock, other) {
+        not is_suspect(@ledger.boards, other, @positions[id])
+      }
     }
   }
 
   // It ships that board and no other, and touches no hold, nor anything that sampling depends on.
   claim if succeeds {
     every at: Size {
-      @stock.shipped.has(at) == ((old @stock).shipped.has(at) or at == @positions[id])
+      @ledger.stock.shipped.has(at) == ((old @ledger.stock).shipped.has(at) or at == @positions[id])
     }
   }
 
-  claim identical(@stock.holds, old @stock.holds)
-  claim identical(self, Sampler { ..old self, stock: @stock, clearance: @clearance })
+  claim identical(@ledger.stock.holds, old @ledger.stock.holds)
+  claim @samples_as(old self)
 
   position = @positions.get(id) else fail :unknown_board
-  if @stock.has_shipped(position) { fail :already_shipped }
+  if @ledger.stock.has_shipped(position) { fail :already_shipped }
   if @standing_at(position) is not :ready { fail :not_ready }
-  proof cleared_board_is_not_last_off(@boards, @stock, position)
-  @stock.ship(@boards, position)
-  @clearance.note_shipped(@boards, proof_only(old @stock), @stock, position)
+  proof cleared_board_is_not_last_off(@ledger.boards, @ledger.stock, position)
+  @ledger.ship(position)
+  @clearance.note_shipped(@ledger.boards, proof_only(old @ledger.stock), @ledger.stock, position)
 }
