@@ -1,17 +1,14 @@
 // Which boards are in doubt, and which they keep waiting. It's kept up to date at each report, so
 // that no answer has to be worked out from the whole history.
 
-import ./checks { LastChecks }
-import ./history {
-  Board, has_no_good_check, is_changed_at, is_from, is_recorded, is_suspect, is_unchecked,
-}
+import ./history { Board, has_no_good_check, is_changed_at, is_from, is_suspect, is_unchecked }
+import ./ledger { Ledger }
 import ./limits { Limits, limit_shows_clearance, limits_stay }
 import ./positions { Positions, is_ascending }
 import ./setup { Source }
 import ./shortlist { Shortlist, may_ship }
 import ./standing { clears, is_cleared, is_in_doubt }
-import ./stock { Stock }
-import ./usage { Usage, longest_break }
+import ./usage { longest_break }
 
 // The limits are worked out from the boards in doubt, and the shortlist from both.
 pub type Clearance {
@@ -21,87 +18,83 @@ pub type Clearance {
 }
 
 // Each part is up to date, and no board that could be ready is missing from the shortlist.
-pub spec fn Clearance.matches(self, boards: [Board], stock: Stock) -> Bool {
+pub spec fn Clearance.matches(self, ledger: Ledger) -> Bool {
   opaque
-  (every at: Size { @doubts.includes(at) == is_in_doubt(boards, stock, at) })
-    and @limits.match_but(boards, @doubts, [])
-    and @shortlist.matches_but(boards, @limits, [])
+  (every at: Size { @doubts.includes(at) == is_in_doubt(ledger, at) })
+    and @limits.match_but(ledger.boards, @doubts, [])
+    and @shortlist.matches_but(ledger.boards, @limits, [])
     and every at: Size {
-      if may_ship(boards, stock, @doubts, at) { @shortlist.tracks(boards, at) }
+      if may_ship(ledger, @doubts, at) { @shortlist.tracks(ledger.boards, at) }
     }
 }
 
 // A board that needs a last-off check is in doubt already, so fetching it changes nothing here.
-pub proof fn clearance_stays(
-  clearance: Clearance,
-  before: [Board],
-  after: [Board],
-  stock: Stock,
-  fetched: Size,
-) {
-  require clearance.matches(before, stock) and is_changed_at(before, after, fetched, :on_bench)
-  require is_in_doubt(before, stock, fetched)
-  claim clearance.matches(after, stock)
+pub proof fn clearance_stays(clearance: Clearance, before: Ledger, after: Ledger, fetched: Size) {
+  require clearance.matches(before) and is_in_doubt(before, fetched)
+  require is_changed_at(before.boards, after.boards, fetched, :on_bench)
+  require identical(after.stock, before.stock)
+  claim clearance.matches(after)
 
-  prove every at: Size {
-    is_in_doubt(after, stock, at) == is_in_doubt(before, stock, at)
-  }
+  prove every at: Size { is_in_doubt(after, at) == is_in_doubt(before, at) }
 
-  limits_stay(clearance.limits, before, clearance.doubts, after, clearance.doubts, [])
+  limits_stay(clearance.limits, before.boards, clearance.doubts, after.boards, clearance.doubts, [])
 }
 
-proof fn limits_show_clearance(clearance: Clearance, boards: [Board], stock: Stock) {
-  require clearance.matches(boards, stock)
+proof fn limits_show_clearance(clearance: Clearance, ledger: Ledger) {
+  require clearance.matches(ledger)
   claim every source: Source {
     every at: Size {
-      clears(boards, stock, source, at)
+      clears(ledger, source, at)
         == (not clearance.limits.stop(source, at)
-          and not has_no_good_check(boards, source, at + 1, boards.size))
+          and not has_no_good_check(ledger.boards, source, at + 1, ledger.boards.size))
     }
   } by {
-    limit_shows_clearance(clearance.limits, boards, stock, clearance.doubts, source, at)
+    limit_shows_clearance(clearance.limits, ledger, clearance.doubts, source, at)
   }
 }
 
 pub fn Clearance.new() -> Clearance {
-  claim every stock: Stock { result.matches([], stock) }
+  claim every ledger: Ledger {
+    if ledger.boards.is_empty() { result.matches(ledger) }
+  }
 
   Clearance {}
 }
 
 // Returns whether a board that passed is in doubt, or is behind one that is.
-pub fn Clearance.keeps_waiting(self, boards: [Board], stock: Stock, position: Size) -> Bool {
-  proved require @matches(boards, stock)
-    and position < boards.size
-    and boards[position].status is :passed
-  proved require not stock.shipped.has(position) and not stock.is_under_hold(boards, position)
-  claim result == not is_cleared(boards, stock, position)
+pub fn Clearance.keeps_waiting(self, ledger: Ledger, position: Size) -> Bool {
+  spec boards = ledger.boards
 
-  proof limits_show_clearance(self, boards, stock)
-  @doubts.has(position) or @limits.blocking_source(boards, position) is not none
+  proved require @matches(ledger) and position < boards.size and boards[position].status is :passed
+  proved require not ledger.stock.shipped.has(position)
+  proved require not ledger.stock.is_under_hold(boards, position)
+  claim result == not is_cleared(ledger, position)
+
+  proof limits_show_clearance(self, ledger)
+  @doubts.has(position) or @limits.blocking_source(ledger.boards, position) is not none
 }
 
 // Returns the boards in doubt, in production order.
-pub fn Clearance.list_doubts(self, boards: [Board], stock: Stock) -> List<Size> {
-  proved require @matches(boards, stock)
+pub fn Clearance.list_doubts(self, ledger: Ledger) -> List<Size> {
+  proved require @matches(ledger)
   claim is_ascending(result)
-  claim every at: Size { result.has(at) == is_in_doubt(boards, stock, at) }
+  claim every at: Size { result.has(at) == is_in_doubt(ledger, at) }
 
   @doubts.list()
 }
 
 // Returns the boards that might be ready, in production order.
-pub fn Clearance.list_candidates(self, boards: [Board], stock: Stock) -> List<Size> {
-  proved require @matches(boards, stock)
-  claim is_ascending(result) and every at in result { at < boards.size }
-  claim every at, board in boards {
-    if is_cleared(boards, stock, at) and not stock.shipped.has(at) and not board.is_written_off() {
+pub fn Clearance.list_candidates(self, ledger: Ledger) -> List<Size> {
+  proved require @matches(ledger)
+  claim is_ascending(result) and every at in result { at < ledger.boards.size }
+  claim every at, board in ledger.boards {
+    if is_cleared(ledger, at) and not ledger.stock.shipped.has(at) and not board.is_written_off() {
       result.has(at)
     }
   }
 
-  proof limits_show_clearance(self, boards, stock)
-  @shortlist.list(boards, @limits)
+  proof limits_show_clearance(self, ledger)
+  @shortlist.list(ledger.boards, @limits)
 }
 
 // The boards at `at` and `later` are both from this source, which has had no good check since the
@@ -115,38 +108,31 @@ pub spec fn awaits_check(boards: [Board], source: Source, at: Int, later: Int) -
 
 // Returns the earlier boards in doubt that lack a good check from a source of the one at
 // `position`. Like a defect's trace, it skips the history in which none of those was in use.
-pub fn Clearance.awaiting_check(
-  self,
-  boards: [Board],
-  stock: Stock,
-  usage: Usage,
-  checks: LastChecks,
-  position: Size,
-) -> List<Size> {
-  proved require position < boards.size and is_recorded(boards, usage)
-  proved require @matches(boards, stock) and checks.match_history(boards)
+pub fn Clearance.awaiting_check(self, ledger: Ledger, position: Size) -> List<Size> {
+  proved require position < ledger.boards.size and @matches(ledger)
   claim terminates
   claim every earlier in result { earlier < position }
   claim every source: Source {
     every earlier: Size {
-      if is_in_doubt(boards, stock, earlier) and awaits_check(boards, source, earlier, position) {
+      if is_in_doubt(ledger, earlier) and awaits_check(ledger.boards, source, earlier, position) {
         result.has(earlier)
       }
     }
   }
 
+  boards = ledger.boards
   origin = boards[position].setup
   var followed = copy origin.sources
-  followed.retain(source => not checks.has_any_after(boards, source, position))
+  followed.retain(source => not ledger.last_checks.has_any_after(boards, source, position))
 
   // Most of a busy line's boards are from other machines, and can only have these few sources.
-  shared = followed.filter(source => usage.only_machine(source) is none)
+  shared = followed.filter(source => ledger.usage.only_machine(source) is none)
 
   var awaiting = List<Size>(), at = position
   while at > 0 and not followed.is_empty() {
     invariant at <= position and every earlier in awaiting { earlier < position }
     invariant every source in followed {
-      shared.has(source) or usage.only_machine(source) == origin.machine
+      shared.has(source) or ledger.usage.only_machine(source) == origin.machine
     }
 
     invariant every source: Source {
@@ -177,7 +163,7 @@ pub fn Clearance.awaiting_check(
     }
 
     spec reached = at
-    if at % longest_break == 0 { at = usage.skip_back(followed, at) }
+    if at % longest_break == 0 { at = ledger.usage.skip_back(followed, at) }
     prove every source in followed {
       every skipped in at..reached { not is_from(boards, source, skipped) }
     }
@@ -189,152 +175,120 @@ pub fn Clearance.awaiting_check(
 }
 
 // A new board is in doubt, since no good check comes after it.
-pub fn Clearance.note_board(
-  edit self,
-  before: ProofOnly<List<Board>>,
-  boards: [Board],
-  stock: Stock,
-) {
-  proved require @matches(before, stock)
-    and stock.matches(before)
-    and boards.size == before.size + 1
-  proved require identical(boards[..before.size], before) and not boards[before.size].has_result()
-  claim @matches(boards, stock)
+pub fn Clearance.note_board(edit self, before: ProofOnly<Ledger>, ledger: Ledger) {
+  spec newest = before.boards.size
 
-  @doubts.add(boards.size - 1)
-  prove is_in_doubt(boards, stock, before.size)
-  prove every at in 0..before.size {
-    is_in_doubt(boards, stock, at) == is_in_doubt(before, stock, at)
-  }
+  proved require @matches(before) and identical(ledger.stock, before.stock)
+  proved require ledger.boards.size == newest + 1 and is_unchecked(ledger.boards, newest)
+  proved require identical(ledger.boards[..newest], before.boards)
+  claim @matches(ledger)
 
-  proof limits_stay(@limits, before, old @doubts, boards, @doubts, [])
+  @doubts.add(ledger.boards.size - 1)
+  prove is_in_doubt(ledger, newest)
+  prove every at in 0..newest { is_in_doubt(ledger, at) == is_in_doubt(before, at) }
+
+  proof limits_stay(@limits, before.boards, old @doubts, ledger.boards, @doubts, [])
 }
 
 pub fn Clearance.note_shipped(
   edit self,
-  boards: [Board],
-  before: ProofOnly<Stock>,
-  stock: Stock,
+  before: ProofOnly<Ledger>,
+  ledger: Ledger,
   position: Size,
 ) {
-  proved require @matches(boards, before) and not is_in_doubt(boards, before, position)
-  proved require identical(stock.holds, before.holds)
+  proved require @matches(before) and not is_in_doubt(before, position)
+  proved require identical(ledger.boards, before.boards)
+  proved require identical(ledger.stock.holds, before.stock.holds)
   proved require every at: Size {
-    stock.shipped.has(at) == (before.shipped.has(at) or at == position)
+    ledger.stock.shipped.has(at) == (before.stock.shipped.has(at) or at == position)
   }
 
-  claim @matches(boards, stock)
+  claim @matches(ledger)
 
   @shortlist.remove(position)
 }
 
 // No board was made or shipped. Only the `affected` ones have a new result, have gone into or out
 // of doubt, or are in doubt and have had a source's first good check since them.
-pub spec fn affects_only(
-  before: [Board],
-  stock_before: Stock,
-  after: [Board],
-  stock: Stock,
-  affected: [Size],
-) -> Bool {
-  after.size == before.size
-    and identical(stock.shipped, stock_before.shipped)
-    and (every at in affected { at < after.size })
-    and (every at, board in after {
-      identical(board.setup, before[at].setup)
-        and (board.status == before[at].status
-          or (affected.has(at) and not is_unchecked(after, at)))
+pub spec fn affects_only(before: Ledger, after: Ledger, affected: [Size]) -> Bool {
+  after.boards.size == before.boards.size
+    and identical(after.stock.shipped, before.stock.shipped)
+    and (every at in affected { at < after.boards.size })
+    and (every at, board in after.boards {
+      identical(board.setup, before.boards[at].setup)
+        and (board.status == before.boards[at].status
+          or (affected.has(at) and not is_unchecked(after.boards, at)))
     })
     and (every at: Size {
-      affected.has(at) or is_in_doubt(after, stock, at) == is_in_doubt(before, stock_before, at)
+      affected.has(at) or is_in_doubt(after, at) == is_in_doubt(before, at)
     })
     and every source: Source {
       every at: Size {
-        if is_in_doubt(before, stock_before, at)
-            and is_from(before, source, at)
-            and has_no_good_check(before, source, at + 1, before.size) {
-          affected.has(at) or has_no_good_check(after, source, at + 1, after.size)
+        if is_in_doubt(before, at)
+            and is_from(before.boards, source, at)
+            and has_no_good_check(before.boards, source, at + 1, before.boards.size) {
+          affected.has(at) or has_no_good_check(after.boards, source, at + 1, after.boards.size)
         }
       }
     }
 }
 
 // Catches up with a result or a release, given the boards that it affected.
-pub fn Clearance.update(
-  edit self,
-  before: ProofOnly<List<Board>>,
-  stock_before: ProofOnly<Stock>,
-  boards: [Board],
-  stock: Stock,
-  usage: Usage,
-  checks: LastChecks,
-  affected: [Size],
-) {
-  proved require @matches(before, stock_before)
-  proved require affects_only(before, stock_before, boards, stock, affected)
-  proved require stock.matches(boards)
-    and is_recorded(boards, usage)
-    and checks.match_history(boards)
+pub fn Clearance.update(edit self, before: ProofOnly<Ledger>, ledger: Ledger, affected: [Size]) {
+  proved require @matches(before) and affects_only(before, ledger, affected)
   claim terminates
-  claim @matches(boards, stock)
+  claim @matches(ledger)
 
   for done, position in affected {
     invariant every at: Size {
-      affected[done..].has(at) or @doubts.includes(at) == is_in_doubt(boards, stock, at)
+      affected[done..].has(at) or @doubts.includes(at) == is_in_doubt(ledger, at)
     }
 
-    if is_doubtful(boards, stock, checks, position) {
-      @doubts.add(position)
-    } else {
-      @doubts.remove(position)
-    }
+    if is_doubtful(ledger, position) { @doubts.add(position) } else { @doubts.remove(position) }
   }
 
-  proof limits_stay(@limits, before, old @doubts, boards, @doubts, affected)
-  moved = @limits.update(boards, usage, checks, @doubts, affected)
-  @shortlist.update(boards, stock, @doubts, @limits, affected, moved)
+  proof limits_stay(@limits, before.boards, old @doubts, ledger.boards, @doubts, affected)
+  moved = @limits.update(ledger, @doubts, affected)
+  @shortlist.update(ledger, @doubts, @limits, affected, moved)
 }
 
 // Catches up with a defect, whose hold has been opened on these suspects. It can repeat a great
 // many boards that were in doubt already, and those aren't affected.
 pub fn Clearance.note_defect(
   edit self,
-  before: ProofOnly<List<Board>>,
-  stock_before: ProofOnly<Stock>,
-  boards: [Board],
-  stock: Stock,
-  usage: Usage,
-  checks: LastChecks,
+  before: ProofOnly<Ledger>,
+  ledger: Ledger,
   defect: Size,
   suspects: [Size],
 ) {
-  proved require @matches(before, stock_before)
-    and is_changed_at(before, boards, defect, :defective)
-  proved require stock.matches(boards) and identical(stock.shipped, stock_before.shipped)
-  proved require is_recorded(boards, usage) and checks.match_history(boards)
+  spec boards = ledger.boards
+
+  proved require @matches(before) and is_changed_at(before.boards, boards, defect, :defective)
+  proved require identical(ledger.stock.shipped, before.stock.shipped)
   proved require every at: Size { suspects.has(at) == is_suspect(boards, defect, at) }
   proved require every at: Size {
-    stock.is_under_hold(boards, at)
-      == (is_unchecked(boards, at) and (stock_before.is_under_hold(before, at) or suspects.has(at)))
+    ledger.stock.is_under_hold(boards, at)
+      == (is_unchecked(boards, at)
+        and (before.stock.is_under_hold(before.boards, at) or suspects.has(at)))
   }
 
   claim terminates
-  claim @matches(boards, stock)
+  claim @matches(ledger)
 
-  var affected =
-    suspects.filter(at => not (@doubts.has(at) or stock.has_shipped(at) or boards[at].has_result()))
+  var affected = suspects.filter(at => {
+    not (@doubts.has(at) or ledger.stock.has_shipped(at) or ledger.boards[at].has_result())
+  })
+
   affected.push(defect)
   prove every at: Size {
-    if suspects.has(at) and is_in_doubt(boards, stock, at) {
-      affected.has(at) or is_in_doubt(before, stock_before, at)
-    }
+    if suspects.has(at) and is_in_doubt(ledger, at) { affected.has(at) or is_in_doubt(before, at) }
   }
 
   // If the defect overruled a good check, each board that relied on it is a suspect.
   prove every source: Source {
     every at: Size {
       if is_from(boards, source, at) and has_no_good_check(boards, source, at + 1, boards.size) {
-        has_no_good_check(before, source, at + 1, before.size)
+        has_no_good_check(before.boards, source, at + 1, boards.size)
           or suspects.has(at)
           or boards[at].status is :good
       }
@@ -343,18 +297,19 @@ pub fn Clearance.note_defect(
 
   // So no other board goes into or out of doubt.
   prove every at: Size {
-    affected.has(at) or is_in_doubt(boards, stock, at) == is_in_doubt(before, stock_before, at)
+    affected.has(at) or is_in_doubt(ledger, at) == is_in_doubt(before, at)
   }
 
-  @update(before, stock_before, boards, stock, usage, checks, affected)
+  @update(before, ledger, affected)
 }
 
-fn is_doubtful(boards: [Board], stock: Stock, checks: LastChecks, position: Size) -> Bool {
-  proved require position < boards.size and stock.matches(boards) and checks.match_history(boards)
-  claim result == is_in_doubt(boards, stock, position)
+fn is_doubtful(ledger: Ledger, position: Size) -> Bool {
+  proved require position < ledger.boards.size
+  claim result == is_in_doubt(ledger, position)
 
-  if stock.has_shipped(position) or boards[position].has_result() { return false }
-  stock.is_held(boards, position)
-    or boards[position].status is :on_bench
-    or not checks.has_all_after(boards, position)
+  board = ledger.boards[position]
+  if ledger.stock.has_shipped(position) or board.has_result() { return false }
+  ledger.stock.is_held(ledger.boards, position)
+    or board.status is :on_bench
+    or not ledger.last_checks.has_all_after(ledger.boards, position)
 }

@@ -1,13 +1,13 @@
 // Where a board in doubt stops each machine and reel from clearing others. With these at hand, a
 // board's standing takes one lookup for each of its sources, however many boards are in doubt.
 
-import ./checks { LastChecks, find_last_checks, is_last_check }
-import ./history { Board, has_no_good_check, is_from, is_recorded }
+import ./checks { find_last_checks, is_last_check }
+import ./history { Board, has_no_good_check, is_from }
+import ./ledger { Ledger }
 import ./positions { Positions }
 import ./setup { Source }
 import ./standing { clears, is_in_doubt }
-import ./stock { Stock }
-import ./usage { Usage, longest_break }
+import ./usage { longest_break }
 
 // The positions of a source's first board in doubt, and of its last good check before that one. It
 // clears no board from that check on.
@@ -88,16 +88,16 @@ pub proof fn limits_stay(
 // A source clears a board just when it has had a good check since, and its limit doesn't stop it.
 pub proof fn limit_shows_clearance(
   limits: Limits,
-  boards: [Board],
-  stock: Stock,
+  ledger: Ledger,
   doubts: Positions,
   source: Source,
   at: Size,
 ) {
-  require limits.match_but(boards, doubts, [])
-  require every other: Size { doubts.includes(other) == is_in_doubt(boards, stock, other) }
-  claim clears(boards, stock, source, at)
-    == (not limits.stop(source, at) and not has_no_good_check(boards, source, at + 1, boards.size))
+  require limits.match_but(ledger.boards, doubts, [])
+  require every other: Size { doubts.includes(other) == is_in_doubt(ledger, other) }
+  claim clears(ledger, source, at)
+    == (not limits.stop(source, at)
+      and not has_no_good_check(ledger.boards, source, at + 1, ledger.boards.size))
 }
 
 pub fn Limits.new() -> Limits {
@@ -130,29 +130,24 @@ pub fn Limits.blocking_source(self, boards: [Board], position: Size) -> Source? 
 }
 
 // Gives the limits that a board in doubt sets to those of these sources that need one.
-fn Limits.set(
-  edit self,
-  boards: [Board],
-  usage: Usage,
-  checks: LastChecks,
-  sources: Set<Source>,
-  doubt: Size,
-) {
-  proved require doubt < boards.size and is_recorded(boards, usage) and checks.match_history(boards)
+fn Limits.set(edit self, ledger: Ledger, sources: Set<Source>, doubt: Size) {
+  proved require doubt < ledger.boards.size
   claim terminates
   claim every source: Source {
-    if sources.has(source) and not has_no_good_check(boards, source, doubt + 1, boards.size) {
+    if sources.has(source)
+        and not has_no_good_check(ledger.boards, source, doubt + 1, ledger.boards.size) {
       @of_source.get(source) is some(limit)
         and limit.doubt == doubt
-        and is_last_check(boards, source, limit.check, doubt)
+        and is_last_check(ledger.boards, source, limit.check, doubt)
     } else {
       @of_source.get(source) == (old @of_source).get(source)
     }
   }
 
   var found = Map<Source, Size>()
-  checked_since = sources.filter(source => checks.has_any_after(boards, source, doubt))
-  find_last_checks(edit found, boards, usage, checked_since, doubt)
+  checked_since =
+    sources.filter(source => ledger.last_checks.has_any_after(ledger.boards, source, doubt))
+  find_last_checks(edit found, ledger.boards, ledger.usage, checked_since, doubt)
   for source, check in found { @of_source[source] = Limit { check, doubt } }
 }
 
@@ -176,18 +171,16 @@ spec fn Limits.match_from(
 // defect's trace, it skips the history in which none of them was in use.
 fn Limits.find_from(
   edit self,
-  boards: [Board],
-  usage: Usage,
-  checks: LastChecks,
+  ledger: Ledger,
   doubts: Positions,
   sources: Set<Source>,
   from: Size,
 ) {
-  proved require from <= boards.size and is_recorded(boards, usage) and checks.match_history(boards)
+  proved require from <= ledger.boards.size
   claim terminates
   claim every source: Source {
     if sources.has(source) {
-      @match_from(boards, doubts, source, from)
+      @match_from(ledger.boards, doubts, source, from)
     } else {
       @of_source.get(source) == (old @of_source).get(source)
     }
@@ -206,69 +199,62 @@ fn Limits.find_from(
   }
 
   var followed = copy sources, position = from
-  while position < boards.size and not followed.is_empty() {
-    invariant from <= position <= boards.size
+  while position < ledger.boards.size and not followed.is_empty() {
+    invariant from <= position <= ledger.boards.size
     invariant every source: Source {
       if followed.has(source) {
         sources.has(source) and not @of_source.has(source) and every at: Size {
-          if from <= at < position and doubts.includes(at) { not is_from(boards, source, at) }
+          if from <= at < position and doubts.includes(at) {
+            not is_from(ledger.boards, source, at)
+          }
         }
       } else if sources.has(source) {
-        @match_from(boards, doubts, source, from)
+        @match_from(ledger.boards, doubts, source, from)
       } else {
         @of_source.get(source) == (old @of_source).get(source)
       }
     }
 
     if doubts.has(position) {
-      reached = followed.filter(source => boards[position].setup.sources.has(source))
+      reached = followed.filter(source => ledger.boards[position].setup.sources.has(source))
       followed.remove_all(reached)
-      @set(boards, usage, checks, reached, position)
+      @set(ledger, reached, position)
     }
 
     position += 1
     if position % longest_break == 0 {
-      position = usage.skip_forward(followed, position, boards.size)
+      position = ledger.usage.skip_forward(followed, position, ledger.boards.size)
     }
   }
 }
 
 // Returns whether news of the board at `position` may move the limit of this source of its.
-fn Limits.may_move(
-  self,
-  boards: [Board],
-  checks: LastChecks,
-  source: Source,
-  position: Size,
-  is_doubt: Bool,
-) -> Bool {
-  limit =
-    @of_source.get(source) else return is_doubt and checks.has_any_after(boards, source, position)
+fn Limits.may_move(self, ledger: Ledger, source: Source, position: Size, is_doubt: Bool) -> Bool {
+  limit = @of_source.get(source)
+    else return is_doubt and ledger.last_checks.has_any_after(ledger.boards, source, position)
   if is_doubt { position < limit.doubt } else { limit.check <= position <= limit.doubt }
 }
 
 // Catches up with news of one board, and returns the sources whose limits may have moved.
 fn Limits.note(
   edit self,
-  boards: [Board],
-  usage: Usage,
-  checks: LastChecks,
+  ledger: Ledger,
   doubts: Positions,
   position: Size,
   rest: ProofOnly<List<Size>>,
 ) -> Set<Source> {
-  proved require position < boards.size and is_recorded(boards, usage)
-  proved require checks.match_history(boards) and @match_but(boards, doubts, [position] + rest)
+  proved require position < ledger.boards.size
+  proved require @match_but(ledger.boards, doubts, [position] + rest)
   claim terminates
-  claim @match_but(boards, doubts, rest)
+  claim @match_but(ledger.boards, doubts, rest)
   claim every source: Source {
     result.has(source) or @of_source.get(source) == (old @of_source).get(source)
   }
 
   is_doubt = doubts.has(position)
-  sources = boards[position].setup.sources
-  moving = sources.filter(source => @may_move(boards, checks, source, position, is_doubt))
-  @find_from(boards, usage, checks, doubts, moving, position)
+  sources = ledger.boards[position].setup.sources
+  moving = sources.filter(source => @may_move(ledger, source, position, is_doubt))
+  @find_from(ledger, doubts, moving, position)
   moving
 }
 
@@ -276,16 +262,14 @@ fn Limits.note(
 // whose limits may have moved.
 pub fn Limits.update(
   edit self,
-  boards: [Board],
-  usage: Usage,
-  checks: LastChecks,
+  ledger: Ledger,
   doubts: Positions,
   affected: [Size],
 ) -> List<Source> {
-  proved require is_recorded(boards, usage) and checks.match_history(boards)
-  proved require @match_but(boards, doubts, affected) and every at in affected { at < boards.size }
+  proved require @match_but(ledger.boards, doubts, affected)
+    and every at in affected { at < ledger.boards.size }
   claim terminates
-  claim @match_but(boards, doubts, [])
+  claim @match_but(ledger.boards, doubts, [])
   claim every source: Source {
     every at: Size {
       result.has(source) or @stop(source, at) == (old self).stop(source, at)
@@ -294,12 +278,12 @@ pub fn Limits.update(
 
   var moved = Set<Source>()
   for done, position in affected {
-    invariant @match_but(boards, doubts, affected[done..])
+    invariant @match_but(ledger.boards, doubts, affected[done..])
     invariant every source: Source {
       moved.has(source) or @of_source.get(source) == (old @of_source).get(source)
     }
 
-    moved.add_all(@note(boards, usage, checks, doubts, position, proof_only(affected[done + 1..])))
+    moved.add_all(@note(ledger, doubts, position, proof_only(affected[done + 1..])))
   }
 
   moved.into_list()

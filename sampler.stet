@@ -21,7 +21,6 @@ import ./run {
 }
 import ./setup { Setup }
 import ./standing { cleared_board_is_not_last_off, is_cleared, is_in_doubt }
-import ./stock { Stock }
 
 // The state of one line, with its one inspection bench.
 pub type Sampler {
@@ -47,7 +46,7 @@ pub type Sampler {
   claim @ledger.bench.size <= @plan.bench_capacity
 
   // The clearance is never out of date, and no board that could still ship is lost from it.
-  claim @clearance.matches(@ledger.boards, @ledger.stock)
+  claim @clearance.matches(@ledger)
 
   // A lost board never ships. One that has shipped isn't on the bench, and can't be fetched there.
   claim every at, board in @ledger.boards {

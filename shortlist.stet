@@ -1,10 +1,10 @@
 // The boards that might be ready, so that listing those doesn't read the whole history.
 
 import ./history { Board, is_from }
+import ./ledger { Ledger }
 import ./limits { Limits }
 import ./positions { Positions, is_ascending }
 import ./setup { Source }
-import ./stock { Stock }
 
 pub type Shortlist {
   // A board is here once it's out of doubt, until it ships, is written off or is set aside.
@@ -42,10 +42,10 @@ pub spec fn Shortlist.matches_but(self, boards: [Board], limits: Limits, moved: 
 }
 
 // The board at `at` hasn't shipped, and is neither written off nor in doubt.
-pub spec fn may_ship(boards: [Board], stock: Stock, doubts: Positions, at: Size) -> Bool {
-  at < boards.size
-    and not stock.shipped.has(at)
-    and not boards[at].is_written_off()
+pub spec fn may_ship(ledger: Ledger, doubts: Positions, at: Size) -> Bool {
+  at < ledger.boards.size
+    and not ledger.stock.shipped.has(at)
+    and not ledger.boards[at].is_written_off()
     and not doubts.includes(at)
 }
 
@@ -73,24 +73,24 @@ pub fn Shortlist.remove(edit self, position: Size) { @candidates.remove(position
 // Makes a board a candidate or sets it aside, unless it has shipped, is written off or is in doubt.
 fn Shortlist.reconsider(
   edit self,
-  boards: [Board],
-  stock: Stock,
+  ledger: Ledger,
   doubts: Positions,
   limits: Limits,
   position: Size,
 ) {
-  proved require position < boards.size and @matches_but(boards, limits, [])
-  claim @matches_but(boards, limits, [])
+  proved require position < ledger.boards.size and @matches_but(ledger.boards, limits, [])
+  claim @matches_but(ledger.boards, limits, [])
   claim every at: Size {
-    if may_ship(boards, stock, doubts, at) and (at == position or (old self).tracks(boards, at)) {
-      @tracks(boards, at)
+    if may_ship(ledger, doubts, at) and (at == position or (old self).tracks(ledger.boards, at)) {
+      @tracks(ledger.boards, at)
     }
   }
 
-  board = boards[position]
-  if stock.has_shipped(position) or board.is_written_off() or doubts.has(position) {
+  board = ledger.boards[position]
+  if ledger.stock.has_shipped(position) or board.is_written_off() or doubts.has(position) {
     @candidates.remove(position)
-  } else if board.status is not :good and limits.blocking_source(boards, position) is some(source) {
+  } else if board.status is not :good
+      and limits.blocking_source(ledger.boards, position) is some(source) {
     @candidates.remove(position)
     @set_aside.get_or_insert(source, Positions.new()).add(position)
   } else {
@@ -124,30 +124,30 @@ fn Shortlist.take_freed(edit self, limits: Limits, source: Source) -> List<Size>
 // `moved` sources no longer keep waiting.
 pub fn Shortlist.update(
   edit self,
-  boards: [Board],
-  stock: Stock,
+  ledger: Ledger,
   doubts: Positions,
   limits: Limits,
   affected: [Size],
   moved: [Source],
 ) {
-  proved require @matches_but(boards, limits, moved) and every at in affected { at < boards.size }
-  claim @matches_but(boards, limits, [])
+  proved require @matches_but(ledger.boards, limits, moved)
+    and every at in affected { at < ledger.boards.size }
+  claim @matches_but(ledger.boards, limits, [])
   claim every at: Size {
-    if may_ship(boards, stock, doubts, at) and (affected.has(at) or (old self).tracks(boards, at)) {
-      @tracks(boards, at)
+    if may_ship(ledger, doubts, at) and (affected.has(at) or (old self).tracks(ledger.boards, at)) {
+      @tracks(ledger.boards, at)
     }
   }
 
   var pending = copy affected
   for done, source in moved {
-    invariant @matches_but(boards, limits, moved[done..])
-    invariant every at in pending { at < boards.size }
+    invariant @matches_but(ledger.boards, limits, moved[done..])
+    invariant every at in pending { at < ledger.boards.size }
 
     // A board that's no longer set aside is pending, so none is lost.
     invariant every at: Size {
-      if affected.has(at) or (old self).tracks(boards, at) {
-        pending.has(at) or @tracks(boards, at)
+      if affected.has(at) or (old self).tracks(ledger.boards, at) {
+        pending.has(at) or @tracks(ledger.boards, at)
       }
     }
 
@@ -156,12 +156,12 @@ pub fn Shortlist.update(
 
   for done, position in pending {
     invariant every at: Size {
-      if may_ship(boards, stock, doubts, at)
-          and (affected.has(at) or (old self).tracks(boards, at)) {
-        pending[done..].has(at) or @tracks(boards, at)
+      if may_ship(ledger, doubts, at)
+          and (affected.has(at) or (old self).tracks(ledger.boards, at)) {
+        pending[done..].has(at) or @tracks(ledger.boards, at)
       }
     }
 
-    @reconsider(boards, stock, doubts, limits, position)
+    @reconsider(ledger, doubts, limits, position)
   }
 }

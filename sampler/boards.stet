@@ -31,7 +31,7 @@ fn Sampler.fetch(edit self, position: Size) -> BoardId {
     and identical(@ledger.stock, old @ledger.stock)
 
   @ledger.fetch(position)
-  proof clearance_stays(@clearance, old @ledger.boards, @ledger.boards, @ledger.stock, position)
+  proof clearance_stays(@clearance, old @ledger, @ledger, position)
   @ledger.boards[position].id
 }
 
@@ -155,7 +155,7 @@ export fn Sampler.report_board(
     was_sampled: proof_only(not passes),
   })
 
-  @clearance.note_board(proof_only(before), @ledger.boards, @ledger.stock)
+  @clearance.note_board(proof_only(old @ledger), @ledger)
 
   // Without this, the proof about the sampling interval takes a long search.
   proof stretches_grow(before, @ledger.boards, @ledger.boards[before.size])

@@ -1,24 +1,25 @@
 // The calls that give a board its result: good, defective or lost.
+//
+// Each records it in the ledger, and then brings the clearance and the runs up to date:
+// - A good result can take earlier boards out of doubt, and can extend its machine's streak.
+// - A defect opens a hold, which puts boards in doubt, and ends every run that shares a source.
+// - A loss takes only its own board out of doubt, and its machine then owes a check.
 
 part of sampler
 
 // Reports that a board was inspected and found good. Results may come in any order.
 export fn Sampler.report_good(edit self, id: BoardId) fails Refusal {
+  spec before = old @ledger.boards
+
   claim terminates
   claim @plan == old @plan
-  claim succeeds == (@positions.get(id) is some(at) and is_unchecked(old @ledger.boards, at))
+  claim succeeds == (@positions.get(id) is some(at) and is_unchecked(before, at))
   claim if fails {
-    if (old @ledger.boards).any(board => board.id == id) {
-      fails :already_checked
-    } else {
-      fails :unknown_board
-    }
+    if before.any(board => board.id == id) { fails :already_checked } else { fails :unknown_board }
   }
 
   claim if fails { identical(self, old self) }
-  claim if succeeds {
-    has_new_status(old @ledger.boards, @ledger.boards, id, :good)
-  }
+  claim if succeeds { has_new_status(before, @ledger.boards, id, :good) }
 
   claim identical(@ledger.stock.holds, old @ledger.stock.holds)
     and identical(@ledger.stock.shipped, old @ledger.stock.shipped)
@@ -34,22 +35,12 @@ export fn Sampler.report_good(edit self, id: BoardId) fails Refusal {
 
   // This has to come first. It looks for the boards that lack a good check, and once the result is
   // recorded, they have one.
-  affected = @clearance.awaiting_check(
-    @ledger.boards, @ledger.stock, @ledger.usage, @ledger.last_checks, position,
-  ) + [position]
+  affected = @clearance.awaiting_check(@ledger, position) + [position]
 
   @ledger.record_result(position, :good)
-  before: ProofOnly<List<Board>> = proof_only(old @ledger.boards)
-  @clearance.update(
-    before,
-    proof_only(old @ledger.stock),
-    @ledger.boards,
-    @ledger.stock,
-    @ledger.usage,
-    @ledger.last_checks,
-    affected,
-  )
-  proof past_passes_stay(old @ledger.boards, @ledger.boards, @ledger.boards.size)
+  @clearance.update(proof_only(old @ledger), @ledger, affected)
+
+  proof past_passes_stay(before, @ledger.boards, before.size)
   @runs[@ledger.boards[position].setup.machine].count_streak(@ledger.boards, @plan.required_streak)
 }
 
@@ -61,22 +52,17 @@ export fn Sampler.report_good(edit self, id: BoardId) fails Refusal {
 // one of its reels since that source's last good check, unless it was itself found good. It
 // opens a hold on them, which is known by this board's id and stays open until it's released.
 export fn Sampler.report_defect(edit self, id: BoardId) -> List<BoardId> fails Refusal {
+  spec before = old @ledger.boards
+
   claim terminates
   claim @plan == old @plan
-  claim succeeds
-    == (old @ledger.boards).any(board => board.id == id and board.status is not :defective)
+  claim succeeds == before.any(board => board.id == id and board.status is not :defective)
   claim if fails {
-    if (old @ledger.boards).any(board => board.id == id) {
-      fails :already_checked
-    } else {
-      fails :unknown_board
-    }
+    if before.any(board => board.id == id) { fails :already_checked } else { fails :unknown_board }
   }
 
   claim if fails { identical(self, old self) }
-  claim if succeeds {
-    has_new_status(old @ledger.boards, @ledger.boards, id, :defective)
-  }
+  claim if succeeds { has_new_status(before, @ledger.boards, id, :defective) }
 
   // Each machine that shares a source with it begins a new run, and the others carry on.
   claim if succeeds {
@@ -134,8 +120,10 @@ export fn Sampler.report_defect(edit self, id: BoardId) -> List<BoardId> fails R
   if @ledger.boards[position].status is :defective { fail :already_checked }
 
   @ledger.record_result(position, :defective)
-  before: ProofOnly<List<Board>> = proof_only(old @ledger.boards)
-  proof past_passes_stay(old @ledger.boards, @ledger.boards, @ledger.boards.size)
+  suspects = @ledger.open_hold(position)
+  @clearance.note_defect(proof_only(old @ledger), @ledger, position, suspects)
+
+  proof past_passes_stay(before, @ledger.boards, before.size)
 
   // A machine that loads one of these reels later will be tightened by that reel change.
   for _, edit run in @runs {
@@ -144,17 +132,6 @@ export fn Sampler.report_defect(edit self, id: BoardId) -> List<BoardId> fails R
     }
   }
 
-  suspects = @ledger.open_hold(position)
-  @clearance.note_defect(
-    before,
-    proof_only(old @ledger.stock),
-    @ledger.boards,
-    @ledger.stock,
-    @ledger.usage,
-    @ledger.last_checks,
-    position,
-    suspects,
-  )
   @ids_at(suspects)
 }
 
@@ -162,13 +139,15 @@ export fn Sampler.report_defect(edit self, id: BoardId) -> List<BoardId> fails R
 // neither good nor a defect. It frees the board's place on the bench, if it had one, and the next
 // board recorded from its machine is inspected instead.
 export fn Sampler.report_lost(edit self, id: BoardId) fails LossRefusal {
+  spec before = old @ledger.boards
+
   claim terminates
   claim @plan == old @plan
 
   // Wherever a board goes missing, it can be written off unless it has a result or has shipped.
   claim succeeds
     == (@positions.get(id) is some(at)
-      and is_unchecked(old @ledger.boards, at)
+      and is_unchecked(before, at)
       and not @ledger.stock.shipped.has(at))
   claim if fails {
     if not @ledger.boards.any(board => board.id == id) {
@@ -181,9 +160,7 @@ export fn Sampler.report_lost(edit self, id: BoardId) fails LossRefusal {
   }
 
   claim if fails { identical(self, old self) }
-  claim if succeeds {
-    has_new_status(old @ledger.boards, @ledger.boards, id, :lost)
-  }
+  claim if succeeds { has_new_status(before, @ledger.boards, id, :lost) }
 
   // Its machine now owes a check, no other's changes, and no new run begins.
   claim if succeeds {
@@ -205,32 +182,19 @@ export fn Sampler.report_lost(edit self, id: BoardId) fails LossRefusal {
 
   // It frees a place on the bench just if it had one, and no board goes on waiting for its check.
   claim if succeeds {
-    @is_paused()
-      == ((old self).is_paused() and (old @ledger.boards)[@positions[id]].status is :passed)
+    @is_paused() == ((old self).is_paused() and before[@positions[id]].status is :passed)
   }
 
-  claim if succeeds {
-    not is_in_doubt(@ledger.boards, @ledger.stock, @positions[id])
-  }
+  claim if succeeds { not is_in_doubt(@ledger, @positions[id]) }
 
   position = @positions.get(id) else fail :unknown_board
   if @ledger.boards[position].has_result() { fail :already_checked }
   if @ledger.stock.has_shipped(position) { fail :not_on_bench }
 
   @ledger.record_result(position, :lost)
-  before: ProofOnly<List<Board>> = proof_only(old @ledger.boards)
-  affected = [position]
-  @clearance.update(
-    before,
-    proof_only(old @ledger.stock),
-    @ledger.boards,
-    @ledger.stock,
-    @ledger.usage,
-    @ledger.last_checks,
-    affected,
-  )
-  proof past_passes_stay(old @ledger.boards, @ledger.boards, @ledger.boards.size)
+  @clearance.update(proof_only(old @ledger), @ledger, [position])
 
+  proof past_passes_stay(before, @ledger.boards, before.size)
   edit run = @runs[@ledger.boards[position].setup.machine]
   run.owes_check = true
   run.count_streak(@ledger.boards, @plan.required_streak)

@@ -63,21 +63,15 @@ export fn Sampler.release_hold(edit self, id: BoardId) -> List<BoardId> fails Re
 
   position = @positions.get(id) else fail :unknown_board
   freed = @ledger.release(position) else fail :no_open_hold
-  @clearance.update(
-    proof_only(@ledger.boards),
-    proof_only(old @ledger.stock),
-    @ledger.boards,
-    @ledger.stock,
-    @ledger.usage,
-    @ledger.last_checks,
-    freed,
-  )
+  @clearance.update(proof_only(old @ledger), @ledger, freed)
   @ids_at(freed)
 }
 
 // The first standing that fits the board at `at`. This is read from the history, the open holds and
 // the shipments, and not from what's kept for speed.
-spec fn standing_of(boards: [Board], stock: Stock, at: Size) -> Standing {
+spec fn standing_of(ledger: Ledger, at: Size) -> Standing {
+  boards = ledger.boards
+  stock = ledger.stock
   if at >= boards.size { return :waiting }
   if boards[at].status is :defective { return :defective }
   if boards[at].status is :lost { return :lost }
@@ -85,12 +79,12 @@ spec fn standing_of(boards: [Board], stock: Stock, at: Size) -> Standing {
   if stock.shipped.has(at) { return :shipped }
   if stock.is_under_hold(boards, at) { return :held }
   if boards[at].status is :on_bench { return :on_bench }
-  if is_cleared(boards, stock, at) { :ready } else { :waiting }
+  if is_cleared(ledger, at) { :ready } else { :waiting }
 }
 
 fn Sampler.standing_at(self, position: Size) -> Standing {
   proved require position < @ledger.boards.size
-  claim result == standing_of(@ledger.boards, @ledger.stock, position)
+  claim result == standing_of(@ledger, position)
 
   status = @ledger.boards[position].status
   if status is :defective { return :defective }
@@ -100,18 +94,14 @@ fn Sampler.standing_at(self, position: Size) -> Standing {
   if @ledger.stock.is_held(@ledger.boards, position) { return :held }
   if status is :on_bench { return :on_bench }
   if status is :good { return :ready }
-  if @clearance.keeps_waiting(@ledger.boards, @ledger.stock, position) { :waiting } else { :ready }
+  if @clearance.keeps_waiting(@ledger, position) { :waiting } else { :ready }
 }
 
 // Returns a board's standing as of now. Later reports can change it, even from `ready`.
 export fn Sampler.standing(self, id: BoardId) -> Standing fails Refusal {
   claim terminates
   claim succeeds == @ledger.boards.any(board => board.id == id)
-  claim if fails {
-    fails :unknown_board
-  } else {
-    result == standing_of(@ledger.boards, @ledger.stock, @positions[id])
-  }
+  claim if fails { fails :unknown_board } else { result == standing_of(@ledger, @positions[id]) }
 
   @standing_at(@positions.get(id) else fail :unknown_board)
 }
@@ -121,8 +111,7 @@ fn Sampler.select(self, candidates: [Size], standing: Standing) -> List<Size> {
   proved require is_ascending(candidates) and every at in candidates { at < @ledger.boards.size }
   claim is_ascending(result)
   claim every at: Size {
-    result.has(at)
-      == (candidates.has(at) and standing_of(@ledger.boards, @ledger.stock, at) == standing)
+    result.has(at) == (candidates.has(at) and standing_of(@ledger, at) == standing)
   }
 
   candidates.filter(at => @standing_at(at) == standing)
@@ -134,12 +123,12 @@ export fn Sampler.boards_with(self, standing: Standing) -> List<BoardId> {
   claim terminates
   claim @is_in_order(result)
   claim every at, board in @ledger.boards {
-    result.has(board.id) == (standing_of(@ledger.boards, @ledger.stock, at) == standing)
+    result.has(board.id) == (standing_of(@ledger, at) == standing)
   }
 
   if standing is :held { return @ids_at(@ledger.stock.held_boards(@ledger.boards)) }
   if standing is :ready {
-    return @ids_at(@select(@clearance.list_candidates(@ledger.boards, @ledger.stock), :ready))
+    return @ids_at(@select(@clearance.list_candidates(@ledger), :ready))
   }
 
   @ids_at(@select(List.filled_by(@ledger.boards.size, at => at), standing))
@@ -151,27 +140,21 @@ export fn Sampler.boards_with(self, standing: Standing) -> List<BoardId> {
 export fn Sampler.boards_in_doubt(self) -> List<BoardId> {
   claim terminates
   claim @is_in_order(result)
-  claim every at, board in @ledger.boards {
-    result.has(board.id) == is_in_doubt(@ledger.boards, @ledger.stock, at)
-  }
+  claim every at, board in @ledger.boards { result.has(board.id) == is_in_doubt(@ledger, at) }
 
   // No board is waiting while it's empty.
   claim if result.is_empty() {
-    every at in 0..@ledger.boards.size {
-      standing_of(@ledger.boards, @ledger.stock, at) != :waiting
-    }
+    every at in 0..@ledger.boards.size { standing_of(@ledger, at) != :waiting }
   }
 
-  @ids_at(@clearance.list_doubts(@ledger.boards, @ledger.stock))
+  @ids_at(@clearance.list_doubts(@ledger))
 }
 
 // Reports that a board is being shipped, which is accepted only if it's ready. It can still get a
 // result afterward, and a defect can still name it.
 export fn Sampler.report_shipped(edit self, id: BoardId) fails ShipmentRefusal {
   claim terminates
-  claim succeeds
-    == (@positions.get(id) is some(at)
-      and standing_of(@ledger.boards, old @ledger.stock, at) == :ready)
+  claim succeeds == (@positions.get(id) is some(at) and standing_of(old @ledger, at) == :ready)
   claim if fails {
     if not @ledger.boards.any(board => board.id == id) {
       fails :unknown_board
@@ -187,9 +170,7 @@ export fn Sampler.report_shipped(edit self, id: BoardId) fails ShipmentRefusal {
   // Checking a board that's in doubt can't recall this one.
   claim if succeeds {
     every other: Size {
-      if is_in_doubt(@ledger.boards, old @ledger.stock, other) {
-        not is_suspect(@ledger.boards, other, @positions[id])
-      }
+      if is_in_doubt(old @ledger, other) { not is_suspect(@ledger.boards, other, @positions[id]) }
     }
   }
 
@@ -206,7 +187,7 @@ export fn Sampler.report_shipped(edit self, id: BoardId) fails ShipmentRefusal {
   position = @positions.get(id) else fail :unknown_board
   if @ledger.stock.has_shipped(position) { fail :already_shipped }
   if @standing_at(position) is not :ready { fail :not_ready }
-  proof cleared_board_is_not_last_off(@ledger.boards, @ledger.stock, position)
+  proof cleared_board_is_not_last_off(@ledger, position)
   @ledger.ship(position)
-  @clearance.note_shipped(@ledger.boards, proof_only(old @ledger.stock), @ledger.stock, position)
+  @clearance.note_shipped(proof_only(old @ledger), @ledger, position)
 }
