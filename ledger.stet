@@ -3,9 +3,10 @@
 
 import ./checks { LastChecks, last_checks_stay }
 import ./history {
-  Board, Status, is_changed_at, is_recorded, is_suspect, is_unchecked, trace_suspects,
+  Board, BoardId, Status, is_changed_at, is_recorded, is_suspect, is_unchecked, trace_suspects,
 }
 import ./positions { is_ascending }
+import ./setup { Setup }
 import ./stock { Stock, stock_stays }
 import ./usage { Usage }
 
@@ -43,14 +44,14 @@ pub fn Ledger.new() -> Ledger {
   Ledger {}
 }
 
-// Records the newest board, which has passed or is on the bench.
-pub fn Ledger.add_board(edit self, take board: Board) {
-  proved require not board.has_result()
-  claim identical(@boards, old @boards + [board]) and identical(@stock, old @stock)
+// Records the newest board, which goes to the bench unless it passes.
+pub fn Ledger.add_board(edit self, id: BoardId, setup: Frozen<Setup>, passes: Bool) {
+  claim identical(@stock, old @stock)
 
-  if board.status is :on_bench { @bench.add(@boards.size) }
-  @boards.push(board)
-  @usage.add(@boards[@boards.size - 1].setup.value, @boards.size)
+  status: Status = if passes { :passed } else { :on_bench }
+  if not passes { @bench.add(@boards.size) }
+  @boards.push(Board { id, setup, status, was_sampled: proof_only(not passes) })
+  @usage.add(setup.value, @boards.size)
   proof stock_stays(@stock, old @boards, @boards)
   proof last_checks_stay(@last_checks, old @boards, @boards)
 }

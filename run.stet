@@ -164,6 +164,22 @@ pub fn Run.new(take setup: Frozen<Setup>, start: Size, last_board: Size) -> Run 
 
 pub fn Run.is_relaxed(self, required_streak: Int) -> Bool { @streak >= required_streak }
 
+// Returns whether the machine's next board can go by without a check.
+pub fn Run.next_board_passes(self, required_streak: Int, sample_interval: Int) -> Bool {
+  proved require sample_interval >= 1
+
+  @is_relaxed(required_streak) and not @owes_check and @passed_in_a_row < sample_interval - 1
+}
+
+// Counts the machine's newest board. If that's inspected, it stands in for any that was lost.
+pub fn Run.note_board(edit self, position: Size, passes: Bool) {
+  proved require @passed_in_a_row <= position < 1 << 56
+
+  @last_board = position
+  @owes_check = false
+  @passed_in_a_row = if passes { @passed_in_a_row + 1 } else { 0 }
+}
+
 // Extends the streak in production order, as far as the results allow. It stops at a board whose
 // result is still out, however many later ones are good, and starts again after one that's lost.
 pub fn Run.count_streak(edit self, boards: [Board], required_streak: Int) {

@@ -2,6 +2,11 @@
 
 part of sampler
 
+// Returns whether a machine's last board was made with these same reels.
+fn Sampler.has_same_reels(self, setup: Setup) -> Bool {
+  @runs.get(setup.machine) is some(run) and run.setup.sources == setup.sources
+}
+
 // Returns the position of a machine's last board, if that needs a last-off check.
 fn Sampler.last_off_to_check(self, machine: MachineId) -> Size? {
   claim every at in 0..@ledger.boards.size {
@@ -126,35 +131,23 @@ export fn Sampler.report_board(
     count_shows_streak(last, @ledger.boards, @plan.required_streak)
   }
 
+  position = @ledger.boards.size
   loaded = Setup.new(machine, reels)
-  is_same_run = @runs.get(machine) is some(last) and last.setup.sources == loaded.sources
-  if not is_same_run {
-    if @last_off_to_check(machine) is some(position) {
+  if not @has_same_reels(loaded) {
+    if @last_off_to_check(machine) is some(last_off) {
       // Without this, the proof of when it fetches takes a long search.
-      prove not @ledger.boards[position].setup.is_made_of(machine, reels)
-      return :fetch(@fetch(position))
+      prove not @ledger.boards[last_off].setup.is_made_of(machine, reels)
+      return :fetch(@fetch(last_off))
     }
 
-    @runs[machine] =
-      Run.new(Frozen.of(loaded), start: @ledger.boards.size, last_board: @ledger.boards.size)
+    @runs[machine] = Run.new(Frozen.of(loaded), start: position, last_board: position)
   }
 
   edit run = @runs[machine]
-  run.last_board = @ledger.boards.size
-  passes = run.is_relaxed(@plan.required_streak)
-    and not run.owes_check
-    and run.passed_in_a_row < @plan.sample_interval - 1
-  run.owes_check = false
-  run.passed_in_a_row = if passes { run.passed_in_a_row + 1 } else { 0 }
-
-  @positions[id] = @ledger.boards.size
-  @ledger.add_board(Board {
-    id,
-    setup: run.setup,
-    status: if passes { :passed } else { :on_bench },
-    was_sampled: proof_only(not passes),
-  })
-
+  passes = run.next_board_passes(@plan.required_streak, @plan.sample_interval)
+  run.note_board(position, passes)
+  @positions[id] = position
+  @ledger.add_board(id, run.setup, passes)
   @clearance.note_board(proof_only(old @ledger), @ledger)
 
   // Without this, the proof about the sampling interval takes a long search.
