@@ -4,7 +4,7 @@ import ./history {
   Board, has_no_good_check, has_same_good_boards, is_changed_at, is_from, is_recorded,
 }
 import ./setup { Source }
-import ./usage { Usage, longest_break }
+import ./usage { Usage }
 
 // No board from `source` after `at` and before `end` was found good. The one at `at` was, unless
 // that's 0.
@@ -25,8 +25,7 @@ fn record_check(edit found: Map<Source, Size>, sources: Set<Source>, position: S
 }
 
 // Records each of these sources' last good check before the position `end`. One that had none gets
-// 0, since no board comes before that. Like a defect's trace, it skips the history in which none of
-// them was in use.
+// 0, since no board comes before that.
 pub fn find_last_checks(
   edit found: Map<Source, Size>,
   boards: [Board],
@@ -46,7 +45,7 @@ pub fn find_last_checks(
 
   record_check(edit found, followed, 0)
   var position = end
-  while position > 0 and not followed.is_empty() {
+  while usage.step_back(followed, position) is some(next) {
     invariant position <= end
     invariant every source: Source {
       if followed.has(source) {
@@ -60,15 +59,13 @@ pub fn find_last_checks(
       }
     }
 
-    position -= 1
+    position = next
     board = boards[position]
     if board.status is :good {
       checked = followed.filter(source => board.setup.sources.has(source))
       record_check(edit found, checked, position)
       followed.remove_all(checked)
     }
-
-    if position % longest_break == 0 { position = usage.skip_back(followed, position) }
   }
 }
 

@@ -8,7 +8,6 @@ import ./positions { Positions, is_ascending }
 import ./setup { Source }
 import ./shortlist { Shortlist, may_ship }
 import ./standing { clears, is_cleared, is_in_doubt }
-import ./usage { longest_break }
 
 // The limits are worked out from the boards in doubt, and the shortlist from both.
 pub type Clearance {
@@ -107,7 +106,7 @@ pub spec fn awaits_check(boards: [Board], source: Source, at: Int, later: Int) -
 }
 
 // Returns the earlier boards in doubt that lack a good check from a source of the one at
-// `position`. Like a defect's trace, it skips the history in which none of those was in use.
+// `position`. Each of its sources is followed back to its newest good check.
 pub fn Clearance.awaiting_check(self, ledger: Ledger, position: Size) -> List<Size> {
   proved require position < ledger.boards.size and @matches(ledger)
   claim terminates
@@ -124,15 +123,15 @@ pub fn Clearance.awaiting_check(self, ledger: Ledger, position: Size) -> List<Si
   origin = boards[position].setup
   var followed = copy origin.sources
   followed.retain(source => not ledger.last_checks.has_any_after(boards, source, position))
-
-  // Most of a busy line's boards are from other machines, and can only have these few sources.
-  shared = followed.filter(source => ledger.usage.only_machine(source) is none)
+  reach = ledger.usage.reach_of(followed, origin.machine)
 
   var awaiting = List<Size>(), at = position
-  while at > 0 and not followed.is_empty() {
+  while ledger.usage.step_back(followed, at) is some(next) {
     invariant at <= position and every earlier in awaiting { earlier < position }
     invariant every source in followed {
-      shared.has(source) or ledger.usage.only_machine(source) == origin.machine
+      every board in boards {
+        if board.setup.sources.has(source) { reach.covers(source, board.setup.machine) }
+      }
     }
 
     invariant every source: Source {
@@ -143,29 +142,13 @@ pub fn Clearance.awaiting_check(self, ledger: Ledger, position: Size) -> List<Si
       }
     }
 
-    at -= 1
-    made_with = boards[at].setup
-    prove if @doubts.includes(at) { boards[at].status is not :good }
-    prove every source in followed {
-      if made_with.sources.has(source) { made_with.machine == origin.machine or shared.has(source) }
-    }
-
-    if made_with.machine == origin.machine or shared.any(source => made_with.sources.has(source)) {
-      if boards[at].status is :good {
-        followed.retain(source => not made_with.sources.has(source))
-      } else if @doubts.has(at) and followed.has_any(made_with.sources) {
-        awaiting.push(at)
-      }
-    }
-
-    prove every source in followed {
-      if made_with.sources.has(source) and @doubts.includes(at) { awaiting.has(at) }
-    }
-
-    spec reached = at
-    if at % longest_break == 0 { at = ledger.usage.skip_back(followed, at) }
-    prove every source in followed {
-      every skipped in at..reached { not is_from(boards, source, skipped) }
+    at = next
+    board = boards[at]
+    if not reach.includes(board.setup.value) { continue }
+    if board.status is :good {
+      followed.retain(source => not board.setup.sources.has(source))
+    } else if @doubts.has(at) and followed.has_any(board.setup.sources) {
+      awaiting.push(at)
     }
   }
 

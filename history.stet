@@ -1,8 +1,7 @@
 // What's remembered about each board. A history is a list of boards in production order.
 
-import ./positions { is_ascending }
 import ./setup { MachineId, Setup, Source }
-import ./usage { Usage, longest_break }
+import ./usage { Usage }
 
 pub type BoardId = u64
 
@@ -116,102 +115,4 @@ pub spec fn is_suspect(boards: [Board], defect: Int, at: Int) -> Bool {
     and any source in boards[defect].setup.sources {
       is_from(boards, source, at) and has_no_good_check(boards, source, at + 1, defect)
     }
-}
-
-// These are the defective board's sources that have had no good check from `position` up to it.
-spec fn is_followed(boards: [Board], defect: Int, sources: Set<Source>, position: Int) -> Bool {
-  0 <= defect < boards.size and every source: Source {
-    sources.has(source)
-      == (is_from(boards, source, defect) and has_no_good_check(boards, source, position, defect))
-  }
-}
-
-// Boards that have none of the followed sources aren't suspects, and clear none of them.
-proof fn skipping_back_misses_nothing(
-  boards: [Board],
-  defect: Int,
-  followed: Set<Source>,
-  from: Int,
-  to: Int,
-) {
-  require 0 <= from <= to <= defect and is_followed(boards, defect, followed, to)
-  require every at in from..to {
-    every source in followed { not is_from(boards, source, at) }
-  }
-
-  claim is_followed(boards, defect, followed, from)
-  claim every at in from..to { not is_suspect(boards, defect, at) }
-}
-
-// Returns the positions of the boards that the defect at position `defect` names, in production
-// order. For each of its sources, those are the boards from that source since its last good check
-// before the defect, right up to the newest, apart from any that were themselves found good.
-//
-// Every so often it skips the boards that were made while none of those sources was in use.
-// Otherwise a new reel, which has no good check, would be followed through the whole history.
-pub fn trace_suspects(boards: [Board], usage: Usage, defect: Size) -> List<Size> {
-  require defect < boards.size
-  proved require is_recorded(boards, usage)
-  claim every at in 0..boards.size {
-    if is_suspect(boards, defect, at) { result.has(at) }
-  }
-
-  claim every at in result { is_suspect(boards, defect, at) }
-  claim is_ascending(result)
-
-  origin = boards[defect].setup
-  var suspects = List<Size>()
-
-  // Going back, each source is followed until a good check clears it.
-  var followed = copy origin.sources, position = defect
-  while position > 0 and not followed.is_empty() {
-    invariant is_followed(boards, defect, followed, position)
-    invariant every at in position..defect {
-      if is_suspect(boards, defect, at) { suspects.has(at) }
-    }
-
-    invariant every at in suspects { position <= at < defect and is_suspect(boards, defect, at) }
-    invariant every later in 0..suspects.size {
-      every earlier in 0..later { suspects[earlier] > suspects[later] }
-    }
-
-    position -= 1
-    board = boards[position]
-    if board.status is :good {
-      followed.retain(source => not board.setup.sources.has(source))
-    } else if followed.has_any(board.setup.sources) {
-      suspects.push(position)
-    }
-
-    if position % longest_break == 0 {
-      skip_to = usage.skip_back(followed, position)
-      proof skipping_back_misses_nothing(boards, defect, followed, skip_to, position)
-      position = skip_to
-    }
-  }
-
-  suspects.reverse()
-
-  // Going forward, a good check clears only its own board, since a fault can come and go.
-  position = defect
-  while position < boards.size {
-    invariant every at in 0..position {
-      if is_suspect(boards, defect, at) { suspects.has(at) }
-    }
-
-    invariant every at in suspects { at < position and is_suspect(boards, defect, at) }
-    invariant is_ascending(suspects)
-
-    board = boards[position]
-    if board.status is not :good and board.setup.shares_source(origin.value) {
-      suspects.push(position)
-    }
-
-    position += 1
-    if position % longest_break == 0 {
-      position = usage.skip_forward(origin.sources, position, boards.size)
-    }
-  }
-
-  suspects
 }

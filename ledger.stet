@@ -2,12 +2,11 @@
 // boards by their positions, and decides nothing about sampling or about which of them can ship.
 
 import ./checks { LastChecks, last_checks_stay }
-import ./history {
-  Board, BoardId, Status, is_changed_at, is_recorded, is_suspect, is_unchecked, trace_suspects,
-}
+import ./history { Board, BoardId, Status, is_changed_at, is_recorded, is_suspect, is_unchecked }
 import ./positions { is_ascending }
 import ./setup { Setup }
 import ./stock { Stock, stock_stays }
+import ./trace { trace_suspects }
 import ./usage { Usage }
 
 pub type Ledger {

@@ -7,7 +7,6 @@ import ./ledger { Ledger }
 import ./positions { Positions }
 import ./setup { Source }
 import ./standing { clears, is_in_doubt }
-import ./usage { longest_break }
 
 // The positions of a source's first board in doubt, and of its last good check before that one. It
 // clears no board from that check on.
@@ -167,8 +166,7 @@ spec fn Limits.match_from(
     }
 }
 
-// Finds these sources' limits again, from their first boards in doubt at `from` or later. Like a
-// defect's trace, it skips the history in which none of them was in use.
+// Finds these sources' limits again, from their first boards in doubt at `from` or later.
 fn Limits.find_from(
   edit self,
   ledger: Ledger,
@@ -199,7 +197,7 @@ fn Limits.find_from(
   }
 
   var followed = copy sources, position = from
-  while position < ledger.boards.size and not followed.is_empty() {
+  while ledger.usage.step_forward(followed, position, ledger.boards.size) is some(next) {
     invariant from <= position <= ledger.boards.size
     invariant every source: Source {
       if followed.has(source) {
@@ -215,16 +213,13 @@ fn Limits.find_from(
       }
     }
 
-    if doubts.has(position) {
-      reached = followed.filter(source => ledger.boards[position].setup.sources.has(source))
+    if doubts.has(next) {
+      reached = followed.filter(source => ledger.boards[next].setup.sources.has(source))
       followed.remove_all(reached)
-      @set(ledger, reached, position)
+      @set(ledger, reached, next)
     }
 
-    position += 1
-    if position % longest_break == 0 {
-      position = ledger.usage.skip_forward(followed, position, ledger.boards.size)
-    }
+    position = next + 1
   }
 }
 
