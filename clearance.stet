@@ -3,7 +3,7 @@
 
 import ./history { Board, has_no_good_check, is_changed_at, is_from, is_suspect, is_unchecked }
 import ./ledger { Ledger }
-import ./limits { Limits, limit_shows_clearance, limits_stay }
+import ./limits { Limits, limit_shows_what_clears, limits_stay }
 import ./positions { Positions, is_ascending }
 import ./setup { Source }
 import ./shortlist { Shortlist, may_ship }
@@ -20,8 +20,8 @@ pub type Clearance {
 pub spec fn Clearance.matches(self, ledger: Ledger) -> Bool {
   opaque
   (every at: Size { @doubts.includes(at) == is_in_doubt(ledger, at) })
-    and @limits.match_but(ledger.boards, @doubts, [])
-    and @shortlist.matches_but(ledger.boards, @limits, [])
+    and @limits.matches(ledger.boards, @doubts, pending: [])
+    and @shortlist.matches(ledger.boards, @limits, pending: [])
     and every at: Size {
       if may_ship(ledger, @doubts, at) { @shortlist.tracks(ledger.boards, at) }
     }
@@ -39,16 +39,16 @@ pub proof fn clearance_stays(clearance: Clearance, before: Ledger, after: Ledger
   limits_stay(clearance.limits, before.boards, clearance.doubts, after.boards, clearance.doubts, [])
 }
 
-proof fn limits_show_clearance(clearance: Clearance, ledger: Ledger) {
+proof fn clearance_shows_what_clears(clearance: Clearance, ledger: Ledger) {
   require clearance.matches(ledger)
   claim every source: Source {
     every at: Size {
       clears(ledger, source, at)
-        == (not clearance.limits.stop(source, at)
+        == (not clearance.limits.stops(source, at)
           and not has_no_good_check(ledger.boards, source, at + 1, ledger.boards.size))
     }
   } by {
-    limit_shows_clearance(clearance.limits, ledger, clearance.doubts, source, at)
+    limit_shows_what_clears(clearance.limits, ledger, clearance.doubts, source, at)
   }
 }
 
@@ -69,7 +69,7 @@ pub fn Clearance.keeps_waiting(self, ledger: Ledger, position: Size) -> Bool {
   proved require not ledger.stock.is_under_hold(boards, position)
   claim result == not is_cleared(ledger, position)
 
-  proof limits_show_clearance(self, ledger)
+  proof clearance_shows_what_clears(self, ledger)
   @doubts.has(position) or @limits.blocking_source(ledger.boards, position) is not none
 }
 
@@ -92,7 +92,7 @@ pub fn Clearance.list_candidates(self, ledger: Ledger) -> List<Size> {
     }
   }
 
-  proof limits_show_clearance(self, ledger)
+  proof clearance_shows_what_clears(self, ledger)
   @shortlist.list(ledger.boards, @limits)
 }
 
@@ -217,7 +217,7 @@ pub spec fn affects_only(before: Ledger, after: Ledger, affected: [Size]) -> Boo
 }
 
 // Catches up with a result or a release, given the boards that it affected.
-pub fn Clearance.update(edit self, before: ProofOnly<Ledger>, ledger: Ledger, affected: [Size]) {
+pub fn Clearance.reassess(edit self, before: ProofOnly<Ledger>, ledger: Ledger, affected: [Size]) {
   proved require @matches(before) and affects_only(before, ledger, affected)
   claim terminates
   claim @matches(ledger)
@@ -231,8 +231,8 @@ pub fn Clearance.update(edit self, before: ProofOnly<Ledger>, ledger: Ledger, af
   }
 
   proof limits_stay(@limits, before.boards, old @doubts, ledger.boards, @doubts, affected)
-  moved = @limits.update(ledger, @doubts, affected)
-  @shortlist.update(ledger, @doubts, @limits, affected, moved)
+  moved = @limits.move_for(ledger, @doubts, affected)
+  @shortlist.refile(ledger, @doubts, @limits, affected, moved)
 }
 
 // Catches up with a defect, whose hold has been opened on these suspects. It can repeat a great
@@ -283,7 +283,7 @@ pub fn Clearance.note_defect(
     affected.has(at) or is_in_doubt(ledger, at) == is_in_doubt(before, at)
   }
 
-  @update(before, ledger, affected)
+  @reassess(before, ledger, affected)
 }
 
 fn is_doubtful(ledger: Ledger, position: Size) -> Bool {

@@ -1,7 +1,7 @@
 // The record of the line: each board with its status, the open holds and the shipments. It knows
 // boards by their positions, and decides nothing about sampling or about which of them can ship.
 
-import ./checks { LastChecks, last_checks_stay }
+import ./last_checks { LastChecks, last_checks_stay }
 import ./history { Board, BoardId, Status, is_changed_at, is_recorded, is_suspect, is_unchecked }
 import ./positions { is_ascending }
 import ./setup { Setup }
@@ -26,7 +26,7 @@ pub type Ledger {
   claim every at: Size {
     @bench.has(at) == (at < @boards.size and @boards[at].status is :on_bench)
   }
-  claim @last_checks.match_history(@boards) and @stock.matches(@boards)
+  claim @last_checks.matches(@boards) and @stock.matches(@boards)
 
 // Nothing has changed but the holds and the shipments, which sampling never reads.
 pub spec fn Ledger.is_same_but_for_stock(self, before: Ledger) -> Bool {

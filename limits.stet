@@ -1,7 +1,7 @@
 // Where a board in doubt stops each machine and reel from clearing others. With these at hand, a
 // board's standing takes one lookup for each of its sources, however many boards are in doubt.
 
-import ./checks { find_last_checks, is_last_check }
+import ./last_checks { find_last_checks, is_last_check }
 import ./history { Board, has_no_good_check, is_from }
 import ./ledger { Ledger }
 import ./positions { Positions }
@@ -17,7 +17,7 @@ data Limit { check: Size, doubt: Size }
 pub type Limits { of_source: Map<Source, Limit> = Map() }
 
 // This source has a limit, and the position `at` isn't before it.
-pub spec fn Limits.stop(self, source: Source, at: Size) -> Bool {
+pub spec fn Limits.stops(self, source: Source, at: Size) -> Bool {
   @of_source.get(source) is some(limit) and limit.check <= at
 }
 
@@ -28,13 +28,13 @@ spec fn Limit.is_true(self, boards: [Board], doubts: Positions, source: Source) 
 }
 
 // This source clears nothing by a good check that comes after the position `at`.
-spec fn Limits.cover(self, boards: [Board], source: Source, at: Size) -> Bool {
+spec fn Limits.covers(self, boards: [Board], source: Source, at: Size) -> Bool {
   (@of_source.get(source) is some(limit) and limit.doubt <= at)
     or has_no_good_check(boards, source, at + 1, boards.size)
 }
 
 // Each limit is true and each board in doubt is covered, but for news of the `pending` boards.
-pub spec fn Limits.match_but(self, boards: [Board], doubts: Positions, pending: [Size]) -> Bool {
+pub spec fn Limits.matches(self, boards: [Board], doubts: Positions, pending: [Size]) -> Bool {
   opaque
   (every source: Source {
     if @of_source.get(source) is some(limit) {
@@ -46,7 +46,7 @@ pub spec fn Limits.match_but(self, boards: [Board], doubts: Positions, pending: 
     and every source: Source {
       every at: Size {
         if doubts.includes(at) and is_from(boards, source, at) {
-          @cover(boards, source, at) or pending.has(at)
+          @covers(boards, source, at) or pending.has(at)
         }
       }
     }
@@ -62,7 +62,7 @@ pub proof fn limits_stay(
   doubts: Positions,
   affected: [Size],
 ) {
-  require limits.match_but(before, doubts_before, []) and before.size <= after.size
+  require limits.matches(before, doubts_before, pending: []) and before.size <= after.size
   require every at, board in before { identical(after[at].setup, board.setup) }
   require every at, board in before {
     if (board.status is :good) != (after[at].status is :good)
@@ -81,33 +81,35 @@ pub proof fn limits_stay(
     }
   }
 
-  claim limits.match_but(after, doubts, affected)
+  claim limits.matches(after, doubts, pending: affected)
 }
 
 // A source clears a board just when it has had a good check since, and its limit doesn't stop it.
-pub proof fn limit_shows_clearance(
+pub proof fn limit_shows_what_clears(
   limits: Limits,
   ledger: Ledger,
   doubts: Positions,
   source: Source,
   at: Size,
 ) {
-  require limits.match_but(ledger.boards, doubts, [])
+  require limits.matches(ledger.boards, doubts, pending: [])
   require every other: Size { doubts.includes(other) == is_in_doubt(ledger, other) }
   claim clears(ledger, source, at)
-    == (not limits.stop(source, at)
+    == (not limits.stops(source, at)
       and not has_no_good_check(ledger.boards, source, at + 1, ledger.boards.size))
 }
 
 pub fn Limits.new() -> Limits {
-  claim every doubts: Positions { result.match_but([], doubts, []) }
+  claim every doubts: Positions { result.matches([], doubts, pending: []) }
 
   Limits {}
 }
 
 // Returns the position from which a source clears no board, if it has a limit.
 pub fn Limits.of(self, source: Source) -> Size? {
-  claim every at: Size { @stop(source, at) == (result is some(limit) and limit <= at) }
+  claim every at: Size {
+    @stops(source, at) == (result is some(limit) and limit <= at)
+  }
 
   @of_source.get(source)?.check
 }
@@ -116,9 +118,9 @@ pub fn Limits.of(self, source: Source) -> Size? {
 pub fn Limits.blocking_source(self, boards: [Board], position: Size) -> Source? {
   proved require position < boards.size
   claim if result is some(source) {
-    is_from(boards, source, position) and @stop(source, position)
+    is_from(boards, source, position) and @stops(source, position)
   } else {
-    every source in boards[position].setup.sources { not @stop(source, position) }
+    every source in boards[position].setup.sources { not @stops(source, position) }
   }
 
   for source in boards[position].setup.sources {
@@ -151,7 +153,7 @@ fn Limits.set(edit self, ledger: Ledger, sources: Set<Source>, doubt: Size) {
 }
 
 // This source's limit is true, and covers its boards in doubt from the position `from` on.
-spec fn Limits.match_from(
+spec fn Limits.is_right_from(
   self,
   boards: [Board],
   doubts: Positions,
@@ -161,7 +163,7 @@ spec fn Limits.match_from(
   (if @of_source.get(source) is some(limit) { limit.is_true(boards, doubts, source) })
     and every at: Size {
       if from <= at and doubts.includes(at) and is_from(boards, source, at) {
-        @cover(boards, source, at)
+        @covers(boards, source, at)
       }
     }
 }
@@ -178,7 +180,7 @@ fn Limits.find_from(
   claim terminates
   claim every source: Source {
     if sources.has(source) {
-      @match_from(ledger.boards, doubts, source, from)
+      @is_right_from(ledger.boards, doubts, source, from)
     } else {
       @of_source.get(source) == (old @of_source).get(source)
     }
@@ -207,7 +209,7 @@ fn Limits.find_from(
           }
         }
       } else if sources.has(source) {
-        @match_from(ledger.boards, doubts, source, from)
+        @is_right_from(ledger.boards, doubts, source, from)
       } else {
         @of_source.get(source) == (old @of_source).get(source)
       }
@@ -230,8 +232,8 @@ fn Limits.may_move(self, ledger: Ledger, source: Source, position: Size, is_doub
   if is_doubt { position < limit.doubt } else { limit.check <= position <= limit.doubt }
 }
 
-// Catches up with news of one board, and returns the sources whose limits may have moved.
-fn Limits.note(
+// Moves the limits that news of one board bears on, and returns their sources.
+fn Limits.move_for_board(
   edit self,
   ledger: Ledger,
   doubts: Positions,
@@ -239,9 +241,9 @@ fn Limits.note(
   rest: ProofOnly<List<Size>>,
 ) -> Set<Source> {
   proved require position < ledger.boards.size
-  proved require @match_but(ledger.boards, doubts, [position] + rest)
+  proved require @matches(ledger.boards, doubts, pending: [position] + rest)
   claim terminates
-  claim @match_but(ledger.boards, doubts, rest)
+  claim @matches(ledger.boards, doubts, pending: rest)
   claim every source: Source {
     result.has(source) or @of_source.get(source) == (old @of_source).get(source)
   }
@@ -253,32 +255,32 @@ fn Limits.note(
   moving
 }
 
-// Catches up with a result or a release, given the boards that it affected. Returns the sources
-// whose limits may have moved.
-pub fn Limits.update(
+// Moves the limits for each board that a result or a release affected. Returns the sources whose
+// limits may have moved.
+pub fn Limits.move_for(
   edit self,
   ledger: Ledger,
   doubts: Positions,
   affected: [Size],
 ) -> List<Source> {
-  proved require @match_but(ledger.boards, doubts, affected)
+  proved require @matches(ledger.boards, doubts, pending: affected)
     and every at in affected { at < ledger.boards.size }
   claim terminates
-  claim @match_but(ledger.boards, doubts, [])
+  claim @matches(ledger.boards, doubts, pending: [])
   claim every source: Source {
     every at: Size {
-      result.has(source) or @stop(source, at) == (old self).stop(source, at)
+      result.has(source) or @stops(source, at) == (old self).stops(source, at)
     }
   }
 
   var moved = Set<Source>()
   for done, position in affected {
-    invariant @match_but(ledger.boards, doubts, affected[done..])
+    invariant @matches(ledger.boards, doubts, pending: affected[done..])
     invariant every source: Source {
       moved.has(source) or @of_source.get(source) == (old @of_source).get(source)
     }
 
-    moved.add_all(@note(ledger, doubts, position, proof_only(affected[done + 1..])))
+    moved.add_all(@move_for_board(ledger, doubts, position, proof_only(affected[done + 1..])))
   }
 
   moved.into_list()

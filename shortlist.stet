@@ -27,15 +27,15 @@ pub spec fn Shortlist.tracks(self, boards: [Board], at: Size) -> Bool {
 }
 
 // It only knows of boards in the history, and a limit still stops each one that's set aside, unless
-// that's under one of the `moved` sources.
-pub spec fn Shortlist.matches_but(self, boards: [Board], limits: Limits, moved: [Source]) -> Bool {
+// that's under one of the `pending` sources, whose limits may have moved.
+pub spec fn Shortlist.matches(self, boards: [Board], limits: Limits, pending: [Source]) -> Bool {
   (every at: Size {
     if @candidates.includes(at) { at < boards.size }
   })
     and every source: Source {
       every at: Size {
         if @waits_for(source, at) {
-          is_from(boards, source, at) and (limits.stop(source, at) or moved.has(source))
+          is_from(boards, source, at) and (limits.stops(source, at) or pending.has(source))
         }
       }
     }
@@ -50,18 +50,18 @@ pub spec fn may_ship(ledger: Ledger, doubts: Positions, at: Size) -> Bool {
 }
 
 pub fn Shortlist.new() -> Shortlist {
-  claim every limits: Limits { result.matches_but([], limits, []) }
+  claim every limits: Limits { result.matches([], limits, pending: []) }
 
   Shortlist {}
 }
 
 // Returns the candidates, in production order.
 pub fn Shortlist.list(self, boards: [Board], limits: Limits) -> List<Size> {
-  proved require @matches_but(boards, limits, [])
+  proved require @matches(boards, limits, pending: [])
   claim is_ascending(result) and every at in result { at < boards.size }
   claim every at, board in boards {
     if @tracks(boards, at) and not result.has(at) {
-      board.status is not :good and any source in board.setup.sources { limits.stop(source, at) }
+      board.status is not :good and any source in board.setup.sources { limits.stops(source, at) }
     }
   }
 
@@ -71,15 +71,15 @@ pub fn Shortlist.list(self, boards: [Board], limits: Limits) -> List<Size> {
 pub fn Shortlist.remove(edit self, position: Size) { @candidates.remove(position) }
 
 // Makes a board a candidate or sets it aside, unless it has shipped, is written off or is in doubt.
-fn Shortlist.reconsider(
+fn Shortlist.refile_board(
   edit self,
   ledger: Ledger,
   doubts: Positions,
   limits: Limits,
   position: Size,
 ) {
-  proved require position < ledger.boards.size and @matches_but(ledger.boards, limits, [])
-  claim @matches_but(ledger.boards, limits, [])
+  proved require position < ledger.boards.size and @matches(ledger.boards, limits, pending: [])
+  claim @matches(ledger.boards, limits, pending: [])
   claim every at: Size {
     if may_ship(ledger, doubts, at) and (at == position or (old self).tracks(ledger.boards, at)) {
       @tracks(ledger.boards, at)
@@ -102,13 +102,13 @@ fn Shortlist.reconsider(
 fn Shortlist.take_freed(edit self, limits: Limits, source: Source) -> List<Size> {
   claim identical(@candidates, old @candidates)
   claim every at: Size {
-    result.has(at) == ((old self).waits_for(source, at) and not limits.stop(source, at))
+    result.has(at) == ((old self).waits_for(source, at) and not limits.stops(source, at))
   }
 
   claim every other: Source {
     every at: Size {
       @waits_for(other, at)
-        == ((old self).waits_for(other, at) and (other != source or limits.stop(source, at)))
+        == ((old self).waits_for(other, at) and (other != source or limits.stops(source, at)))
     }
   }
 
@@ -120,9 +120,9 @@ fn Shortlist.take_freed(edit self, limits: Limits, source: Source) -> List<Size>
   freed
 }
 
-// Reconsiders the boards that a result or a release affected, and those that the limits of the
+// Refiles the boards that a result or a release affected, and those that the limits of the
 // `moved` sources no longer keep waiting.
-pub fn Shortlist.update(
+pub fn Shortlist.refile(
   edit self,
   ledger: Ledger,
   doubts: Positions,
@@ -130,38 +130,38 @@ pub fn Shortlist.update(
   affected: [Size],
   moved: [Source],
 ) {
-  proved require @matches_but(ledger.boards, limits, moved)
+  proved require @matches(ledger.boards, limits, pending: moved)
     and every at in affected { at < ledger.boards.size }
-  claim @matches_but(ledger.boards, limits, [])
+  claim @matches(ledger.boards, limits, pending: [])
   claim every at: Size {
     if may_ship(ledger, doubts, at) and (affected.has(at) or (old self).tracks(ledger.boards, at)) {
       @tracks(ledger.boards, at)
     }
   }
 
-  var pending = copy affected
+  var to_refile = copy affected
   for done, source in moved {
-    invariant @matches_but(ledger.boards, limits, moved[done..])
-    invariant every at in pending { at < ledger.boards.size }
+    invariant @matches(ledger.boards, limits, pending: moved[done..])
+    invariant every at in to_refile { at < ledger.boards.size }
 
-    // A board that's no longer set aside is pending, so none is lost.
+    // A board that's no longer set aside will be refiled, so none is lost.
     invariant every at: Size {
       if affected.has(at) or (old self).tracks(ledger.boards, at) {
-        pending.has(at) or @tracks(ledger.boards, at)
+        to_refile.has(at) or @tracks(ledger.boards, at)
       }
     }
 
-    pending.extend(@take_freed(limits, source))
+    to_refile.extend(@take_freed(limits, source))
   }
 
-  for done, position in pending {
+  for done, position in to_refile {
     invariant every at: Size {
       if may_ship(ledger, doubts, at)
           and (affected.has(at) or (old self).tracks(ledger.boards, at)) {
-        pending[done..].has(at) or @tracks(ledger.boards, at)
+        to_refile[done..].has(at) or @tracks(ledger.boards, at)
       }
     }
 
-    @reconsider(ledger, doubts, limits, position)
+    @refile_board(ledger, doubts, limits, position)
   }
 }

@@ -33,14 +33,14 @@ spec fn Stints.has(self, at: Int) -> Bool {
   any stint in @all { stint.from <= at < stint.to }
 }
 
-spec fn Stints.end_by(self, end: Int) -> Bool {
+spec fn Stints.ends_by(self, end: Int) -> Bool {
   every stint in @all { stint.to <= end }
 }
 
 // Adds the position just before `end`, which is the newest.
 fn Stints.add(edit self, machine: MachineId, end: Size) {
-  proved require end > 0 and @end_by(end - 1)
-  claim @has(end - 1) and @end_by(end)
+  proved require end > 0 and @ends_by(end - 1)
+  claim @has(end - 1) and @ends_by(end)
   claim every at in 0..end {
     if (old self).has(at) { @has(at) }
   }
@@ -87,7 +87,7 @@ pub spec fn Usage.has_fed(self, source: Source, machine: MachineId) -> Bool {
 }
 
 pub spec fn Usage.ends_by(self, end: Int) -> Bool {
-  every _, stints in @stints { stints.end_by(end) }
+  every _, stints in @stints { stints.ends_by(end) }
 }
 
 // Records the sources of the newest board, which is just before `end`.

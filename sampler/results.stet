@@ -38,7 +38,7 @@ export fn Sampler.report_good(edit self, id: BoardId) fails Refusal {
   affected = @clearance.awaiting_check(@ledger, position) + [position]
 
   @ledger.record_result(position, :good)
-  @clearance.update(proof_only(old @ledger), @ledger, affected)
+  @clearance.reassess(proof_only(old @ledger), @ledger, affected)
 
   proof past_passes_stay(before, @ledger.boards, before.size)
   @runs[@ledger.boards[position].setup.machine].count_streak(@ledger.boards, @plan.required_streak)
@@ -192,7 +192,7 @@ export fn Sampler.report_lost(edit self, id: BoardId) fails LossRefusal {
   if @ledger.stock.has_shipped(position) { fail :not_on_bench }
 
   @ledger.record_result(position, :lost)
-  @clearance.update(proof_only(old @ledger), @ledger, [position])
+  @clearance.reassess(proof_only(old @ledger), @ledger, [position])
 
   proof past_passes_stay(before, @ledger.boards, before.size)
   edit run = @runs[@ledger.boards[position].setup.machine]

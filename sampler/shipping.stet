@@ -63,7 +63,7 @@ export fn Sampler.release_hold(edit self, id: BoardId) -> List<BoardId> fails Re
 
   position = @positions.get(id) else fail :unknown_board
   freed = @ledger.release(position) else fail :no_open_hold
-  @clearance.update(proof_only(old @ledger), @ledger, freed)
+  @clearance.reassess(proof_only(old @ledger), @ledger, freed)
   @ids_at(freed)
 }
 

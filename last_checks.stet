@@ -72,7 +72,7 @@ pub fn find_last_checks(
 // The position of each source's newest good board.
 pub type LastChecks { newest: Map<Source, Size> = Map() }
 
-pub spec fn LastChecks.match_history(self, boards: [Board]) -> Bool {
+pub spec fn LastChecks.matches(self, boards: [Board]) -> Bool {
   opaque
   every source: Source {
     is_last_check(boards, source, @newest.get(source) else 0, boards.size)
@@ -81,12 +81,12 @@ pub spec fn LastChecks.match_history(self, boards: [Board]) -> Bool {
 
 // Only a change in which boards are good matters.
 pub proof fn last_checks_stay(checks: LastChecks, before: [Board], after: [Board]) {
-  require checks.match_history(before) and has_same_good_boards(before, after)
-  claim checks.match_history(after)
+  require checks.matches(before) and has_same_good_boards(before, after)
+  claim checks.matches(after)
 }
 
 pub fn LastChecks.new() -> LastChecks {
-  claim result.match_history([])
+  claim result.matches([])
 
   LastChecks {}
 }
@@ -95,7 +95,7 @@ fn LastChecks.of(self, source: Source) -> Size { @newest.get(source) else 0 }
 
 // Returns whether a source has had a good check since the board at `position`.
 pub fn LastChecks.has_any_after(self, boards: [Board], source: Source, position: Size) -> Bool {
-  claim if @match_history(boards) {
+  claim if @matches(boards) {
     result == not has_no_good_check(boards, source, position + 1, boards.size)
   }
 
@@ -104,7 +104,7 @@ pub fn LastChecks.has_any_after(self, boards: [Board], source: Source, position:
 
 // Returns whether each of this board's sources has had a good check since it.
 pub fn LastChecks.has_all_after(self, boards: [Board], position: Size) -> Bool {
-  proved require position < boards.size and @match_history(boards)
+  proved require position < boards.size and @matches(boards)
   claim result == every source in boards[position].setup.sources {
     not has_no_good_check(boards, source, position + 1, boards.size)
   }
@@ -118,8 +118,8 @@ pub fn LastChecks.note_good(
   boards: [Board],
   position: Size,
 ) {
-  proved require @match_history(before) and is_changed_at(before, boards, position, :good)
-  claim @match_history(boards)
+  proved require @matches(before) and is_changed_at(before, boards, position, :good)
+  claim @matches(boards)
 
   sources = boards[position].setup.sources
   for checked in sources {
@@ -142,9 +142,9 @@ pub fn LastChecks.note_overruled(
   usage: Usage,
   position: Size,
 ) {
-  proved require @match_history(before) and is_changed_at(before, boards, position, :defective)
+  proved require @matches(before) and is_changed_at(before, boards, position, :defective)
   proved require is_recorded(boards, usage)
-  claim @match_history(boards)
+  claim @matches(boards)
 
   falling_back = boards[position].setup.sources.filter(source => @of(source) == position)
   find_last_checks(edit @newest, boards, usage, falling_back, position)
