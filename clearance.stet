@@ -1,5 +1,30 @@
-// Which boards are in doubt, and which they keep waiting. It's kept up to date at each report, so
-// that no answer has to be worked out from the whole history.
+// Which boards are in doubt, and which they keep waiting. This is the map of that code.
+//
+// The rules are `is_in_doubt`, `clears` and `is_cleared` in standing.stet, and `standing_of` in
+// sampler/shipping.stet. They read only the ledger's boards, open holds and shipments. They're spec
+// functions, which never run, since each answer would take the whole history to work out.
+//
+// All of these are kept only for speed, and each is worked out from those above it:
+// - The last checks (last_checks.stet, kept in the ledger) are each source's newest good board.
+// - The doubts (here) are the boards in doubt.
+// - The limits (limits.stet) are where each source stops clearing boards, because of its first
+//   board in doubt. A passed board is cleared if it isn't in doubt and no limit stops it.
+// - The shortlist (shortlist.stet) has the boards that are out of doubt and may yet ship. Each is a
+//   candidate for the ready list, or is set aside under a source whose limit stops it.
+//
+// A `matches` says that one of them agrees with what it's worked out from. Sampler and Ledger claim
+// that of each, so none can be out of date after a call.
+//
+// A result flows down that list:
+// 1. `Ledger.record_result` sets the board's status, and updates the last checks.
+// 2. The boards that it affects are the board itself and, for a good result, those that
+//    `awaiting_check` found beforehand. For a defect, `note_defect` adds those that are newly held.
+//    A release starts here, with the boards that it frees.
+// 3. `Clearance.reassess` puts each affected board into or out of the doubts.
+// 4. `Limits.move_for` moves the limits of their sources.
+// 5. `Shortlist.refile` files them again, along with any that those limits had set aside.
+//
+// A new board only joins the doubts, and a shipped one only leaves the shortlist.
 
 import ./history { Board, has_no_good_check, is_changed_at, is_from, is_suspect, is_unchecked }
 import ./ledger { Ledger }
@@ -9,7 +34,6 @@ import ./setup { Source }
 import ./shortlist { Shortlist, may_ship }
 import ./standing { clears, is_cleared, is_in_doubt }
 
-// The limits are worked out from the boards in doubt, and the shortlist from both.
 pub type Clearance {
   doubts: Positions = Positions.new(),
   limits: Limits = Limits.new(),

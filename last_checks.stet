@@ -1,4 +1,5 @@
 // How far the good checks of each machine and reel vouch for its boards.
+// The map at the top of clearance.stet shows where this fits.
 
 import ./history {
   Board, has_no_good_check, has_same_good_boards, is_changed_at, is_from, is_recorded,

@@ -1,5 +1,6 @@
 // Where a board in doubt stops each machine and reel from clearing others. With these at hand, a
 // board's standing takes one lookup for each of its sources, however many boards are in doubt.
+// The map at the top of clearance.stet shows where this fits.
 
 import ./last_checks { find_last_checks, is_last_check }
 import ./history { Board, has_no_good_check, is_from }

@@ -1,4 +1,5 @@
 // The boards that might be ready, so that listing those doesn't read the whole history.
+// The map at the top of clearance.stet shows where this fits.
 
 import ./history { Board, is_from }
 import ./ledger { Ledger }

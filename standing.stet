@@ -1,4 +1,5 @@
 // What it means for a board to be ready, in the terms of the rules, and why a ready one is safe.
+// The map at the top of clearance.stet shows where this fits.
 
 import ./history {
   Board, has_no_good_check, is_from, is_suspect, is_unchecked, needs_last_off_check,
