@@ -116,3 +116,13 @@ pub spec fn is_suspect(boards: [Board], defect: Int, at: Int) -> Bool {
       is_from(boards, source, at) and has_no_good_check(boards, source, at + 1, defect)
     }
 }
+
+// From the defective board on, each of its machine's boards is a suspect unless it was found good.
+pub proof fn defect_names_its_machine(boards: [Board], defect: Size) {
+  require defect < boards.size
+  claim every at in defect..boards.size {
+    if boards[at].setup.machine == boards[defect].setup.machine and boards[at].status is not :good {
+      is_suspect(boards, defect, at)
+    }
+  }
+}

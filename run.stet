@@ -1,6 +1,6 @@
 // One machine's sampling, since it last went back to full inspection.
 
-import ./history { Board, is_last_made, is_unchecked }
+import ./history { Board, is_changed_at, is_last_made, is_unchecked }
 import ./setup { MachineId, Setup }
 
 pub data Run {
@@ -157,9 +157,53 @@ pub proof fn stretches_grow(before: [Board], after: [Board], added: Board) {
   }
 }
 
+// A defect leaves every run's counts true, apart from the streak of one that shares a source with
+// it.
+pub proof fn other_runs_stay(
+  runs: Map<MachineId, Run>,
+  before: [Board],
+  after: [Board],
+  defect: Size,
+  required_streak: Int,
+) {
+  require is_changed_at(before, after, defect, :defective)
+  require every _, run in runs {
+    run.matches(before)
+      and run.missed_no_streak(before, required_streak)
+      and run.counts_passes(before)
+  }
+
+  claim every _, run in runs { run.missed_no_streak(after, required_streak) }
+  claim every _, run in runs { run.counts_passes(after) }
+  claim every _, run in runs {
+    run.setup.shares_source(after[defect].setup.value) or run.matches(after)
+  }
+}
+
 // Begins at full inspection, with the board that will have the position `start`.
 pub fn Run.new(take setup: Frozen<Setup>, start: Size, last_board: Size) -> Run {
   Run { setup, start, counted_from: proof_only(start), counted_to: start, last_board }
+}
+
+// Begins a new run on each machine that shares a source with a defective board. One that loads such
+// a reel later will be tightened by that reel change.
+pub fn tighten_runs(edit runs: Map<MachineId, Run>, defective: Setup, start: Size) {
+  claim every machine: MachineId { runs.has(machine) == (old runs).has(machine) }
+  claim every machine, run in runs {
+    (old runs).get(machine) is some(last)
+      and identical(
+        run,
+        if last.setup.shares_source(defective) {
+          Run.new(last.setup, start, last.last_board)
+        } else {
+          last
+        },
+      )
+  }
+
+  for _, edit run in runs {
+    if run.setup.shares_source(defective) { run = Run.new(run.setup, start, run.last_board) }
+  }
 }
 
 pub fn Run.is_relaxed(self, required_streak: Int) -> Bool { @streak >= required_streak }

@@ -10,16 +10,16 @@ part sampler/types, sampler/boards, sampler/results, sampler/shipping
 
 import ./clearance { Clearance, clearance_stays }
 import ./history {
-  Board, has_new_status, has_no_unchecked_reel_end, is_suspect, is_unchecked, needs_last_off_check,
-  was_fetched,
+  Board, defect_names_its_machine, has_new_status, has_no_unchecked_reel_end, is_suspect,
+  is_unchecked, needs_last_off_check, was_fetched,
 }
 import ./ledger { Ledger }
 import ./positions { is_ascending }
 import ./run {
-  Run, all_passed, count_made, count_shows_streak, passes_since_sample, past_passes_stay,
-  stretches_grow,
+  Run, all_passed, count_made, count_shows_streak, other_runs_stay, passes_since_sample,
+  past_passes_stay, stretches_grow, tighten_runs,
 }
-import ./setup { Setup }
+import ./setup { Setup, Source }
 import ./standing { cleared_board_is_not_last_off, is_cleared, is_in_doubt }
 
 // The state of one line, with its one inspection bench.

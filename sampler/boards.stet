@@ -4,6 +4,10 @@ part of sampler
 
 // Returns whether a machine's last board was made with these same reels.
 fn Sampler.has_same_reels(self, setup: Setup) -> Bool {
+  claim result
+    == (@runs.get(setup.machine) is some(run)
+      and every source: Source { run.setup.sources.has(source) == setup.sources.has(source) })
+
   @runs.get(setup.machine) is some(run) and run.setup.sources == setup.sources
 }
 

@@ -121,17 +121,12 @@ export fn Sampler.report_defect(edit self, id: BoardId) -> List<BoardId> fails R
 
   @ledger.record_result(position, :defective)
   suspects = @ledger.open_hold(position)
+  proof defect_names_its_machine(@ledger.boards, position)
   @clearance.note_defect(proof_only(old @ledger), @ledger, position, suspects)
 
   proof past_passes_stay(before, @ledger.boards, before.size)
-
-  // A machine that loads one of these reels later will be tightened by that reel change.
-  for _, edit run in @runs {
-    if run.setup.shares_source(@ledger.boards[position].setup.value) {
-      run = Run.new(run.setup, start: @ledger.boards.size, last_board: run.last_board)
-    }
-  }
-
+  proof other_runs_stay(@runs, before, @ledger.boards, position, @plan.required_streak)
+  tighten_runs(edit @runs, @ledger.boards[position].setup.value, start: @ledger.boards.size)
   @ids_at(suspects)
 }
 
