@@ -276,6 +276,7 @@ pub fn Limits.move_for(
 
   var moved = Set<Source>()
   for done, position in affected {
+    // Only the boards that are still to come are pending.
     invariant @matches(ledger.boards, doubts, pending: affected[done..])
     invariant every source: Source {
       moved.has(source) or @of_source.get(source) == (old @of_source).get(source)
