@@ -72,6 +72,7 @@ pub spec fn Run.has_clean_streak(self, boards: [Board], length: Int) -> Bool {
 
 // No streak was complete before the count last started again.
 pub spec fn Run.missed_no_streak(self, boards: [Board], required_streak: Int) -> Bool {
+  opaque
   @counted_from <= boards.size and every from in @start..@counted_from {
     every end in from..@counted_from {
       if all_good(boards, @setup.machine, from, end) {
@@ -157,16 +158,18 @@ pub proof fn stretches_grow(before: [Board], after: [Board], added: Board) {
   }
 }
 
-// A defect leaves every run's counts true, apart from the streak of one that shares a source with
-// it.
-pub proof fn other_runs_stay(
+// A result leaves every run's counts true, apart from the streak of one that shares a source with a
+// defect.
+pub proof fn counts_stay(
   runs: Map<MachineId, Run>,
   before: [Board],
   after: [Board],
-  defect: Size,
+  position: Size,
   required_streak: Int,
 ) {
-  require is_changed_at(before, after, defect, :defective)
+  require position < after.size and not is_unchecked(after, position)
+  require is_changed_at(before, after, position, after[position].status)
+  require is_unchecked(before, position) or after[position].status is :defective
   require every _, run in runs {
     run.matches(before)
       and run.missed_no_streak(before, required_streak)
@@ -176,8 +179,22 @@ pub proof fn other_runs_stay(
   claim every _, run in runs { run.missed_no_streak(after, required_streak) }
   claim every _, run in runs { run.counts_passes(after) }
   claim every _, run in runs {
-    run.setup.shares_source(after[defect].setup.value) or run.matches(after)
+    board = after[position]
+    run.matches(after)
+      or (board.status is :defective and run.setup.shares_source(board.setup.value))
   }
+}
+
+// A new board can't complete a streak among those before it.
+pub proof fn past_streaks_stay(
+  runs: Map<MachineId, Run>,
+  before: [Board],
+  after: [Board],
+  required_streak: Int,
+) {
+  require before.size <= after.size and identical(after[..before.size], before)
+  require every _, run in runs { run.missed_no_streak(before, required_streak) }
+  claim every _, run in runs { run.missed_no_streak(after, required_streak) }
 }
 
 // Begins at full inspection, with the board that will have the position `start`.

@@ -16,8 +16,8 @@ import ./history {
 import ./ledger { Ledger }
 import ./positions { is_ascending }
 import ./run {
-  Run, all_passed, count_made, count_shows_streak, other_runs_stay, passes_since_sample,
-  past_passes_stay, stretches_grow, tighten_runs,
+  Run, all_passed, count_made, count_shows_streak, counts_stay, passes_since_sample,
+  past_passes_stay, past_streaks_stay, stretches_grow, tighten_runs,
 }
 import ./setup { Setup, Source }
 import ./standing { cleared_board_is_not_last_off, is_cleared, is_in_doubt }

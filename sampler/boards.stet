@@ -157,6 +157,7 @@ export fn Sampler.report_board(
   // Without this, the proof about the sampling interval takes a long search.
   proof stretches_grow(before, @ledger.boards, @ledger.boards[before.size])
   proof past_passes_stay(before, @ledger.boards, before.size)
+  proof past_streaks_stay(@runs, before, @ledger.boards, @plan.required_streak)
   if passes { :pass } else { :inspect }
 }
 

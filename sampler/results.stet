@@ -41,6 +41,7 @@ export fn Sampler.report_good(edit self, id: BoardId) fails Refusal {
   @clearance.reassess(proof_only(old @ledger), @ledger, affected)
 
   proof past_passes_stay(before, @ledger.boards, before.size)
+  proof counts_stay(@runs, before, @ledger.boards, position, @plan.required_streak)
   @runs[@ledger.boards[position].setup.machine].count_streak(@ledger.boards, @plan.required_streak)
 }
 
@@ -125,7 +126,7 @@ export fn Sampler.report_defect(edit self, id: BoardId) -> List<BoardId> fails R
   @clearance.note_defect(proof_only(old @ledger), @ledger, position, suspects)
 
   proof past_passes_stay(before, @ledger.boards, before.size)
-  proof other_runs_stay(@runs, before, @ledger.boards, position, @plan.required_streak)
+  proof counts_stay(@runs, before, @ledger.boards, position, @plan.required_streak)
   tighten_runs(edit @runs, @ledger.boards[position].setup.value, start: @ledger.boards.size)
   @ids_at(suspects)
 }
@@ -190,6 +191,7 @@ export fn Sampler.report_lost(edit self, id: BoardId) fails LossRefusal {
   @clearance.reassess(proof_only(old @ledger), @ledger, [position])
 
   proof past_passes_stay(before, @ledger.boards, before.size)
+  proof counts_stay(@runs, before, @ledger.boards, position, @plan.required_streak)
   edit run = @runs[@ledger.boards[position].setup.machine]
   run.owes_check = true
   run.count_streak(@ledger.boards, @plan.required_streak)
