@@ -10,40 +10,79 @@ in `sample_interval` is. A defect or a reel change returns it to full inspection
 When a machine's reels change or it stops, its last board is fetched to the bench, if that passed
 and has no result yet. This *last-off check* is on top of the samples.
 
-## Try it
+## From a plan to a shipment
+This program, [hosts/c/example.c](hosts/c/example.c), makes nine boards on one machine, inspects the
+ones that it's told to, and ships those that are ready.
+```c
+#include <inttypes.h>
+#include <stdio.h>
+#include <stdlib.h>
+#include "sampler.h"
+
+// This stands in for the bench. It answers at once, and finds only board 9 defective.
+static void inspect(sampler_Sampler *s, uint64_t board) {
+  printf("inspect %" PRIu64 "\n", board);
+  if (board != 9) {
+    if (sampler_Sampler_report_good(s, board).kind != sampler_NothingOrRefusal_ok) exit(1);
+    return;
+  }
+
+  sampler_U64ListOrRefusal hold = sampler_Sampler_report_defect(s, board);
+  if (hold.kind != sampler_U64ListOrRefusal_ok) exit(1);
+  for (size_t i = 0; i < hold.ok.size; i++) printf("hold %" PRIu64 "\n", hold.ok.data[i]);
+  sampler_drop_U64List(&hold.ok);
+}
+
+int main(void) {
+  sampler_Plan plan = {.required_streak = 2, .sample_interval = 5, .bench_capacity = 2};
+  sampler_SamplerOrBadPlan made = sampler_Sampler_new(&plan);
+  if (made.kind != sampler_SamplerOrBadPlan_ok) return 1;
+  sampler_Sampler s = made.ok;
+
+  // The bench never fills and the reels never change, so no board gets `pause` or `fetch`.
+  uint64_t machine = 1, reels[] = {10, 20};
+  for (uint64_t board = 1; board <= 9; board++) {
+    sampler_InstructionOrRefusal answer =
+      sampler_Sampler_report_board(&s, board, machine, (sampler_U64Slice){reels, 2});
+    if (answer.kind != sampler_InstructionOrRefusal_ok) return 1;
+    if (answer.ok.kind == sampler_Instruction_inspect) inspect(&s, board);
+    else if (answer.ok.kind != sampler_Instruction_pass) return 1;
+  }
+
+  // The job is over, so its last board is checked too.
+  sampler_StopInstruction stop = sampler_Sampler_report_stop(&s, machine);
+  if (stop.kind == sampler_StopInstruction_fetch) inspect(&s, stop.fetch);
+
+  sampler_U64List ready = sampler_Sampler_boards_with(&s, sampler_Standing_ready);
+  printf("ship");
+  for (size_t i = 0; i < ready.size; i++) {
+    sampler_NothingOrShipmentRefusal answer = sampler_Sampler_report_shipped(&s, ready.data[i]);
+    if (answer.kind == sampler_NothingOrShipmentRefusal_ok) printf(" %" PRIu64, ready.data[i]);
+  }
+  printf("\n");
+  sampler_drop_U64List(&ready);
+  sampler_drop_Sampler(&s);
+}
+```
+Build the library and run the program from this folder:
 ```sh
 stet release sampler.stet --lib c -o out
-cc -O2 -iquote out hosts/c/line.c out/sampler_rt.c out/libsampler.a -pthread -o out/line
-out/line
+cc -O2 -iquote out hosts/c/example.c out/sampler_rt.c out/libsampler.a -pthread -o out/example
+out/example
 ```
-[hosts/c/line.c](hosts/c/line.c) is a small line program to start from. Here's part of what it
-prints:
+The machine relaxes after boards 1 and 2, and board 7 is its first sample. The defect on board 9 holds
+the boards since that good check, and the rest ship:
 ```text
- 13 min  board  9    was good
- 13 min  shipped   5 6 7 8 9
- 13 min  board 12  pass
- 14 min  board 13  pass
- 15 min  board 14  inspect
- 16 min  board 15  pass
- 17 min  board 16  pass
- 18 min  board 14    was DEFECTIVE, so hold 10 11 12 13 14 15 16
- 18 min  board 17  fetch 16, the last off the old reels
- 19 min  board 17  inspect
- 20 min  board 18  pause, the bench is full
- 21 min  board 16    was DEFECTIVE, so hold 10 11 12 13 14 15 16 17
-...
- 35 min  board 30  pass
- 36 min  stopped   fetch 30, the last of the job
- 39 min  board 30    was good
- 39 min  shipped   30
-...
- 43 min  board 11    was good
- 43 min  shipped   11
-...
- 44 min  hold  15  released, which frees 22 23 24 25 27 28 29
- 44 min  hold  16  released, which frees 10
- 44 min  shipped   10 22 23 24 25 27 28 29
+inspect 1
+inspect 2
+inspect 7
+inspect 9
+hold 8
+hold 9
+ship 1 2 3 4 5 6 7
 ```
+For a real line, start from a copy of [hosts/c/line.c](hosts/c/line.c), which builds the same way. It
+also handles late results, a full bench, a reel change and the release of holds.
 
 ## The calls
 Include `sampler.h`, which documents each call. Boards, machines and reels have `uint64_t` ids of

@@ -20,6 +20,16 @@ compile() {
 compile tests
 dist/tests
 
+# README.md shows the whole example and what it prints, in its first C block and its first text block.
+readme_block() {
+  awk -v start="\`\`\`$1" 'inside && /^```/ { exit } inside { print } $0 == start { inside = 1 }' README.md
+}
+
+compile example
+dist/example > dist/example.txt
+readme_block c | diff - hosts/c/example.c
+readme_block text | diff - dist/example.txt
+
 compile line
 dist/line > dist/line.txt
 diff hosts/c/line.expected dist/line.txt
